@@ -1,0 +1,53 @@
+// Gives each file one name, so that a race can't hide behind two spellings of a path. That name is
+// relative for a file in the build folder, "." for that folder, and absolute for any other file.
+// Names are only text: they belong to the machine that was traced, and are never opened.
+
+// The folder that the build ran in.
+pub type Root { parts: List<Text> }
+
+// Returns none unless the path is absolute.
+pub fn Root.of(path: Str) -> Root? {
+  if not path.starts_with("/") { return none }
+  Root { parts: walk([], path) }
+}
+
+// Returns the one name of the file at a path, which is absolute or starts at the root.
+pub fn Root.name_of(self, path: Str) -> Text {
+  parts = if path.starts_with("/") { walk([], path) } else { walk(@parts, path) }
+  if parts.first_items(@parts.size) != @parts { return "/" + parts.join("/") }
+  if parts.size == @parts.size { "." } else { parts[@parts.size..].join("/") }
+}
+
+fn walk(take parts: List<Text>, path: Str) -> List<Text> {
+  for part in path.split('/') {
+    match part {
+      "" | "." => {}
+      ".." => _ = parts.pop()  // As on Unix, the parent of / is / itself.
+      else => parts.push(part)
+    }
+  }
+
+  parts
+}
+
+pub fn is_outside_root(name: Str) -> Bool { name.starts_with("/") }
+
+// Returns the folders that hold a name, innermost first. They end at "." for a name in the build
+// folder, so that pinning /usr doesn't also pin a build that runs in /usr/src.
+pub fn folders_above(name: Str) -> List<Str> {
+  if name == "." or name == "/" { return [] }
+
+  var folders = List<Str>(), rest = name
+  while rest.cut_last('/') is (folder, some(_)) and not folder.is_empty() {
+    folders.push(folder)
+    rest = folder
+  }
+
+  folders.push(if is_outside_root(name) { "/" } else { "." })
+  folders
+}
+
+// A declared name stands for that file, or for that folder and all that's below it.
+pub fn covers(declared: Set<Text>, name: Str) -> Bool {
+  declared.has(name) or folders_above(name).any(folder => declared.has(folder))
+}
