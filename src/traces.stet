@@ -1,0 +1,87 @@
+// Reads a trace, and keeps which steps touched what.
+import ./file_names
+import ./plans { Plan, StepId }
+import ./syntax { BadInput, Line, quote }
+
+// A folder stands for its list of names. A listing reads that list, and a write anywhere below the
+// folder may change it, by making the file or a folder on the way to it.
+pub type Kind = file | folder
+
+pub data Resource {
+  kind: Kind,
+  name: Text,
+  // Each step has the line of the trace on which it first did so.
+  readers: Map<StepId, Int> = Map(),
+  writers: Map<StepId, Int> = Map(),
+}
+
+// A position in `Trace.resources`.
+pub type ResourceId = Size
+
+pub data Trace { resources: List<Resource>, clock_users: List<StepId>, active_steps: Set<StepId> }
+
+// Takes a trace a line at a time, since most of a real one is repeats that needn't be kept.
+pub type Reader {
+  resources: Map<(Text, Kind), Resource> = Map(),
+  clock_users: Set<StepId> = Set(),
+  active_steps: Set<StepId> = Set(),
+  line_number: Int = 0,
+}
+
+pub fn Reader.new() -> Reader { Reader {} }
+
+pub fn Reader.add_line(edit self, plan: Plan, bytes: [u8]) {
+  @line_number += 1
+  line = Line.parse(@line_number, bytes) else return
+  match (line.keyword[..], line.operands[..]) {
+    ("read", [step, path]) => @add_read(:file, plan.root.name_of(path), @enter(plan, line, step))
+    ("list", [step, path]) => @add_read(:folder, plan.root.name_of(path), @enter(plan, line, step))
+    ("write", [step, path]) => {
+      id = @enter(plan, line, step)
+      name = plan.root.name_of(path)
+      @add_write(:file, name, id)
+      for folder in file_names.folders_above(name) { @add_write(:folder, folder, id) }
+    }
+    ("clock", [step]) => @clock_users.add(@enter(plan, line, step))
+    else => fail line.error("expected `read|write|list STEP PATH` or `clock STEP`")
+  }
+}
+
+// Looks up a line's step, and notes that the trace has something on it.
+fn Reader.enter(edit self, plan: Plan, line: Line, step: Str) -> StepId {
+  id = plan.ids.get(step) else fail line.error("step {quote(step)} isn't in the build file")
+  @active_steps.add(id)
+  id
+}
+
+fn Reader.add_read(edit self, kind: Kind, name: Str, step: StepId) {
+  edit resource = @resources.get_or_insert((name, kind), Resource { kind, name })
+  if not resource.readers.has(step) { resource.readers[step] = @line_number }
+}
+
+fn Reader.add_write(edit self, kind: Kind, name: Str, step: StepId) {
+  edit resource = @resources.get_or_insert((name, kind), Resource { kind, name })
+  if not resource.writers.has(step) { resource.writers[step] = @line_number }
+}
+
+// Sorts everything, so that two recordings of one build get the same ranking and the same chains.
+pub fn Reader.finish(take self) -> Trace {
+  if @active_steps.is_empty() { fail BadInput { message: "the trace has no events" } }
+
+  var resources = List<Resource>()
+  for _, resource in take @resources {
+    if resource.kind is :folder and resource.readers.is_empty() { continue }
+    resources.push(Resource {
+      ..resource,
+      readers: by_step(resource.readers),
+      writers: by_step(resource.writers),
+    })
+  }
+
+  resources.sort_by(resource => (resource.name[..], resource.kind is :folder))
+  Trace { resources, clock_users: @clock_users.keys().sorted(), active_steps: @active_steps }
+}
+
+fn by_step(lines: Map<StepId, Int>) -> Map<StepId, Int> {
+  Map.of(lines.keys().sorted(), step => (step, lines[step]))
+}
