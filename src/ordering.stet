@@ -8,7 +8,7 @@ pub type Order { from_step_on: List<BitSet> }
 pub fn Order.of(steps: [Step]) -> Order {
   // Two steps are ordered exactly when declared dependencies connect them.
   claim every earlier in 0..steps.size, later in 0..steps.size {
-    result.is_before(earlier, later)
+    result.precedes(earlier, later)
       == (earlier != later and reachability.leads(needed_by(steps), earlier, later))
   }
 
@@ -44,11 +44,23 @@ fn needed_by(steps: [Step]) -> List<BitSet> {
   edges
 }
 
+pub spec fn Order.precedes(self, earlier: StepId, later: StepId) -> Bool {
+  earlier != later and earlier < @from_step_on.size and @from_step_on[earlier].has(later)
+}
+
+pub spec fn Order.may_overlap(self, a: StepId, b: StepId) -> Bool {
+  not (a == b or @precedes(a, b) or @precedes(b, a))
+}
+
 // Whether `earlier` is sure to finish before `later` starts.
 pub fn Order.is_before(self, earlier: StepId, later: StepId) -> Bool {
+  claim result == @precedes(earlier, later)
+
   earlier != later and @from_step_on[earlier].has(later)
 }
 
 pub fn Order.are_unordered(self, a: StepId, b: StepId) -> Bool {
+  claim result == @may_overlap(a, b)
+
   a != b and not @is_before(a, b) and not @is_before(b, a)
 }

@@ -15,6 +15,13 @@ pub data Resource {
   writers: Map<StepId, Int> = Map(),
 }
 
+// Whether a step wrote this without first reading what was there.
+pub fn Resource.is_made_by(self, step: StepId) -> Bool {
+  written_at = @writers.get(step) else return false
+  read_at = @readers.get(step) else return true
+  written_at < read_at
+}
+
 // A position in `Trace.resources`.
 pub type ResourceId = Size
 

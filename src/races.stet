@@ -1,0 +1,74 @@
+// Finds steps that touch the same thing with nothing to say which goes first.
+import ./ordering { Order }
+import ./plans { StepId }
+import ./traces { Resource }
+
+pub data Race {
+  readers: List<StepId>,  // Those that are unordered with a writer.
+  writers: List<StepId>,  // Those that are unordered with another writer.
+}
+
+pub fn find(resource: Resource, order: Order) -> Race? {
+  // Unordered steps that touch one file are flagged if either writes it.
+  claim every writer, _ in resource.writers {
+    every reader, _ in resource.readers {
+      if order.may_overlap(reader, writer) { result is some(race) and race.readers.has(reader) }
+    }
+  }
+
+  claim every writer, _ in resource.writers {
+    every other, _ in resource.writers {
+      if resource.kind is :file and order.may_overlap(other, writer) {
+        result is some(race) and race.writers.has(other)
+      }
+    }
+  }
+
+  // Nobody is sent to mend a step that's already ordered with every writer.
+  claim if result is some(race) {
+    race.readers.size + race.writers.size > 0
+      and (every step in race.readers {
+        resource.readers.has(step) and races(resource, order, step)
+      })
+      and (every step in race.writers {
+        resource.writers.has(step) and races(resource, order, step)
+      })
+  }
+
+  readers = resource.readers.keys().filter(step => has_rival(resource, order, step))
+  writers: List<StepId> = match resource.kind {
+    :file => resource.writers.keys().filter(step => has_rival(resource, order, step))
+    :folder => []  // Steps can add their own files to one folder in any order.
+  }
+
+  if readers.is_empty() and writers.is_empty() { none } else { Race { readers, writers } }
+}
+
+spec fn races(resource: Resource, order: Order, step: StepId) -> Bool {
+  any writer, _ in resource.writers { order.may_overlap(step, writer) }
+}
+
+fn has_rival(resource: Resource, order: Order, step: StepId) -> Bool {
+  claim result == races(resource, order, step)
+
+  resource.writers.any((writer, _) => order.are_unordered(step, writer))
+}
+
+// Returns the writers that a step races with. A Race doesn't keep these, since 10,000 steps that
+// share a log file make 50 million pairs.
+pub fn rivals(resource: Resource, order: Order, step: StepId) -> List<StepId> {
+  claim every writer, _ in resource.writers {
+    result.has(writer) == order.may_overlap(step, writer)
+  }
+
+  claim every rival in result { resource.writers.has(rival) }
+
+  resource.writers.keys().filter(writer => order.are_unordered(step, writer))
+}
+
+// Returns the rivals whose work a reader only saw because they happened to run first.
+pub fn lucky_writers(resource: Resource, order: Order, reader: StepId) -> List<StepId> {
+  if resource.kind is :file and resource.is_made_by(reader) { return [] }
+  read_at = resource.readers[reader]
+  rivals(resource, order, reader).filter(writer => resource.writers[writer] < read_at)
+}

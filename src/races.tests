@@ -1,0 +1,47 @@
+import ./helpers { checked }
+
+const apart = "ship app; step a; inputs f; step b; inputs f"
+
+test "a read that happened to follow the write is lucky" {
+  text = checked(apart, "write a f; read b /b/f").text
+  expect text.contains("race on f")
+  expect text.contains("[b] reads it, unordered with writes by [a]")
+  expect text.contains("lucky order: [b] came after [a], but nothing makes it wait")
+}
+
+test "a read that came first is still a race" {
+  outcome = checked(apart, "read b f; write a f")
+  expect outcome.text.contains("[b] reads it, unordered with writes by [a]")
+  expect not outcome.text.contains("lucky") and not outcome.passes
+}
+
+test "two writes race, even on a pinned file" {
+  text = checked("{apart}; pin f", "write a f; write b f; read b f").text
+  expect text.contains("[a] writes it, unordered with writes by [b]")
+  expect text.contains("[b] writes it, unordered with writes by [a]")
+  expect not text.contains("lucky")
+}
+
+test "two reads, one step alone and ordered steps don't race" {
+  expect not checked(apart, "read a f; read b f; write a g; read a g").text.contains("race on")
+  chain = "ship app; step a; step b; needs a; step c; needs b"
+  expect not checked(chain, "read c f; write c f; write a f").text.contains("race on")
+}
+
+test "a listing races with a write below the folder, but two such writes don't" {
+  text = checked(apart, "write a {each("obj/a.o", "obj/x/a.o")}; list b obj").text
+  expect text.contains("race on obj/")
+  expect text.contains("[b] lists it, unordered with writes below it by [a]")
+
+  events = "write a obj/a.o; write b obj/b.o; list c obj"
+  expect not checked("{apart}; step c; needs a b", events).text.contains("race on")
+}
+
+test "a long list of rivals is shortened, but every racing step has its line" {
+  names = ["a", "b", "c", "d", "e", "f", "g", "h"]
+  steps = "ship app; " + names.map(name => "step {name}").join("; ")
+  events = names.map(name => "write {name} log").join("; ")
+  line = "[h] writes it, unordered with writes by [a], [b], [c], [d], [e]"
+  expect checked(steps, events).text.contains("{line} and 2 more")
+  expect checked(steps, events, shows_all: true).text.contains("{line}, [f], [g]")
+}

@@ -1,0 +1,84 @@
+// Puts the findings into words.
+import ./builds { Build }
+import ./causes { Cause }
+import ./plans { StepId }
+import ./races { Race }
+import ./syntax { quote }
+import ./traces { Resource, ResourceId }
+
+// How many items of a list are shown, unless all are asked for.
+const short_list = 5
+
+pub data Report { build: Build, shows_all: Bool }
+
+// Returns whether the build passes the check.
+pub fn Report.write(self, print: fn(Str)) -> Bool {
+  found = causes.find(@build)
+  print("Found {found.size.with_noun("possible cause")} of variation.")
+  for index, cause in found {
+    print("")
+    print("{index + 1}. {@title(cause)}")
+    for line in @details(cause) { print("   {line}") }
+  }
+
+  found.is_empty()
+}
+
+fn Report.title(self, cause: Cause) -> Text {
+  match cause {
+    :race(id, _) => "race on {@resource_name(id)}"
+  }
+}
+
+fn Report.details(self, cause: Cause) -> List<Text> {
+  match cause {
+    :race(id, race) => @race_details(@build.trace.resources[id], race)
+  }
+}
+
+fn Report.race_details(self, resource: Resource, race: Race) -> List<Text> {
+  (reads, writes) = match resource.kind {
+    :file => ("reads it", "writes")
+    :folder => ("lists it", "writes below it")
+  }
+
+  var lines = List<Text>()
+  for reader in race.readers {
+    name = @step_name(reader)
+    rivals = races.rivals(resource, @build.order, reader)
+    lines.push("{name} {reads}, unordered with {writes} by {@step_names(rivals)}")
+    lucky = races.lucky_writers(resource, @build.order, reader)
+    if not lucky.is_empty() {
+      lines.push("lucky order: {name} came after {@step_names(lucky)}, but nothing makes it wait")
+    }
+  }
+
+  for writer in race.writers {
+    rivals = races.rivals(resource, @build.order, writer)
+    lines.push("{@step_name(writer)} writes it, unordered with writes by {@step_names(rivals)}")
+  }
+
+  lines
+}
+
+fn Report.resource_name(self, id: ResourceId) -> Text {
+  resource = @build.trace.resources[id]
+  match resource.kind {
+    :file => quote(resource.name)
+    :folder => quote("{resource.name.trim_suffix("/")}/")
+  }
+}
+
+fn Report.step_name(self, id: StepId) -> Text { "[{quote(@build.plan.steps[id].name)}]" }
+
+fn Report.step_names(self, ids: [StepId]) -> Text { @listed(ids, id => @step_name(id)) }
+
+fn Report.listed<T>(self, items: [T], name: fn(T) -> Text) -> Text {
+  shown = @shown_of(items.size)
+  names = items[..shown].map(item => name(item)).join(", ")
+  if shown == items.size { names } else { "{names} and {(items.size - shown).with_commas()} more" }
+}
+
+fn Report.shown_of(self, count: Size) -> Size {
+  if @shows_all { count } else { min(count, short_list) }
+}
