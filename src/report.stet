@@ -27,12 +27,19 @@ pub fn Report.write(self, print: fn(Str)) -> Bool {
 fn Report.title(self, cause: Cause) -> Text {
   match cause {
     :race(id, _) => "race on {@resource_name(id)}"
+    :clock(step) => "clock request in {@step_name(step)}"
+    :input(id, input) => "{input.source.title} {@resource_name(id)}"
   }
 }
 
 fn Report.details(self, cause: Cause) -> List<Text> {
   match cause {
     :race(id, race) => @race_details(@build.trace.resources[id], race)
+    :clock(_) => []
+    :input(_, input) => {
+      used = if input.source is :listing { "listed" } else { "read" }
+      ["{used} by {@step_names(input.readers)}: {input.source.explanation}"]
+    }
   }
 }
 

@@ -1,0 +1,44 @@
+// Finds what steps took from the machine, and not from the package or from other steps.
+import ./builds { Build }
+import ./file_names { covers, is_outside_root }
+import ./ordering { Order }
+import ./plans { StepId }
+import ./traces { Resource }
+
+pub table Source | title: Str         | explanation: Str {
+  host_file      | "host file"        | "it's outside the build folder and isn't pinned"
+  leftover       | "leftover file"    | "this build only makes it later, so it may be from an earlier one"
+  undeclared     | "undeclared input" | "it isn't among the step's inputs, and no earlier step wrote it"
+  listing        | "listing of"       | "the order of its names depends on the file system"
+}
+
+pub data Input { source: Source, readers: List<StepId> }
+
+pub fn find(build: Build, resource: Resource) -> List<Input> {
+  var readers = Map<Source, List<StepId>>()
+  for reader, _ in resource.readers {
+    source = source_of(build, resource, reader) else continue
+    readers.get_or_insert(source, []).push(reader)
+  }
+
+  readers.map((source, steps) => Input { source, readers: steps })
+}
+
+// Returns how what a step read depends on the machine, or none if it doesn't.
+fn source_of(build: Build, resource: Resource, reader: StepId) -> Source? {
+  if resource.kind is :folder { return :listing }
+  if covers(build.plan.pinned, resource.name) { return none }
+  if is_built_for(resource, build.order, reader) { return none }
+  if is_outside_root(resource.name) { return :host_file }
+  if resource.writers.any((writer, _) => resource.is_made_by(writer)) { return :leftover }
+  if covers(build.plan.steps[reader].inputs, resource.name) { none } else { :undeclared }
+}
+
+// A file that an unordered step makes counts as built, since that's reported as a race. If an
+// earlier step read the machine's copy and then changed it, it's reported as that step's input.
+fn is_built_for(file: Resource, order: Order, reader: StepId) -> Bool {
+  file.writers.any((writer, _) => {
+    order.is_before(writer, reader)
+      or (file.is_made_by(writer) and not order.is_before(reader, writer))
+  })
+}
