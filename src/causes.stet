@@ -1,9 +1,11 @@
 // Gathers everything that could make two builds differ.
 import ./builds { Build }
+import ./flow { Origin }
 import ./inputs { Input }
+import ./ordering { Order }
 import ./plans { StepId }
 import ./races { Race }
-import ./traces { ResourceId }
+import ./traces { Resource, ResourceId }
 
 pub type Cause = race(ResourceId, Race) | clock(StepId) | input(ResourceId, Input)
 
@@ -19,4 +21,30 @@ pub fn find(build: Build) -> List<Cause> {
   }
 
   causes
+}
+
+pub fn Cause.origin(self, build: Build) -> Origin {
+  match self {
+    :clock(step) => Origin { steps: [step] }
+    :input(id, input) => {
+      // The machine's own copy may be what's shipped, unless a step replaces it.
+      is_replaced = build.trace.resources[id].is_made()
+      Origin { steps: input.readers, file: if is_replaced { none } else { id } }
+    }
+    :race(id, race) => {
+      resource = build.trace.resources[id]
+      racing = Set.of(race.readers)
+      steps = resource.readers.keys().filter(reader => {
+        racing.has(reader) or sees_racing_writes(race, build.order, reader)
+      })
+
+      Origin { steps, file: if race.writers.is_empty() { none } else { id } }
+    }
+  }
+}
+
+// Even a step that waits for two racing writers gets whichever of them wrote last.
+fn sees_racing_writes(race: Race, order: Order, reader: StepId) -> Bool {
+  seen = race.writers.filter(writer => flow.can_see(order, reader, writer))
+  seen.any(a => seen.any(b => order.are_unordered(a, b)))
 }

@@ -30,7 +30,7 @@ fn source_of(build: Build, resource: Resource, reader: StepId) -> Source? {
   if covers(build.plan.pinned, resource.name) { return none }
   if is_built_for(resource, build.order, reader) { return none }
   if is_outside_root(resource.name) { return :host_file }
-  if resource.writers.any((writer, _) => resource.is_made_by(writer)) { return :leftover }
+  if resource.is_made() { return :leftover }
   if covers(build.plan.steps[reader].inputs, resource.name) { none } else { :undeclared }
 }
 

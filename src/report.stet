@@ -1,8 +1,10 @@
 // Puts the findings into words.
 import ./builds { Build }
 import ./causes { Cause }
+import ./flow { Flow }
 import ./plans { StepId }
 import ./races { Race }
+import ./ranking { Finding }
 import ./syntax { quote }
 import ./traces { Resource, ResourceId }
 
@@ -13,15 +15,29 @@ pub data Report { build: Build, shows_all: Bool }
 
 // Returns whether the build passes the check.
 pub fn Report.write(self, print: fn(Str)) -> Bool {
-  found = causes.find(@build)
-  print("Found {found.size.with_noun("possible cause")} of variation.")
-  for index, cause in found {
+  variation = Flow.of(@build)
+  findings = ranking.rank(@build, variation, causes.find(@build))
+  print(summary(findings))
+  for index, finding in findings {
     print("")
-    print("{index + 1}. {@title(cause)}")
-    for line in @details(cause) { print("   {line}") }
+    print(
+      "{index + 1}. {@title(finding.cause)}: {reach_text(finding.reach, variation.shipped.size)}"
+    )
+    for line in @details(finding.cause) { print("   {line}") }
   }
 
-  found.is_empty()
+  not findings.any(finding => finding.fails_check())
+}
+
+fn summary(findings: [Finding]) -> Text {
+  found = "Found {findings.size.with_noun("possible cause")} of variation."
+  if findings.is_empty() { return found }
+  "{found} {findings.count(finding => finding.reach > 0).with_commas()} can reach a shipped file."
+}
+
+fn reach_text(reach: Size, shipped: Size) -> Text {
+  if reach == 0 { return "reaches no shipped file" }
+  "reaches {reach.with_commas()} of {shipped.with_noun("shipped file")}"
 }
 
 fn Report.title(self, cause: Cause) -> Text {

@@ -22,6 +22,8 @@ pub fn Resource.is_made_by(self, step: StepId) -> Bool {
   written_at < read_at
 }
 
+pub fn Resource.is_made(self) -> Bool { @writers.any((writer, _) => @is_made_by(writer)) }
+
 // A position in `Trace.resources`.
 pub type ResourceId = Size
 

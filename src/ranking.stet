@@ -1,0 +1,54 @@
+// Ranks causes by how many shipped files they can reach.
+import ./builds { Build }
+import ./causes { Cause }
+import ./flow { Flow, Origin }
+
+pub data Finding { cause: Cause, origin: Origin, reach: Size }
+
+// A race can break a build even where it can't change what's shipped.
+pub fn Finding.fails_check(self) -> Bool { @reach > 0 or @cause is :race(_, _) }
+
+pub spec fn can_ship(build: Build, variation: Flow, origin: Origin) -> Bool {
+  any id in variation.shipped { variation.can_vary(build, origin, id) }
+}
+
+// Causes that reach equally many stay in the order that they're given in.
+pub fn rank(build: Build, variation: Flow, found: [Cause]) -> List<Finding> {
+  // No cause is dropped, and those that reach more come first.
+  claim result.size == found.size
+  claim every cause in found {
+    any finding in result { finding.cause == cause }
+  }
+
+  claim every above in 0..result.size, below in above..result.size {
+    result[above].reach >= result[below].reach
+  }
+
+  // What can't reach a shipped file is never ranked above what can.
+  claim every above in 0..result.size, below in above..result.size {
+    if can_ship(build, variation, result[below].origin) {
+      can_ship(build, variation, result[above].origin)
+    }
+  }
+
+  var findings = List<Finding>()
+  for at, cause in found {
+    invariant findings.size == at and every done in 0..at { findings[done].cause == found[done] }
+    invariant every finding in findings {
+      (finding.reach > 0) == can_ship(build, variation, finding.origin)
+    }
+
+    findings.push(measure(build, variation, cause))
+  }
+
+  findings.sort_by(finding => -finding.reach)
+  findings
+}
+
+fn measure(build: Build, variation: Flow, cause: Cause) -> Finding {
+  claim result.cause == cause
+  claim (result.reach > 0) == can_ship(build, variation, result.origin)
+
+  origin = cause.origin(build)
+  Finding { cause, reach: variation.reached_from(build, origin).size, origin }
+}

@@ -1,0 +1,52 @@
+import ./helpers { checked }
+
+fn headings(declarations: Str, events: Str) -> List<Text> {
+  text = checked(declarations, events).text
+  text.lines().filter(line => line.contains(": reaches ")).map(line => copy line)
+}
+
+test "causes are ranked by the shipped files that they reach" {
+  events =
+    "clock a; write a log; clock b; write b out/1; read c /etc/x; write c out/2; write c out/3"
+  expect headings("ship out; step a; step b; step c", events) == [
+    "1. host file /etc/x: reaches 2 of 3 shipped files",
+    "2. clock request in [b]: reaches 1 of 3 shipped files",
+    "3. clock request in [a]: reaches no shipped file",
+  ]
+}
+
+test "in a tie, races come first, then clock requests, and then inputs by name" {
+  events = "read a z; list a y; clock a; read a zz; write b zz; write a app"
+  expect headings("ship app; step a; step b", events).map(line => copy line.cut(':').0)
+    == ["1. race on zz", "2. clock request in [a]", "3. listing of y/", "4. undeclared input z"]
+}
+
+test "racing writes vary the file, but a racing read only varies the reader" {
+  steps = "ship app; step a; step b"
+  expect headings(steps, "write a app; write b app")
+    == ["1. race on app: reaches 1 of 1 shipped file"]
+  expect headings(steps, "write a app; read b app") == ["1. race on app: reaches no shipped file"]
+}
+
+test "racing writes reach a step that waits for both, but not one that both wait for" {
+  events = "write a x; write b x; read c x; write c app"
+  expect headings("ship app; pin x; step a; step b; step c; needs a b", events)
+    == ["1. race on x: reaches 1 of 1 shipped file"]
+  expect headings("ship app; pin x; step a; needs c; step b; needs c; step c", events)
+    == ["1. race on x: reaches no shipped file"]
+}
+
+test "an input that's shipped as it is reaches itself" {
+  steps = "ship out; step a; step b; needs a"
+  expect headings(steps, "read a out/x")
+    == ["1. undeclared input out/x: reaches 1 of 1 shipped file"]
+  expect headings(steps, "read a out/x; write b out/x")
+    == ["1. leftover file out/x: reaches no shipped file"]
+}
+
+test "only a race, or an input that reaches a shipped file, fails the check" {
+  steps = "ship app; step a; step b"
+  expect checked(steps, "write a app; clock b").passes
+  expect not checked(steps, "write a app; clock a").passes
+  expect not checked(steps, "write a app; write a log; write b log").passes
+}
