@@ -1,6 +1,7 @@
 // Puts the findings into words.
 import ./builds { Build }
 import ./causes { Cause }
+import ./chains { Chain }
 import ./flow { Flow }
 import ./plans { StepId }
 import ./races { Race }
@@ -17,13 +18,14 @@ pub data Report { build: Build, shows_all: Bool }
 pub fn Report.write(self, print: fn(Str)) -> Bool {
   variation = Flow.of(@build)
   findings = ranking.rank(@build, variation, causes.find(@build))
+  finder = chains.Finder.new(@build, variation)
   print(summary(findings))
   for index, finding in findings {
     print("")
     print(
       "{index + 1}. {@title(finding.cause)}: {reach_text(finding.reach, variation.shipped.size)}"
     )
-    for line in @details(finding.cause) { print("   {line}") }
+    for line in @details(finding.cause) + @chain_lines(finder, finding) { print("   {line}") }
   }
 
   not findings.any(finding => finding.fails_check())
@@ -82,6 +84,31 @@ fn Report.race_details(self, resource: Resource, race: Race) -> List<Text> {
   }
 
   lines
+}
+
+fn Report.chain_lines(self, finder: chains.Finder, finding: Finding) -> List<Text> {
+  found = finder.chains_from(finding.origin, wanted: @shown_of(finding.reach))
+  var lines = found.map(chain => "chain: {@chain_text(finding.cause, chain)}")
+  hidden = finding.reach - found.size
+  if hidden > 0 {
+    lines.push("and {hidden.with_noun("more chain")}, which --all shows")
+  }
+
+  lines
+}
+
+fn Report.chain_text(self, cause: Cause, chain: Chain) -> Text {
+  var text: Text = match cause {
+    :clock(_) => "clock"
+    :race(id, _) | :input(id, _) => @resource_name(id)
+  }
+
+  if chain.is_empty() { return "{text} is itself shipped" }
+  for link in chain {
+    text.add(" -> {@step_name(link.step)} -> {@resource_name(link.written)}")
+  }
+
+  text
 }
 
 fn Report.resource_name(self, id: ResourceId) -> Text {

@@ -1,0 +1,38 @@
+import ./helpers { checked }
+
+fn chains_in(declarations: Str, events: Str, shows_all: Bool = false) -> List<Text> {
+  text = checked(declarations, events, shows_all).text
+  text.lines().filter_map(line => line.strip_prefix("   chain: ")).map(chain => copy chain)
+}
+
+test "each shipped file gets its shortest chain, nearest first" {
+  steps = "ship out; step a; step b; needs a; step c; needs b"
+  events = "clock a; write a x; write a z; read b x; write b y; read c y; read c z; write c out/1; write a out/2"
+  expect chains_in(steps, events) == ["clock -> [a] -> out/2", "clock -> [a] -> z -> [c] -> out/1"]
+}
+
+test "a chain takes no short cut against the declared order" {
+  steps = "ship app; pin x; step a; step b; needs a; step c; needs b; step late; needs c"
+  events =
+    "read a /h; read late /h; write late x; write a y; read b y; write b x; read c x; write c app"
+  expect chains_in(steps, events) == ["/h -> [a] -> y -> [b] -> x -> [c] -> app"]
+}
+
+test "a chain may start at a listing, and pass through one" {
+  events = "list a src; write a obj/a.o; list b obj; write b app"
+  expect chains_in("ship app; step a; step b; needs a", events)
+    == ["obj/ -> [b] -> app", "src/ -> [a] -> obj/ -> [b] -> app"]
+}
+
+test "a race on a shipped file needs no steps to reach it" {
+  expect chains_in("ship app; step a; step b", "write a app; write b app")
+    == ["app is itself shipped"]
+}
+
+test "five chains are shown, unless all are asked for" {
+  var events = "clock a"
+  for n in 0..7 { events.add("; write a out/{n}") }
+  expect chains_in("ship out; step a", events).size == 5
+  expect checked("ship out; step a", events).text.contains("and 2 more chains")
+  expect chains_in("ship out; step a", events, shows_all: true).size == 7
+}
