@@ -3,6 +3,7 @@ import ./builds { Build }
 import ./causes { Cause }
 import ./chains { Chain }
 import ./flow { Flow }
+import ./mismatches { Mismatch }
 import ./plans { StepId }
 import ./races { Race }
 import ./ranking { Finding }
@@ -18,17 +19,28 @@ pub data Report { build: Build, shows_all: Bool }
 pub fn Report.write(self, print: fn(Str)) -> Bool {
   variation = Flow.of(@build)
   findings = ranking.rank(@build, variation, causes.find(@build))
-  finder = chains.Finder.new(@build, variation)
+  mismatched = mismatches.find(@build)
+  has_gaps = mismatched.any(mismatch => mismatch.is_gap(@build.plan))
+
   print(summary(findings))
-  for index, finding in findings {
-    print("")
-    print(
-      "{index + 1}. {@title(finding.cause)}: {reach_text(finding.reach, variation.shipped.size)}"
-    )
-    for line in @details(finding.cause) + @chain_lines(finder, finding) { print("   {line}") }
+  if has_gaps {
+    print("The trace doesn't cover all that's declared, so causes may be missing.")
   }
 
-  not findings.any(finding => finding.fails_check())
+  @write_findings(variation, findings, print)
+  if not mismatched.is_empty() { print("\nThe declarations and the trace disagree:") }
+  for mismatch in mismatched { print("- {@mismatch_text(mismatch)}") }
+
+  not has_gaps and not findings.any(finding => finding.fails_check())
+}
+
+fn Report.write_findings(self, variation: Flow, findings: [Finding], print: fn(Str)) {
+  finder = chains.Finder.new(@build, variation)
+  for index, finding in findings {
+    reach = reach_text(finding.reach, variation.shipped.size)
+    print("\n{index + 1}. {@title(finding.cause)}: {reach}")
+    for line in @details(finding.cause) + @chain_lines(finder, finding) { print("   {line}") }
+  }
 }
 
 fn summary(findings: [Finding]) -> Text {
@@ -109,6 +121,18 @@ fn Report.chain_text(self, cause: Cause, chain: Chain) -> Text {
   }
 
   text
+}
+
+fn Report.mismatch_text(self, mismatch: Mismatch) -> Text {
+  match mismatch {
+    :unwritten_shipment(name) =>
+      "{quote(name)} is shipped, but no step wrote it and it isn't pinned"
+    :silent_step(step) => "{@step_name(step)} has no events in the trace"
+    :unwritten_outputs(step, names) =>
+      "{@step_name(step)} never wrote its declared outputs: {@listed(names, name => quote(name))}"
+    :undeclared_outputs(step, names) =>
+      "{@step_name(step)} wrote undeclared outputs: {@listed(names, name => quote(name))}"
+  }
 }
 
 fn Report.resource_name(self, id: ResourceId) -> Text {

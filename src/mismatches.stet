@@ -1,0 +1,73 @@
+// Finds where the declarations and the trace disagree. These don't make builds differ, but a trace
+// that's cut short or a misspelled `ship` line would otherwise look like a clean build.
+import ./builds { Build }
+import ./file_names { covers, folders_above }
+import ./plans { Plan, StepId }
+import ./traces { Resource }
+
+pub type Mismatch =
+  | unwritten_shipment(Text)
+  | silent_step(StepId)
+  | unwritten_outputs(StepId, List<Text>)
+  | undeclared_outputs(StepId, List<Text>)
+
+// Whether the trace lacks part of the build, so that causes may have been missed.
+pub fn Mismatch.is_gap(self, plan: Plan) -> Bool {
+  match self {
+    :unwritten_shipment(_) | :unwritten_outputs(_, _) => true
+    // A step that declares no files may only be there to group others, as `all` does in a Makefile.
+    :silent_step(id) => not (plan.steps[id].inputs.is_empty() and plan.steps[id].outputs.is_empty())
+    :undeclared_outputs(_, _) => false
+  }
+}
+
+pub fn find(build: Build) -> List<Mismatch> {
+  var written = List<read Resource>()
+  var written_by = List.filled(build.plan.steps.size, List<read Resource>())
+  for resource in build.trace.resources {
+    if resource.kind is :folder or resource.writers.is_empty() { continue }
+    written.push(resource)
+    for writer, _ in resource.writers { written_by[writer].push(resource) }
+  }
+
+  var found = List<Mismatch>()
+  for name in unwritten(build.plan.shipped, written) {
+    if not covers(build.plan.pinned, name) { found.push(:unwritten_shipment(name)) }
+  }
+
+  for id, files in written_by { found.append(of_step(build, id, files)) }
+  found
+}
+
+fn of_step(build: Build, id: StepId, written: [read Resource]) -> List<Mismatch> {
+  if not build.trace.active_steps.has(id) { return [:silent_step(id)] }
+
+  outputs = build.plan.steps[id].outputs
+  missing = unwritten(outputs, written)
+  extra =
+    written.filter(file => not covers(outputs, file.name) and not is_scratch(build.plan, file, id))
+
+  var found = List<Mismatch>()
+  if not missing.is_empty() { found.push(:unwritten_outputs(id, missing)) }
+  if not extra.is_empty() {
+    found.push(:undeclared_outputs(id, extra.map(file => copy file.name)))
+  }
+
+  found
+}
+
+// Returns the declared names that cover none of the written files.
+fn unwritten(declared: Set<Text>, written: [read Resource]) -> List<Text> {
+  var covering = Set<Text>()
+  for file in written {
+    covering.add(file.name)
+    for folder in folders_above(file.name) { covering.add(folder) }
+  }
+
+  declared.keys().filter(name => not covering.has(name))
+}
+
+// A compiler's temporary files, for example, concern nobody else and needn't be declared.
+fn is_scratch(plan: Plan, file: Resource, writer: StepId) -> Bool {
+  not covers(plan.shipped, file.name) and file.readers.all((reader, _) => reader == writer)
+}
