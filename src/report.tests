@@ -1,0 +1,237 @@
+// Compares the printed report with a slow model, on small generated builds. The model works on the
+// generated values, and shares no code with the checker.
+import ./helpers { checked }
+
+table Job | label: Str {
+  a       | "[a]"
+  b       | "[b]"
+  c       | "[c]"
+  d       | "[d]"
+  e       | "[e]"
+}
+
+table Place | path: Str    | spelling: Str {
+  source    | "src/x"      | "/b/src/x"
+  object    | "obj/x"      | "./obj//x"
+  nested    | "obj/lib/y"  | "obj/lib/y"
+  log       | "log"        | "../b/log"
+  app       | "out/app"    | "out/app"
+  manual    | "out/manual" | "src/../out/manual"
+  host      | "/etc/x"     | "../etc/x"
+  tool      | "/usr/cc"    | "/usr/cc"
+  objects   | "obj/"       | "obj"
+}
+
+// `place` is read, or else written. The folder is only ever listed, and none is the clock.
+data Event { job: Job, place: Place?, is_read: Bool }
+
+data World { dependencies: List<(Job, Job)>, events: [Event; 16] }
+
+fn World.needs(self, later: Job, earlier: Job) -> Bool {
+  Int(earlier) < Int(later)
+    and (@dependencies.has((later, earlier)) or @dependencies.has((earlier, later)))
+}
+
+fn World.report(self) -> Text {
+  var declarations = "ship out; pin /usr"
+  for job in reverse Job.all {
+    declarations.add("; step {job.name}")
+    if job is :a | :b { declarations.add("; inputs src") }
+    for other in Job.all {
+      if @needs(job, other) { declarations.add("; needs {other.name}") }
+    }
+  }
+
+  events = @events.map(event => match event.place {
+    none => "clock {event.job.name}"
+    some(:objects) => "list {event.job.name} obj"
+    some(place) =>
+      "{if event.is_read { "read" } else { "write" }} {event.job.name} {place.spelling}"
+  })
+
+  checked(declarations, events.join("\n"), shows_all: true).text
+}
+
+fn World.waits_for(self, later: Job, earlier: Job) -> Bool {
+  Job.all.any(job => @needs(later, job) and (job == earlier or @waits_for(job, earlier)))
+}
+
+fn World.are_apart(self, a: Job, b: Job) -> Bool {
+  a != b and not @waits_for(a, b) and not @waits_for(b, a)
+}
+
+fn World.reads(self, job: Job, place: Place) -> Bool {
+  @events.any(
+    event => event.job == job and event.place == place and (event.is_read or place is :objects)
+  )
+}
+
+fn World.writes(self, job: Job, place: Place) -> Bool {
+  if place is :objects { return @writes(job, :object) or @writes(job, :nested) }
+  @events.has(Event { job, place, is_read: false })
+}
+
+fn World.makes(self, job: Job, place: Place) -> Bool {
+  @events.first_where(event => event.job == job and event.place == place)?.is_read == false
+}
+
+// Spreads variation from some steps for as many rounds as there are steps.
+fn World.shipped_from(self, take jobs: List<Job>, itself: Place?) -> Set<Text> {
+  for _ in Job.all {
+    jobs = Job.all.filter(job => jobs.has(job) or jobs.any(from => @hands_over(from, job)))
+  }
+
+  shipped = [Place.app, Place.manual].filter(
+    place => itself == place or jobs.any(job => @writes(job, place))
+  )
+  Set.of(shipped.map(place => copy place.path))
+}
+
+fn World.hands_over(self, from: Job, to: Job) -> Bool {
+  not @waits_for(from, to) and Place.all.any(place => @writes(from, place) and @reads(to, place))
+}
+
+// Returns each cause's title, with the shipped files that it reaches.
+fn World.expected_causes(self) -> Map<Text, Set<Text>> {
+  var expected = Map<Text, Set<Text>>()
+  for event in @events.filter(event => event.place is none) {
+    expected["clock request in {event.job.label}"] = @shipped_from([event.job], none)
+  }
+
+  for place in Place.all {
+    if not @race_lines(place).is_empty() { expected["race on {place.path}"] = @race_reach(place) }
+
+    readers = Job.all.filter(job => @reads(job, place))
+    itself: Place? = if Job.all.any(job => @makes(job, place)) { none } else { place }
+    for title in readers.filter_map(job => @input_title(job, place)) {
+      jobs = readers.filter(job => @input_title(job, place) == title)
+      expected["{title} {place.path}"] = @shipped_from(jobs, itself)
+    }
+  }
+
+  expected
+}
+
+fn World.input_title(self, job: Job, place: Place) -> Text? {
+  if place is :objects { return "listing of" }
+  if place is :tool { return none }
+  if Job.all.any(other => @writes(other, place) and @waits_for(job, other)) { return none }
+
+  makers = Job.all.filter(other => @makes(other, place))
+  if not makers.all(maker => @waits_for(maker, job)) { return none }
+  if place is :host { return "host file" }
+  if not makers.is_empty() { return "leftover file" }
+  if place is :source and job is :a | :b { none } else { "undeclared input" }
+}
+
+fn World.race_reach(self, place: Place) -> Set<Text> {
+  var jobs = List<Job>(), itself: Place? = none
+  readers = Job.all.filter(job => @reads(job, place))
+  writers = Job.all.filter(job => @writes(job, place))
+  for a in writers {
+    jobs += readers.filter(job => @are_apart(a, job))
+    for b in writers.filter(b => @are_apart(a, b) and place != :objects) {
+      itself = place
+      jobs += readers.filter(job => not @waits_for(a, job) and not @waits_for(b, job))
+    }
+  }
+
+  @shipped_from(jobs, itself)
+}
+
+// Returns a line such as "[a] reads [b]" for each step and each writer that it races with.
+fn World.race_lines(self, place: Place) -> Set<Text> {
+  var lines = Set<Text>()
+  for job in Job.all {
+    for rival in Job.all.filter(rival => @writes(rival, place) and @are_apart(job, rival)) {
+      verb = if place is :objects { "lists" } else { "reads" }
+      if @reads(job, place) { lines.add("{job.label} {verb} {rival.label}") }
+      if @writes(job, place) and place != :objects { lines.add("{job.label} writes {rival.label}") }
+    }
+  }
+
+  lines
+}
+
+// One cause, as it's read back from the report.
+data Entry { title: Text, lines: List<Text> }
+
+fn entries_of(text: Str) -> List<Entry> {
+  text.split_text("\n\n").filter_map(block => {
+    (heading, some(_)) = block.cut_text(": reaches ") else return none
+    Entry { title: try heading.cut(' ').1, lines: block.lines()[1..].map(line => copy line.trim()) }
+  })
+}
+
+fn Entry.chains(self) -> List<List<Text>> {
+  @lines.filter_map(line => {
+    chain = try line.strip_prefix("chain: ")
+    chain.trim_suffix(" is itself shipped").split_text(" -> ").map(item => copy item)
+  })
+}
+
+fn Entry.shipped(self) -> Set<Text> { Set.of(@chains().map(chain => copy chain[chain.size - 1])) }
+
+test "the report has the model's causes, ranked by the shipped files that they reach" (
+  world: World,
+) {
+  entries = entries_of(world.report())
+  expected = world.expected_causes()
+  expect entries.size == expected.size
+  expect Map.of(entries, entry => (entry.title, entry.shipped())) == expected
+  expect entries.map(entry => -expected[entry.title].size).is_sorted()
+}
+
+test "the report names exactly the pairs of steps that race" (world: World) {
+  entries = entries_of(world.report())
+  for place in Place.all {
+    var named = Set<Text>()
+    for entry in entries.filter(entry => entry.title == "race on {place.path}") {
+      for line in entry.lines {
+        (action, some(rivals)) = line.cut_text(" it, unordered with ") else continue
+        named.extend(
+          Job.all.filter(job => rivals.contains(job.label)).map(job => "{action} {job.label}")
+        )
+      }
+    }
+
+    expect named == world.race_lines(place)
+  }
+}
+
+fn job_named(label: Str) -> Job {
+  Job.all.first_where(job => job.label == label) else panic("no such step")
+}
+
+fn place_named(path: Str) -> Place {
+  Place.all.first_where(place => place.path == path) else panic("no such file")
+}
+
+test "every link of a chain is in the trace, and none runs against the declared order" (
+  world: World,
+) {
+  for entry in entries_of(world.report()) {
+    for chain in entry.chains() {
+      expect entry.title.ends_with(if chain[0] == "clock" { chain[1] } else { chain[0] })
+      for at in 1..chain.size by 2 {
+        job = job_named(chain[at])
+        expect chain[at - 1] == "clock" or world.reads(job, place_named(chain[at - 1]))
+        expect world.writes(job, place_named(chain[at + 1]))
+        expect at == 1 or not world.waits_for(job_named(chain[at - 2]), job)
+      }
+    }
+  }
+}
+
+test "the order of the steps in a trace changes only what's called lucky" (
+  world: World,
+  turns: [u8; 5],
+) {
+  var reordered = copy world
+  reordered.events.sort_by(event => turns[Int(event.job)])
+  expect without_luck(reordered.report()) == without_luck(world.report())
+}
+
+fn without_luck(text: Str) -> Text {
+  text.lines().filter(line => not line.contains("lucky order")).join("\n")
+}
