@@ -2,10 +2,9 @@
 import ./builds { Build }
 import ./flow { Origin }
 import ./inputs { Input }
-import ./ordering { Order }
 import ./plans { StepId }
 import ./races { Race }
-import ./traces { Resource, ResourceId }
+import ./traces { ResourceId }
 
 pub type Cause = race(ResourceId, Race) | clock(StepId) | input(ResourceId, Input)
 
@@ -35,16 +34,11 @@ pub fn Cause.origin(self, build: Build) -> Origin {
       resource = build.trace.resources[id]
       racing = Set.of(race.readers)
       steps = resource.readers.keys().filter(reader => {
-        racing.has(reader) or sees_racing_writes(race, build.order, reader)
+        // Even a step that waits for two racing writers gets whichever of them wrote last.
+        racing.has(reader) or race.writers.any(writer => flow.can_see(build.order, reader, writer))
       })
 
       Origin { steps, file: if race.writers.is_empty() { none } else { id } }
     }
   }
-}
-
-// Even a step that waits for two racing writers gets whichever of them wrote last.
-fn sees_racing_writes(race: Race, order: Order, reader: StepId) -> Bool {
-  seen = race.writers.filter(writer => flow.can_see(order, reader, writer))
-  seen.any(a => seen.any(b => order.are_unordered(a, b)))
 }
