@@ -16,6 +16,7 @@ pub type Finder {
   variation: read Flow,
   written_by: List<List<ResourceId>>,
   shipped: BitSet,
+  contributors: BitSet,
 }
 
 pub fn Finder.new(build: Build, variation: Flow) -> Finder {
@@ -24,7 +25,13 @@ pub fn Finder.new(build: Build, variation: Flow) -> Finder {
     for writer, _ in resource.writers { written_by[writer].push(id) }
   }
 
-  Finder { build, variation, written_by, shipped: BitSet.of(variation.shipped) }
+  Finder {
+    build,
+    variation,
+    written_by,
+    shipped: BitSet.of(variation.shipped),
+    contributors: variation.contributors(build),
+  }
 }
 
 // Returns a chain to each of the nearest shipped files, for up to `wanted` of them.
@@ -34,6 +41,7 @@ pub fn Finder.chains_from(self, origin: Origin, wanted: Size) -> List<Chain> {
   if origin.file is some(id) and @shipped.has(id) { chains[id] = [] }
 
   var search = Search { unvisited: @variation.affected_by(origin.steps) }
+  search.unvisited.retain_all(@contributors)
   for step in origin.steps { search.visit(step) }
   while search.queue.pop_front() is some(step) {
     for written in @written_by[step] {

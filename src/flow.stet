@@ -130,3 +130,14 @@ pub fn Flow.reached_from(self, build: Build, origin: Origin) -> List<ResourceId>
     origin.file == id or build.trace.resources[id].writers.any((writer, _) => affected.has(writer))
   })
 }
+
+// Returns the steps that can affect a shipped file.
+pub fn Flow.contributors(self, build: Build) -> BitSet {
+  writers = BitSet.of(@shipped.flat_map(id => build.trace.resources[id].writers.keys()))
+  var steps = BitSet.new()
+  for step, affected in @downstream {
+    if affected.has_any(writers) { steps.add(step) }
+  }
+
+  steps
+}

@@ -60,7 +60,7 @@ fn search(edges: [BitSet], rows: [BitSet], start: Size) -> BitSet {
       if reached.has(from) and not pending.has(from) { is_expanded(edges, from, reached) }
     }
 
-    successors = edges[node].list()
+    successors = finished_first(edges[node], start)
     for at, next in successors {
       invariant reached.has(start) and reached.has(node) and is_sound(edges, start, reached)
       invariant every open in pending { reached.has(open) }
@@ -85,4 +85,13 @@ fn search(edges: [BitSet], rows: [BitSet], start: Size) -> BitSet {
 
   proof finished_search(edges, start, reached)
   reached
+}
+
+// A finished row often holds the other successors, which then needn't be searched. Otherwise, steps
+// that all share one cache file would take cubic time.
+fn finished_first(nodes: BitSet, start: Size) -> List<Size> {
+  claim every node: Size { result.has(node) == nodes.has(node) }
+
+  listed = nodes.list()
+  listed.filter(node => node > start) + listed.filter(node => node <= start)
 }

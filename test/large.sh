@@ -1,0 +1,44 @@
+#!/bin/sh
+# Checks two large builds, in shapes that are slow for a careless search.
+set -eu
+
+# Each of $1 compilers asks for the time and reads 20 headers, and with $2 set, also updates a shared
+# cache. One link feeds as many tests, and an install that ships 1,000 files.
+generate() {
+  awk -v count="$1" -v cache="$2" 'BEGIN {
+    print "root /b\nship out\npin /usr\nstep install\nneeds link\noutputs out" > "build"
+    print "step link\noutputs app" > "build"
+    for (i = 0; i < count; i++) print "needs cc" i > "build"
+    for (i = 0; i < count; i++) {
+      print "step cc" i "\noutputs obj\nstep test" i "\nneeds link" > "build"
+      print "clock cc" i > "trace"
+      for (h = 0; h < 20; h++) print "read cc" i " /usr/include/" (i + h) % 3000 > "trace"
+      if (cache != "") print "read cc" i " " cache "\nwrite cc" i " " cache > "trace"
+      print "write cc" i " obj/" i "\nread link obj/" i > "trace"
+      print "read test" i " app\nwrite test" i " log/" i > "trace"
+    }
+    print "write link app\nread install app" > "trace"
+    for (i = 0; i < 1000; i++) print "write install out/" i > "trace"
+  }'
+}
+
+check() {
+  code=0
+  timeout 60 "$PROGRAM" build trace > report || code=$?
+  [ "$code" = 1 ] || { echo "expected exit code 1, but got $code"; exit 1; }
+}
+
+expect_lines() {
+  found=$(grep -cF -- "$2" report || true)
+  [ "$found" = "$1" ] || { echo "expected $1 lines with '$2', but got $found"; exit 1; }
+}
+
+generate 20000 ""
+check
+expect_lines 20000 'reaches 1,000 of 1,000 shipped files'
+expect_lines 1 'chain: clock -> [cc19999] -> obj/19999 -> [link] -> app -> [install] -> out/0'
+
+generate 5000 /home/me/cache
+check
+expect_lines 5002 'reaches 1,000 of 1,000 shipped files'
+expect_lines 5000 'writes it, unordered with'
