@@ -125,6 +125,8 @@ pub fn Flow.reached_from(self, build: Build, origin: Origin) -> List<ResourceId>
     if @can_vary(build, origin, id) { result.has(id) }
   }
 
+  claim result.size == @shipped.count(id => @can_vary(build, origin, id))
+
   affected = @affected_by(origin.steps)
   @shipped.filter(id => {
     origin.file == id or build.trace.resources[id].writers.any((writer, _) => affected.has(writer))

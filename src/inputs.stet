@@ -26,6 +26,13 @@ pub fn find(build: Build, resource: Resource) -> List<Input> {
 
 // Returns how what a step read depends on the machine, or none if it doesn't.
 fn source_of(build: Build, resource: Resource, reader: StepId) -> Source? {
+  // No step's declaration can excuse a listing, or a file that only the machine could have
+  // supplied.
+  claim if resource.kind is :folder { result is not none }
+  claim if resource.writers.is_empty() and resource.name.starts_with("/") {
+    result is not none or covers(build.plan.pinned, resource.name)
+  }
+
   if resource.kind is :folder { return :listing }
   if covers(build.plan.pinned, resource.name) { return none }
   if is_built_for(resource, build.order, reader) { return none }

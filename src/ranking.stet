@@ -12,6 +12,10 @@ pub spec fn can_ship(build: Build, variation: Flow, origin: Origin) -> Bool {
   any id in variation.shipped { variation.can_vary(build, origin, id) }
 }
 
+pub spec fn reach_of(build: Build, variation: Flow, origin: Origin) -> Int {
+  variation.shipped.count(id => variation.can_vary(build, origin, id))
+}
+
 // Causes that reach equally many stay in the order that they're given in.
 pub fn rank(build: Build, variation: Flow, found: [Cause]) -> List<Finding> {
   // No cause is dropped, and those that reach more come first.
@@ -20,6 +24,7 @@ pub fn rank(build: Build, variation: Flow, found: [Cause]) -> List<Finding> {
     any finding in result { finding.cause == cause }
   }
 
+  claim every finding in result { finding.reach == reach_of(build, variation, finding.origin) }
   claim every above in 0..result.size, below in above..result.size {
     result[above].reach >= result[below].reach
   }
@@ -38,6 +43,10 @@ pub fn rank(build: Build, variation: Flow, found: [Cause]) -> List<Finding> {
       (finding.reach > 0) == can_ship(build, variation, finding.origin)
     }
 
+    invariant every finding in findings {
+      finding.reach == reach_of(build, variation, finding.origin)
+    }
+
     findings.push(measure(build, variation, cause))
   }
 
@@ -47,6 +56,7 @@ pub fn rank(build: Build, variation: Flow, found: [Cause]) -> List<Finding> {
 
 fn measure(build: Build, variation: Flow, cause: Cause) -> Finding {
   claim result.cause == cause
+  claim result.reach == reach_of(build, variation, result.origin)
   claim (result.reach > 0) == can_ship(build, variation, result.origin)
 
   origin = cause.origin(build)
