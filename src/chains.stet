@@ -25,6 +25,9 @@ pub fn Finder.new(build: Build, variation: Flow) -> Finder {
     for writer, _ in resource.writers { written_by[writer].push(id) }
   }
 
+  // A file says more than the name of its folder does, so chains try files first.
+  for edit ids in written_by { ids.sort_by(id => build.trace.resources[id].kind is :folder) }
+
   Finder {
     build,
     variation,

@@ -24,6 +24,12 @@ test "a chain may start at a listing, and pass through one" {
     == ["obj/ -> [b] -> app", "src/ -> [a] -> obj/ -> [b] -> app"]
 }
 
+test "a chain goes through a file rather than its folder, if it can" {
+  events = "clock a; write a obj/a.o; list b obj; read b obj/a.o; write b app"
+  expect chains_in("ship app; step a; step b; needs a", events)[0]
+    == "clock -> [a] -> obj/a.o -> [b] -> app"
+}
+
 test "a race on a shipped file needs no steps to reach it" {
   expect chains_in("ship app; step a; step b", "write a app; write b app")
     == ["app is itself shipped"]
