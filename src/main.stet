@@ -55,6 +55,11 @@ fn main() -> u8 {
     }
   }
 
-  passes = Report { build, shows_all: options.all }.write(line => Console.print(line))
+  checked = Report { build, shows_all: options.all }
+  var passes = false
+  io.with_stdout(add => { passes = checked.write(line => add("{line}\n")) }) catch e {
+    return io.report(2, "buildcheck: the report is incomplete: {e}")
+  }
+
   if passes { 0 } else { 1 }
 }

@@ -16,7 +16,7 @@ const short_list = 5
 pub data Report { build: Build, shows_all: Bool }
 
 // Returns whether the build passes the check.
-pub fn Report.write(self, print: fn(Str)) -> Bool {
+pub fn Report.write<E>(self, print: fn(Str) fails E) -> Bool {
   variation = Flow.of(@build)
   findings = ranking.rank(@build, variation, causes.find(@build))
   mismatched = mismatches.find(@build)
@@ -34,7 +34,7 @@ pub fn Report.write(self, print: fn(Str)) -> Bool {
   not has_gaps and not findings.any(finding => finding.fails_check())
 }
 
-fn Report.write_findings(self, variation: Flow, findings: [Finding], print: fn(Str)) {
+fn Report.write_findings<E>(self, variation: Flow, findings: [Finding], print: fn(Str) fails E) {
   finder = chains.Finder.new(@build, variation)
   for index, finding in findings {
     reach = reach_text(finding.reach, variation.shipped.size)

@@ -29,5 +29,10 @@ expect_text out 'race on app'
 expect_exit 2 "$PROGRAM" build missing
 expect_text err 'no such file or folder'
 
+if [ -w /dev/full ]; then
+  expect_exit 2 sh -c '"$PROGRAM" build trace > /dev/full'
+  expect_text err 'the report is incomplete'
+fi
+
 expect_exit 0 "$PROGRAM" --help
 expect_text out usage
