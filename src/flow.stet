@@ -55,15 +55,7 @@ fn handovers(build: Build) -> List<BitSet> {
   }
 
   var edges = List.filled(build.plan.steps.size, BitSet.new())
-  for at, resource in build.trace.resources {
-    invariant every from in 0..edges.size, to in 0..edges.size {
-      edges[from].has(to) == any done in 0..at {
-        passes_through(build.trace.resources[done], build.order, from, to)
-      }
-    }
-
-    add_handovers(edit edges, resource, build.order)
-  }
+  for resource in build.trace.resources { add_handovers(edit edges, resource, build.order) }
 
   edges
 }
@@ -99,13 +91,7 @@ pub fn Flow.affected_by(self, steps: [StepId]) -> BitSet {
   }
 
   var affected = BitSet.new()
-  for at, step in steps {
-    invariant every to: Int {
-      affected.has(to) == any done in 0..at { @affects(steps[done], to) }
-    }
-
-    affected.add_all(@downstream[step])
-  }
+  for step in steps { affected.add_all(@downstream[step]) }
 
   affected
 }

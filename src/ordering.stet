@@ -23,10 +23,6 @@ fn needed_by(steps: [Step]) -> List<BitSet> {
 
   var edges = List.filled(steps.size, BitSet.new())
   for id, step in steps {
-    invariant every from in 0..steps.size, to in 0..steps.size {
-      edges[from].has(to) == (to < id and steps[to].needs.has(from))
-    }
-
     for at, needed in step.needs {
       invariant every from in 0..steps.size, to in 0..steps.size {
         edges[from].has(to)

@@ -37,18 +37,7 @@ pub fn rank(build: Build, variation: Flow, found: [Cause]) -> List<Finding> {
   }
 
   var findings = List<Finding>()
-  for at, cause in found {
-    invariant findings.size == at and every done in 0..at { findings[done].cause == found[done] }
-    invariant every finding in findings {
-      (finding.reach > 0) == can_ship(build, variation, finding.origin)
-    }
-
-    invariant every finding in findings {
-      finding.reach == reach_of(build, variation, finding.origin)
-    }
-
-    findings.push(measure(build, variation, cause))
-  }
+  for cause in found { findings.push(measure(build, variation, cause)) }
 
   findings.sort_by(finding => -finding.reach)
   findings

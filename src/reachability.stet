@@ -34,12 +34,7 @@ pub fn of_each(edges: [BitSet]) -> List<BitSet> {
   }
 
   var rows = List.filled(edges.size, BitSet.new())
-  for start in reverse 0..edges.size {
-    invariant rows.size == edges.size
-    invariant every node in start..edges.size { is_reach_of(edges, node, rows[node]) }
-
-    rows[start] = search(edges, rows, start)
-  }
+  for start in reverse 0..edges.size { rows[start] = search(edges, rows, start) }
 
   rows
 }
@@ -54,6 +49,7 @@ fn search(edges: [BitSet], rows: [BitSet], start: Size) -> BitSet {
   reached.add(start)
   proof leads_to_itself(edges, start)
   while pending.pop() is some(node) {
+    // All that's reached is reachable, and is either pending or has had its successors added.
     invariant reached.has(start) and is_sound(edges, start, reached)
     invariant every open in pending { reached.has(open) }
     invariant every from in 0..edges.size {

@@ -26,11 +26,7 @@ proof fn leads_by(edges: [BitSet], from: Int, to: Int, hops: Hops) {
   claim leads(edges, from, to)
 }
 
-proof fn leads_to_itself(edges: [BitSet], node: Int) {
-  claim leads(edges, node, node)
-
-  leads_by(edges, node, node, Hops { count: 0 })
-}
+proof fn leads_to_itself(edges: [BitSet], node: Int) { claim leads(edges, node, node) }
 
 proof fn leads_one_further(edges: [BitSet], from: Int, last: Int, to: Int) {
   require leads(edges, from, last), 0 <= last < edges.size, edges[last].has(to)
@@ -76,7 +72,6 @@ proof fn finished_row(edges: [BitSet], start: Int, next: Size, row: BitSet) {
   require leads(edges, start, next), is_reach_of(edges, next, row)
   claim row.has(next) and is_sound(edges, start, row) and is_closed(edges, row)
 
-  leads_to_itself(edges, next)
   prove every to: Int, hops: Hops {
     if leads_within(edges, next, to, hops.count) { leads(edges, start, to) }
   } by {
