@@ -14,3 +14,21 @@
 5. An input that can't reach a shipped file is never ranked above one that can.
 6. Every link of a chain is something that the trace shows.
 7. A build file or a trace that can't be understood is refused, and never gets a clean report.
+
+## Other rules
+- "Connect" means a chain of dependencies in one direction. Two steps that only share a dependency are unordered.
+- Paths are compared as text, after resolving `.`, `..` and the root. Links and case aren't resolved, so the tracer has to record real paths.
+- A folder above the root doesn't stand for the files in the root, so `pin /usr` doesn't pin a build in /usr/src.
+- A pin excuses reading a file, but not a race on it or a listing of it.
+- A file that an earlier step wrote needn't be among the reader's `inputs`. One that an unordered step makes is reported as a race, and not also as an input.
+- A write reaches every reader that isn't declared to come before it, even if the file is written again in between, since a write may keep part of a file.
+- Each link of a chain is checked against the declared order by itself. So a chain through two or more races may need an order that no single run has.
+- A write below a folder may change its list of names, so variation also passes to steps that list it.
+- A read is called lucky if the step's first read came after an unordered step's write in the trace, unless the reader had already written the file itself. Nothing else depends on how the steps' events interleave.
+- There's one race for each file or folder, however many steps take part, and one clock request for each step.
+- The shipped files are those under a `ship` path that the trace reads or writes.
+- In a tie, races come first, then clock requests, and then other inputs by name.
+- Each chain has as few steps as possible, and the nearest shipped files come first.
+- The check fails if a declared output or an unpinned `ship` path is never written, or a step that declares files has no events.
+- An undeclared output is noted if it's shipped or another step reads it, but doesn't fail the check.
+- A dependency cycle, an unknown or repeated step, a build that ships nothing and an empty trace are refused.

@@ -23,6 +23,19 @@ test "a race fails the check until the dependency is declared" with scenarios {
   })
 }
 
+const example_build: [u8] = embed "../example/hello.build"
+const example_trace: [u8] = embed "../example/hello.trace"
+const example_report: [u8] = embed "../example/hello.report"
+
+test "the example in the README" with scenarios {
+  with_tool(() => {
+    write_file("build", example_build)
+    write_file("trace", example_trace)
+    expect run_command("build trace")
+      == CommandResult { exit_code: 1, stdout: example_report.utf8_lossy() }
+  })
+}
+
 fn refused(message: Str) -> CommandResult {
   CommandResult { exit_code: 2, stderr: "buildcheck: {message}\n" }
 }
