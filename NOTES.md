@@ -29,6 +29,6 @@
 - The shipped files are those under a `ship` path that the trace reads or writes.
 - In a tie, races come first, then clock requests, and then other inputs by name.
 - Each chain has as few steps as possible, and the nearest shipped files come first.
-- The check fails if a declared output or an unpinned `ship` path is never written, or a step that declares files has no events.
+- The check fails if a declared output or a `ship` path is never written, or a step that declares files has no events. To ship a file that isn't built, pin that very path.
 - An undeclared output is noted if it's shipped or another step reads it, but doesn't fail the check.
 - A dependency cycle, an unknown or repeated step, a build that ships nothing and an empty trace are refused.

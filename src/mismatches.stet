@@ -32,7 +32,8 @@ pub fn find(build: Build) -> List<Mismatch> {
 
   var found = List<Mismatch>()
   for name in unwritten(build.plan.shipped, written) {
-    if not covers(build.plan.pinned, name) { found.push(:unwritten_shipment(name)) }
+    // A pinned folder isn't enough, or `pin .` would hide a misspelling.
+    if not build.plan.pinned.has(name) { found.push(:unwritten_shipment(name)) }
   }
 
   for id, files in written_by { found.append(of_step(build, id, files)) }

@@ -15,8 +15,8 @@ test "a declared folder matches a file below it" {
 }
 
 test "a misspelled shipped file doesn't pass for a clean build" {
-  expect compared("ship ap; step a; outputs app", "clock a; write a app")
-    == Outcome { passes: false, text: "ap is shipped, but no step wrote it and it isn't pinned" }
+  expect compared("ship ap; {each("", "pin .")}; step a; outputs app", "clock a; write a app")
+    == Outcome { passes: false, text: "ap is shipped, but no step wrote it and no pin names it" }
   expect compared("ship LICENSE; pin LICENSE; step a", "clock a")
     == Outcome { passes: true, text: "" }
 }
