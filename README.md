@@ -84,7 +84,7 @@ Once the two inputs have been read, these are proved for any build:
 
 - Two steps are ordered exactly when a chain of declared dependencies leads from one to the other.
 - Unordered steps that touch one file make a race if either writes it, and ordered steps never do.
-- From the steps that see a cause, variation is followed through any number of files, to exactly the shipped files that an affected step writes.
+- From the steps that see a cause, variation is followed through any number of files, to exactly the shipped files that an affected step writes or that the cause itself is in.
 - Ranking drops no cause, and puts those that reach more shipped files first. One that can't reach a shipped file is never above one that can.
 
 The rest is only tested: reading the inputs, matching paths (and so which files count as shipped or pinned), finding the machine-specific inputs, gathering the causes, choosing the steps that see each one, the chains, the disagreements and the printed text. On generated builds, the printed causes, racing pairs, ranks and chains are compared with a slow, independent model. Indexes are checked at run time, and it isn't proved that the program never crashes.
