@@ -1,5 +1,5 @@
 #!/bin/sh
-# Checks two large builds, in shapes that are slow for a careless search.
+# Checks three large builds, in shapes that are slow for a careless search.
 set -eu
 
 # Each of $1 compilers asks for the time and reads 20 headers, and with $2 set, also updates a shared
@@ -42,3 +42,8 @@ generate 5000 /home/me/cache
 check
 expect_lines 5002 'reaches 1,000 of 1,000 shipped files'
 expect_lines 5000 'writes it, unordered with'
+
+generate 20000 /dev/null
+check
+expect_lines 20000 'reaches 1,000 of 1,000 shipped files'
+expect_lines 0 /dev/null
