@@ -3,9 +3,9 @@ import ./plans
 import ./report { Report }
 import ./traces
 
-// The build runs in /b. In both texts, "; " may stand for a line break.
-pub fn build_of(declarations: Str, events: Str) -> Build {
-  plan = plans.parse("root /b\n{declarations}".replace("; ", "\n"))
+// In both texts, "; " may stand for a line break.
+pub fn build_of(declarations: Str, events: Str, root: Str = "/b") -> Build {
+  plan = plans.parse("root {root}\n{declarations}".replace("; ", "\n"))
   var reader = traces.Reader.new()
   for line in events.replace("; ", "\n").lines() { reader.add_line(plan, line) }
   Build.of(plan, reader.finish())
@@ -13,9 +13,9 @@ pub fn build_of(declarations: Str, events: Str) -> Build {
 
 pub data Outcome { passes: Bool, text: Text }
 
-pub fn checked(declarations: Str, events: Str, shows_all: Bool = false) -> Outcome {
+pub fn checked(declarations: Str, events: Str, shows_all: Bool = false, root: Str = "/b") -> Outcome {
   var lines = List<Text>()
-  build = build_of(declarations, events)
+  build = build_of(declarations, events, root)
   passes = Report { build, shows_all }.write(line => lines.push(line))
   Outcome { passes, text: lines.join("\n") }
 }

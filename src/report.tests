@@ -10,29 +10,38 @@ table Job | label: Str {
   e       | "[e]"
 }
 
-table Place | path: Str    | spelling: Str {
-  source    | "src/x"      | "/b/src/x"
-  object    | "obj/x"      | "./obj//x"
-  nested    | "obj/lib/y"  | "obj/lib/y"
-  log       | "log"        | "../b/log"
-  app       | "out/app"    | "out/app"
-  manual    | "out/manual" | "src/../out/manual"
-  host      | "/etc/x"     | "../etc/x"
-  tool      | "/usr/cc"    | "/usr/cc"
-  objects   | "obj/"       | "obj"
+// A device keeps nothing that's written to it, and reads the same on every machine.
+type Nature = file | folder | device
+
+// Each device's spelling names it whether the root is /b, / or /dev.
+table Place | path: Str       | spelling: Str       | nature: Nature {
+  source    | "src/x"         | "/b/src/x"          | :file
+  object    | "obj/x"         | "./obj//x"          | :file
+  nested    | "obj/lib/y"     | "obj/lib/y"         | :file
+  log       | "log"           | "../b/log"          | :file
+  app       | "out/app"       | "out/app"           | :file
+  manual    | "out/manual"    | "src/../out/manual" | :file
+  host      | "/etc/x"        | "../etc/x"          | :file
+  tool      | "/usr/cc"       | "/usr/cc"           | :file
+  own_null  | "dev/null"      | "/b/dev/null"       | :file
+  shm_null  | "/dev/shm/null" | "/dev/shm/null"     | :file
+  objects   | "obj/"          | "obj"               | :folder
+  devices   | "/dev/"         | "/dev"              | :folder
+  null      | "/dev/null"     | "../dev/null"       | :device
+  zero      | "/dev/zero"     | "/dev//./zero"      | :device
 }
 
-// `place` is read, or else written. The folder is only ever listed, and none is the clock.
+// `place` is read, or else written. A folder is only ever listed, and none is the clock.
 data Event { job: Job, place: Place?, is_read: Bool }
 
-data World { dependencies: List<(Job, Job)>, events: [Event; 16] }
+data World { dependencies: List<(Job, Job)>, events: [Event; 24] }
 
 fn World.needs(self, later: Job, earlier: Job) -> Bool {
   Int(earlier) < Int(later)
     and (@dependencies.has((later, earlier)) or @dependencies.has((earlier, later)))
 }
 
-fn World.report(self) -> Text {
+fn World.declarations(self) -> Text {
   var declarations = "ship out; pin /usr"
   for job in reverse Job.all {
     declarations.add("; step {job.name}")
@@ -42,14 +51,22 @@ fn World.report(self) -> Text {
     }
   }
 
-  events = @events.map(event => match event.place {
+  declarations
+}
+
+fn trace_text(events: [Event]) -> Text {
+  lines = events.map(event => match event.place {
     none => "clock {event.job.name}"
-    some(:objects) => "list {event.job.name} obj"
+    some(place) if place.nature is :folder => "list {event.job.name} {place.spelling}"
     some(place) =>
       "{if event.is_read { "read" } else { "write" }} {event.job.name} {place.spelling}"
   })
 
-  checked(declarations, events.join("\n"), shows_all: true).text
+  lines.join("\n")
+}
+
+fn World.report(self) -> Text {
+  checked(@declarations(), trace_text(@events), shows_all: true).text
 }
 
 fn World.waits_for(self, later: Job, earlier: Job) -> Bool {
@@ -60,15 +77,24 @@ fn World.are_apart(self, a: Job, b: Job) -> Bool {
   a != b and not @waits_for(a, b) and not @waits_for(b, a)
 }
 
+// Whether a step takes in something that's kept there.
 fn World.reads(self, job: Job, place: Place) -> Bool {
-  @events.any(
-    event => event.job == job and event.place == place and (event.is_read or place is :objects)
-  )
+  match place.nature {
+    :file => @events.has(Event { job, place, is_read: true })
+    :folder => @events.any(event => event.job == job and event.place == place)
+    :device => false
+  }
 }
 
+// Whether a step changes what's kept there.
 fn World.writes(self, job: Job, place: Place) -> Bool {
-  if place is :objects { return @writes(job, :object) or @writes(job, :nested) }
-  @events.has(Event { job, place, is_read: false })
+  match place.nature {
+    :file => @events.has(Event { job, place, is_read: false })
+    :folder => Place.all.any(
+      below => below != place and below.path.starts_with(place.path) and @writes(job, below)
+    )
+    :device => false
+  }
 }
 
 fn World.makes(self, job: Job, place: Place) -> Bool {
@@ -113,13 +139,13 @@ fn World.expected_causes(self) -> Map<Text, Set<Text>> {
 }
 
 fn World.input_title(self, job: Job, place: Place) -> Text? {
-  if place is :objects { return "listing of" }
+  if place.nature is :folder { return "listing of" }
   if place is :tool { return none }
   if Job.all.any(other => @writes(other, place) and @waits_for(job, other)) { return none }
 
   makers = Job.all.filter(other => @makes(other, place))
   if not makers.all(maker => @waits_for(maker, job)) { return none }
-  if place is :host { return "host file" }
+  if place is :host | :shm_null { return "host file" }
   if not makers.is_empty() { return "leftover file" }
   if place is :source and job is :a | :b { none } else { "undeclared input" }
 }
@@ -130,7 +156,7 @@ fn World.race_reach(self, place: Place) -> Set<Text> {
   writers = Job.all.filter(job => @writes(job, place))
   for a in writers {
     jobs += readers.filter(job => @are_apart(a, job))
-    for b in writers.filter(b => @are_apart(a, b) and place != :objects) {
+    for b in writers.filter(b => @are_apart(a, b) and place.nature is :file) {
       itself = place
       jobs += readers.filter(job => not @waits_for(a, job) and not @waits_for(b, job))
     }
@@ -144,9 +170,11 @@ fn World.race_lines(self, place: Place) -> Set<Text> {
   var lines = Set<Text>()
   for job in Job.all {
     for rival in Job.all.filter(rival => @writes(rival, place) and @are_apart(job, rival)) {
-      verb = if place is :objects { "lists" } else { "reads" }
+      verb = if place.nature is :folder { "lists" } else { "reads" }
       if @reads(job, place) { lines.add("{job.label} {verb} {rival.label}") }
-      if @writes(job, place) and place != :objects { lines.add("{job.label} writes {rival.label}") }
+      if @writes(job, place) and place.nature is :file {
+        lines.add("{job.label} writes {rival.label}")
+      }
     }
   }
 
@@ -234,4 +262,24 @@ test "the order of the steps in a trace changes only what's called lucky" (
 
 fn without_luck(text: Str) -> Text {
   text.lines().filter(line => not line.contains("lucky order")).join("\n")
+}
+
+test "reading and writing devices changes no cause, rank, chain or undeclared output" (
+  world: World,
+) {
+  root = each("/b", "/", "/dev")
+  declarations = world.declarations() + each("", "; pin /dev/null", "; ship /dev")
+  others = world.events.filter(event => event.place?.nature != :device)
+  expect findings(root, declarations, world.events) == findings(root, declarations, others)
+}
+
+// Returns the report's lines, apart from those about what the trace lacks.
+fn findings(root: Str, declarations: Str, events: [Event]) -> List<Text> {
+  if events.is_empty() { return ["Found 0 possible causes of variation."] }
+
+  text = checked(declarations, trace_text(events), shows_all: true, root: root).text
+  text.lines().map(line => copy line).filter(line => {
+    if line.starts_with("- ") { return line.contains("wrote undeclared outputs") }
+    not line.is_empty() and not line.starts_with("The ")
+  })
 }
