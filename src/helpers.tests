@@ -13,7 +13,12 @@ pub fn build_of(declarations: Str, events: Str, root: Str = "/b") -> Build {
 
 pub data Outcome { passes: Bool, text: Text }
 
-pub fn checked(declarations: Str, events: Str, shows_all: Bool = false, root: Str = "/b") -> Outcome {
+pub fn checked(
+  declarations: Str,
+  events: Str,
+  shows_all: Bool = false,
+  root: Str = "/b",
+) -> Outcome {
   var lines = List<Text>()
   build = build_of(declarations, events, root)
   passes = Report { build, shows_all }.write(line => lines.push(line))

@@ -21,13 +21,21 @@ pub fn Mismatch.is_gap(self, plan: Plan) -> Bool {
   }
 }
 
+// What one step wrote, or the whole build.
+data Written { files: List<read Resource> = [], devices: List<Str> = [] }
+
 pub fn find(build: Build) -> List<Mismatch> {
-  var written = List<read Resource>()
-  var written_by = List.filled(build.plan.steps.size, List<read Resource>())
+  var written = Written {}
+  var written_by = List.filled(build.plan.steps.size, Written {})
   for resource in build.trace.resources {
     if resource.kind is :folder or resource.writers.is_empty() { continue }
-    written.push(resource)
-    for writer, _ in resource.writers { written_by[writer].push(resource) }
+    written.files.push(resource)
+    for writer, _ in resource.writers { written_by[writer].files.push(resource) }
+  }
+
+  for (writer, name) in build.trace.device_writes {
+    written.devices.push_unique(name)
+    written_by[writer].devices.push(name)
   }
 
   var found = List<Mismatch>()
@@ -36,17 +44,18 @@ pub fn find(build: Build) -> List<Mismatch> {
     if not build.plan.pinned.has(name) { found.push(:unwritten_shipment(name)) }
   }
 
-  for id, files in written_by { found.append(of_step(build, id, files)) }
+  for id, by_step in written_by { found.append(of_step(build, id, by_step)) }
   found
 }
 
-fn of_step(build: Build, id: StepId, written: [read Resource]) -> List<Mismatch> {
+fn of_step(build: Build, id: StepId, written: Written) -> List<Mismatch> {
   if not build.trace.active_steps.has(id) { return [:silent_step(id)] }
 
   outputs = build.plan.steps[id].outputs
   missing = unwritten(outputs, written)
-  extra =
-    written.filter(file => not covers(outputs, file.name) and not is_scratch(build.plan, file, id))
+  extra = written.files.filter(
+    file => not covers(outputs, file.name) and not is_scratch(build.plan, file, id)
+  )
 
   var found = List<Mismatch>()
   if not missing.is_empty() { found.push(:unwritten_outputs(id, missing)) }
@@ -57,12 +66,12 @@ fn of_step(build: Build, id: StepId, written: [read Resource]) -> List<Mismatch>
   found
 }
 
-// Returns the declared names that cover none of the written files.
-fn unwritten(declared: Set<Text>, written: [read Resource]) -> List<Text> {
+// Returns the declared names that cover nothing that was written.
+fn unwritten(declared: Set<Text>, written: Written) -> List<Text> {
   var covering = Set<Text>()
-  for file in written {
-    covering.add(file.name)
-    for folder in folders_above(file.name) { covering.add(folder) }
+  for name in written.files.map(file => file.name[..]) + written.devices {
+    covering.add(name)
+    for folder in folders_above(name) { covering.add(folder) }
   }
 
   declared.keys().filter(name => not covering.has(name))

@@ -40,3 +40,20 @@ test "an undeclared output is noted if it's shipped or another step reads it" {
   expect compared("ship app; step a; step b; needs a", events)
     == Outcome { passes: true, text: "[a] wrote undeclared outputs: app, x" }
 }
+
+test "only a step's own write to that device satisfies its output" {
+  steps = "ship app; step a; outputs app; step b; outputs"
+  expect compared("{steps} {each("/dev/null", "/dev")}", "write a app; write b ../dev/null")
+    == Outcome { passes: true, text: "" }
+
+  event = each("read b /dev/null", "write b /dev/zero")
+  expect compared("{steps} /dev/null", "write a app; write a /dev/null; {event}")
+    == Outcome { passes: false, text: "[b] never wrote its declared outputs: /dev/null" }
+}
+
+test "a written device on a `ship` line isn't a shipped file, nor said to be unwritten" {
+  outcome =
+    checked("ship app /dev/null; step a; outputs app", "clock a; write a app; write a /dev/null")
+  expect outcome.text.contains("reaches 1 of 1 shipped file")
+  expect not outcome.text.contains("/dev/null")
+}

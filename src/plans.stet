@@ -6,6 +6,9 @@ import ./syntax { BadInput, Line, quote }
 // A step's position in `Plan.steps`.
 pub type StepId = Size
 
+// These keep nothing that's written to them, and read the same on every machine.
+const inert_device_paths: List<Text> = ["/dev/null", "/dev/zero"]
+
 pub data Step { name: Text, needs: List<StepId>, inputs: Set<Text>, outputs: Set<Text> }
 
 pub data Plan {
@@ -14,6 +17,7 @@ pub data Plan {
   ids: Map<Text, StepId>,
   pinned: Set<Text>,  // What's promised to be the same on every machine.
   shipped: Set<Text>,
+  inert_devices: List<Text>,  // Their names, which are relative if the root holds them.
 }
 
 // A step as it's written. It may need a step that's only declared further down.
@@ -85,7 +89,8 @@ fn Draft.finish(self) -> Plan {
     steps.push(Step { name, needs, inputs: step.inputs, outputs: step.outputs })
   }
 
-  Plan { root: @root, steps, ids, pinned: @pinned, shipped: @shipped }
+  inert_devices = inert_device_paths.map(path => @root.name_of(path))
+  Plan { root: @root, steps, ids, pinned: @pinned, shipped: @shipped, inert_devices }
 }
 
 fn Draft.names_in_order(self) -> List<Text> {

@@ -27,11 +27,18 @@ pub fn Resource.is_made(self) -> Bool { @writers.any((writer, _) => @is_made_by(
 // A position in `Trace.resources`.
 pub type ResourceId = Size
 
-pub data Trace { resources: List<Resource>, clock_users: List<StepId>, active_steps: Set<StepId> }
+pub data Trace {
+  resources: List<Resource>,
+  // An inert device carries nothing, so it's no resource. But a step may be declared to write one.
+  device_writes: Set<(StepId, Text)>,
+  clock_users: List<StepId>,
+  active_steps: Set<StepId>,
+}
 
 // Takes a trace a line at a time, since most of a real one is repeats that needn't be kept.
 pub type Reader {
   resources: Map<(Text, Kind), Resource> = Map(),
+  device_writes: Set<(StepId, Text)> = Set(),
   clock_users: Set<StepId> = Set(),
   active_steps: Set<StepId> = Set(),
   line_number: Int = 0,
@@ -43,13 +50,21 @@ pub fn Reader.add_line(edit self, plan: Plan, bytes: [u8]) {
   @line_number += 1
   line = Line.parse(@line_number, bytes) else return
   match (line.keyword[..], line.operands[..]) {
-    ("read", [step, path]) => @add_read(:file, plan.root.name_of(path), @enter(plan, line, step))
+    ("read", [step, path]) => {
+      id = @enter(plan, line, step)
+      name = plan.root.name_of(path)
+      if not plan.inert_devices.has(name) { @add_read(:file, name, id) }
+    }
     ("list", [step, path]) => @add_read(:folder, plan.root.name_of(path), @enter(plan, line, step))
     ("write", [step, path]) => {
       id = @enter(plan, line, step)
       name = plan.root.name_of(path)
-      @add_write(:file, name, id)
-      for folder in file_names.folders_above(name) { @add_write(:folder, folder, id) }
+      if plan.inert_devices.has(name) {
+        @device_writes.add((id, name))
+      } else {
+        @add_write(:file, name, id)
+        for folder in file_names.folders_above(name) { @add_write(:folder, folder, id) }
+      }
     }
     ("clock", [step]) => @clock_users.add(@enter(plan, line, step))
     else => fail line.error("expected `read|write|list STEP PATH` or `clock STEP`")
@@ -88,7 +103,12 @@ pub fn Reader.finish(take self) -> Trace {
   }
 
   resources.sort_by(resource => (resource.name[..], resource.kind is :folder))
-  Trace { resources, clock_users: @clock_users.keys().sorted(), active_steps: @active_steps }
+  Trace {
+    resources,
+    device_writes: @device_writes,
+    clock_users: @clock_users.keys().sorted(),
+    active_steps: @active_steps,
+  }
 }
 
 fn by_step(lines: Map<StepId, Int>) -> Map<StepId, Int> {

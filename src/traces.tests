@@ -20,6 +20,21 @@ test "a write changes the listed folders above it" {
   ) == ["folder obj [0]", "file obj/x/a.o [0]"]
 }
 
+test "using an inert device is an event, but touches no resource" {
+  action = each("read", "write")
+  device = each("/dev/null", "/dev/zero")
+  recorded = trace_of("{action} ld {device}")
+  expect recorded.resources.is_empty()
+  expect recorded.active_steps.keys() == [1]
+  expect trace_of("{action} as {device}") fails BadInput { line: 1, .. }
+}
+
+test "a path that only looks like an inert device is a file" {
+  name = each("/dev/null2", "/dev/null/x", "/dev/NULL", "/dev/full", "/dev", "dev/zero", "null")
+  recorded = trace_of("{each("read", "write")} cc {name}")
+  expect recorded.resources is [file] and file.name == name
+}
+
 test "a step that asks for the time counts once" {
   expect trace_of("clock ld\nclock cc\nclock ld").clock_users == [0, 1]
 }
