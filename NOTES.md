@@ -1,24 +1,24 @@
 # Notes
 
 ## Open questions
-- The spec names no input formats, so README.md defines two plain ones. Should the checker also read a real tracer's output, or a Ninja file?
-- Is a file from outside the build folder machine-specific even when a step declares it? Taken as yes, since declaring /etc/hostname doesn't make it the same everywhere. Only `pin` clears it.
-- Does "a chain for each" mean each cause, or each shipped file that a cause reaches? Taken as the second, which covers the first.
-- Do some shipped files matter more than others? Taken as no, so causes are ranked by how many they reach.
+- Should a `ship` path fail the check if all that's written there is /dev/null or /dev/zero? Taken as no: the device isn't counted as a shipped file, but the write satisfies the line, as it does for `outputs`.
 
 ## Rules that must always hold
 1. Two steps are ordered only if declared dependencies connect them, whatever order the trace shows.
-2. Unordered steps that touch one file are always flagged if either writes it, and ordered steps never are.
+2. Unordered steps that touch one file are always flagged if either writes it, and ordered steps never are. /dev/null and /dev/zero don't count as files, here or below.
 3. No clock request, folder listing or file that comes from my machine goes unreported.
 4. A cause is followed through any number of intermediate files, to every shipped file that it can reach.
 5. An input that can't reach a shipped file is never ranked above one that can.
 6. Every link of a chain is something that the trace shows.
 7. A build file or a trace that can't be understood is refused, and never gets a clean report.
+8. Nothing written to /dev/null or /dev/zero reaches another step: adding reads and writes of them to a trace changes no cause, rank or chain.
 
 ## Other rules
 - "Connect" means a chain of dependencies in one direction. Two steps that only share a dependency are unordered.
 - Paths are compared as text, after resolving `.`, `..` and the root. Links and case aren't resolved, so the tracer has to record real paths.
 - A folder above the root doesn't stand for the files in the root, so `pin /usr` doesn't pin a build in /usr/src.
+- /dev/null and /dev/zero are known by their absolute paths, so in a build whose root is /, dev/null is the device.
+- A file from outside the build folder is machine-specific even when a step declares it. Only `pin` clears it.
 - A pin excuses reading a file, but not a race on it or a listing of it.
 - A file that an earlier step wrote needn't be among the reader's `inputs`. One that an unordered step makes is reported as a race, and not also as an input.
 - A write reaches every reader that isn't declared to come before it, even if the file is written again in between, since a write may keep part of a file.
@@ -27,8 +27,8 @@
 - A read is called lucky if the step's first read came after an unordered step's write in the trace, unless the reader had already written the file itself. Nothing else depends on how the steps' events interleave.
 - There's one race for each file or folder, however many steps take part, and one clock request for each step.
 - The shipped files are those under a `ship` path that the trace reads or writes.
-- In a tie, races come first, then clock requests, and then other inputs by name.
-- Each chain has as few steps as possible, and the nearest shipped files come first.
+- All shipped files count equally in the ranking. In a tie, races come first, then clock requests, and then other inputs by name.
+- A cause has a chain for each shipped file that it reaches. Each has as few steps as possible, and the nearest shipped files come first.
 - The check fails if a declared output or a `ship` path is never written, or a step that declares files has no events. To ship a file that isn't built, pin that very path.
 - An undeclared output is noted if it's shipped or another step reads it, but doesn't fail the check.
 - A dependency cycle, an unknown or repeated step, a build that ships nothing and an empty trace are refused.

@@ -76,6 +76,8 @@ Both are lines of words, quoted as in a shell, with `#` comments. Paths are abso
 
 These are possible causes, and not certain ones: a trace can't see inside a step, so whatever a step takes in is assumed to affect all that it writes. After them comes a list of where the declarations and the trace disagree.
 
+**/dev/null and /dev/zero** keep nothing and read the same on every machine, so they don't count as files, pinned or not and however they're spelled. Reading or writing one is never a cause, a link in a chain or an undeclared output, and neither is a shipped file. Writing one doesn't affect a listing of /dev or /. The line is still an event: its step has to be declared, and a write satisfies an `outputs` line that names the device. Every other path is an ordinary file, including /dev/urandom, those under /dev/shm and a package's own dev/null.
+
 A build of 20,000 steps and 2 million events takes about 2 seconds and 320 MB. The cost grows with the square of the steps, so 100,000 take about 40 seconds and 5 GB.
 
 ## What's proved, and what's tested
@@ -87,4 +89,4 @@ Once the two inputs have been read, these are proved for any build:
 - From the steps that see a cause, variation is followed through any number of files, to exactly the shipped files that an affected step writes or that the cause itself is in.
 - Ranking drops no cause, and puts those that reach more shipped files first. One that can't reach a shipped file is never above one that can.
 
-The rest is only tested: reading the inputs, matching paths (and so which files count as shipped or pinned), finding the machine-specific inputs, gathering the causes, choosing the steps that see each one, the chains, the disagreements and the printed text. On generated builds, the printed causes, racing pairs, ranks and chains are compared with a slow, independent model. Indexes are checked at run time, and it isn't proved that the program never crashes.
+The rest is only tested: reading the inputs, matching paths (and so which files count as shipped or pinned), leaving out /dev/null and /dev/zero and nothing else, finding the machine-specific inputs, gathering the causes, choosing the steps that see each one, the chains, the disagreements and the printed text. On generated builds, the printed causes, racing pairs, ranks and chains are compared with a slow, independent model, and with those of the same trace without its reads and writes of the two devices. Indexes are checked at run time, and it isn't proved that the program never crashes.
