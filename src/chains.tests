@@ -11,6 +11,23 @@ test "each shipped file gets its shortest chain, nearest first" {
   expect chains_in(steps, events) == ["clock -> [a] -> out/2", "clock -> [a] -> z -> [c] -> out/1"]
 }
 
+test "a short branch wins over a long one, whichever is declared first" {
+  branches = each("step near; needs a; step far; needs a", "step far; needs a; step near; needs a")
+  steps = "ship out; step a; {branches}; step farther; needs far"
+  events = """
+    clock a; write a x
+    read near x; write near out/both
+    read far x; write far y
+    read farther y; write farther out/away; write farther out/both; write farther out/last
+    """
+  expect chains_in(steps, events) == [
+    "clock -> [a] -> x -> [near] -> out/both",
+    "clock -> [a] -> x -> [far] -> y -> [farther] -> out/away",
+    "clock -> [a] -> x -> [far] -> y -> [farther] -> out/last",
+    "out/both is itself shipped",  // The two branches also race.
+  ]
+}
+
 test "a chain takes no short cut against the declared order" {
   steps = "ship app; pin x; step a; step b; needs a; step c; needs b; step late; needs c"
   events =

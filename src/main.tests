@@ -36,6 +36,32 @@ test "the example in the README" with scenarios {
   })
 }
 
+test "lists stop at five items, unless --all is given" with scenarios {
+  first_five = """
+    Found 1 possible cause of variation. 1 can reach a shipped file.
+
+    1. clock request in [a]: reaches 6 of 6 shipped files
+       chain: clock -> [a] -> out/1
+       chain: clock -> [a] -> out/2
+       chain: clock -> [a] -> out/3
+       chain: clock -> [a] -> out/4
+       chain: clock -> [a] -> out/5
+    """
+  var events = "clock a"
+  for n in 1..=6 { events.add("\nwrite a out/{n}") }
+  with_tool(() => {
+    write_file("build", "root /b\nship out\nstep a\noutputs out\n")
+    write_file("trace", events)
+    shortened = "{first_five}\n   and 1 more chain, which --all shows\n"
+    expect run_command("build trace") == CommandResult { exit_code: 1, stdout: shortened }
+
+    whole = "{first_five}\n   chain: clock -> [a] -> out/6\n"
+    for command in ["--all build trace", "build trace -a"] {
+      expect run_command(command) == CommandResult { exit_code: 1, stdout: whole }
+    }
+  })
+}
+
 fn refused(message: Str) -> CommandResult {
   CommandResult { exit_code: 2, stderr: "buildcheck: {message}\n" }
 }

@@ -30,6 +30,12 @@ test "nor does a trace that's cut short" {
   expect checked(steps, "write a app").text.contains("causes may be missing")
 }
 
+test "a silent step fails the check if it declares any file" {
+  steps = "ship app; step a; outputs app; step b; {each("inputs", "outputs")} x"
+  expect compared(steps, "write a app")
+    == Outcome { passes: false, text: "[b] has no events in the trace" }
+}
+
 test "a step that only groups others may be silent" {
   expect compared("ship app; step a; outputs app; step all; needs a", "write a app")
     == Outcome { passes: true, text: "[all] has no events in the trace" }

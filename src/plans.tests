@@ -22,6 +22,23 @@ test "a build file declares steps, pins and shipped files" {
   ]
 }
 
+test "a line adds to the earlier ones of its kind" {
+  steps = "root /b\nship app\nstep a\nstep b\nstep c\nstep last"
+  keyword = each("ship", "pin", "needs", "inputs", "outputs")
+  lines = each("{keyword} a b c", "{keyword} a\n{keyword} b c")
+  plan = parse("{steps}\n{lines}")
+  last = plan.steps[plan.ids["last"]]
+  names = match keyword {
+    "ship" => plan.shipped.keys().filter(name => name != "app")
+    "pin" => plan.pinned.keys()
+    "needs" => last.needs.map(id => copy plan.steps[id].name)
+    "inputs" => last.inputs.keys()
+    else => last.outputs.keys()
+  }
+
+  expect names == ["a", "b", "c"]
+}
+
 test "the root comes first, and only once" {
   expect parse("# nothing\n") fails BadInput { line: none, message: "the file is empty" }
   expect parse(each("step a", "root b", "root /a /b")) fails BadInput { line: 1, .. }

@@ -9,6 +9,18 @@ test "a read that happened to follow the write is lucky" {
   expect text.contains("lucky order: [b] came after [a], but nothing makes it wait")
 }
 
+test "only the unordered writers that came first make a read lucky" {
+  steps = "ship app; step a; step b; step c; step d; needs a"
+  text = checked(steps, "write a f; write b f; read d f; write c f{each("", "; write d f")}").text
+  expect text.contains("[d] reads it, unordered with writes by [b], [c]\n")
+  expect text.contains("lucky order: [d] came after [b], but nothing makes it wait")
+}
+
+test "a listing is lucky even if the step wrote below the folder itself" {
+  text = checked(apart, "write a obj/a.o; write b obj/b.o; list b obj").text
+  expect text.contains("lucky order: [b] came after [a], but nothing makes it wait")
+}
+
 test "a read that came first is still a race" {
   outcome = checked(apart, "read b f; write a f")
   expect outcome.text.contains("[b] reads it, unordered with writes by [a]")
