@@ -47,6 +47,12 @@ test "an undeclared output is noted if it's shipped or another step reads it" {
     == Outcome { passes: true, text: "[a] wrote undeclared outputs: app, x" }
 }
 
+test "a folder that another step lists isn't an undeclared output" {
+  steps = "ship app; step a; outputs app obj/a.o; step b; needs a"
+  expect compared(steps, "write a app; write a obj/a.o; list b obj")
+    == Outcome { passes: true, text: "" }
+}
+
 test "only a step's own write to that device satisfies its output" {
   steps = "ship app; step a; outputs app; step b; outputs"
   expect compared("{steps} {each("/dev/null", "/dev")}", "write a app; write b ../dev/null")
@@ -62,4 +68,101 @@ test "a written device on a `ship` line isn't a shipped file, nor said to be unw
     checked("ship app /dev/null; step a; outputs app", "clock a; write a app; write a /dev/null")
   expect outcome.text.contains("reaches 1 of 1 shipped file")
   expect not outcome.text.contains("/dev/null")
+}
+
+// The rest compares the list with a slow model, on generated builds that have no causes.
+type Job = a | b | c
+
+table Name | path: Str | is_file: Bool {
+  out      | "out"     | false
+  app      | "out/app" | true
+  manual   | "out/doc" | true
+  object   | "x"       | true
+}
+
+type Deed = reads | writes | declares_input | declares_output
+
+data Fact { job: Job, deed: Deed, name: Name }
+
+data World { shipped: (Name, Name), facts: [Fact; 8] }
+
+fn World.has(self, job: Job, deed: Deed, name: Name) -> Bool {
+  @facts.has(Fact { job, deed, name }) and (name.is_file or deed is not :reads | :writes)
+}
+
+fn World.names(self, job: Job, deed: Deed) -> List<Name> {
+  Name.all.filter(name => @has(job, deed, name))
+}
+
+// Each step needs the one before it and everything is pinned, so only a mismatch can fail the
+// check.
+fn World.outcome(self) -> Outcome {
+  var declarations = "pin .; ship {@shipped.0.path}; ship {@shipped.1.path}; step start"
+  var events = "write start started", previous: Str = "start"
+  for job in Job.all {
+    declarations.add("; step {job}; needs {previous}")
+    previous = job.name
+    for name in @names(job, :declares_input) { declarations.add("; inputs {name.path}") }
+    for name in @names(job, :declares_output) { declarations.add("; outputs {name.path}") }
+    for name in @names(job, :reads) { events.add("; read {job} {name.path}") }
+    for name in @names(job, :writes) { events.add("; write {job} {name.path}") }
+  }
+
+  checked(declarations, events)
+}
+
+fn Name.stands_for(self, file: Name) -> Bool { file.path.starts_with(@path) }
+
+fn World.is_of_concern(self, file: Name, writer: Job) -> Bool {
+  @shipped.0.stands_for(file)
+    or @shipped.1.stands_for(file)
+    or Job.all.any(job => job != writer and @has(job, :reads, file))
+}
+
+fn paths(names: [Name]) -> Text { names.map(name => name.path).join(", ") }
+
+// Returns each line of the list, and whether it fails the check.
+fn World.expected_lines(self) -> Map<Text, Bool> {
+  var lines = Map<Text, Bool>()
+  for name in [@shipped.0, @shipped.1] {
+    if not Job.all.any(job => @names(job, :writes).any(file => name.stands_for(file))) {
+      lines["{name.path} is shipped, but no step wrote it and no pin names it"] = true
+    }
+  }
+
+  for job in Job.all {
+    written = @names(job, :writes)
+    outputs = @names(job, :declares_output)
+    if written.is_empty() and @names(job, :reads).is_empty() {
+      declared = outputs + @names(job, :declares_input)
+      lines["[{job}] has no events in the trace"] = not declared.is_empty()
+      continue
+    }
+
+    missing = outputs.filter(name => not written.any(file => name.stands_for(file)))
+    if not missing.is_empty() {
+      lines["[{job}] never wrote its declared outputs: {paths(missing)}"] = true
+    }
+
+    extra = written.filter(
+      file => @is_of_concern(file, job) and not outputs.any(name => name.stands_for(file))
+    )
+    if not extra.is_empty() {
+      lines["[{job}] wrote undeclared outputs: {paths(extra)}"] = false
+    }
+  }
+
+  lines
+}
+
+test "the list is the model's, and fails the check exactly when the trace lacks something" (
+  world: World,
+) {
+  outcome = world.outcome()
+  expected = world.expected_lines()
+  has_gap = expected.values().has(true)
+  listed = outcome.text.lines().filter_map(line => line.strip_prefix("- "))
+  expect listed.join("\n") == expected.keys().join("\n")
+  expect outcome.passes == not has_gap
+  expect outcome.text.contains("causes may be missing") == has_gap
 }

@@ -34,6 +34,22 @@ table Place | path: Str       | spelling: Str       | nature: Nature {
 // `place` is read, or else written. A folder is only ever listed, and none is the clock.
 data Event { job: Job, place: Place?, is_read: Bool }
 
+// Whether it takes in something that's kept there.
+fn Event.reads(self, place: Place) -> Bool {
+  match place.nature {
+    :file => @place == place and @is_read
+    :folder => @place == place
+    :device => false
+  }
+}
+
+// Whether it changes what's kept there.
+fn Event.writes(self, place: Place) -> Bool {
+  touched = @place else return false
+  if @is_read or touched.nature is not :file { return false }
+  touched == place or (place.nature is :folder and touched.path.starts_with(place.path))
+}
+
 data World { dependencies: List<(Job, Job)>, events: [Event; 24] }
 
 fn World.needs(self, later: Job, earlier: Job) -> Bool {
@@ -77,40 +93,35 @@ fn World.are_apart(self, a: Job, b: Job) -> Bool {
   a != b and not @waits_for(a, b) and not @waits_for(b, a)
 }
 
-// Whether a step takes in something that's kept there.
 fn World.reads(self, job: Job, place: Place) -> Bool {
-  match place.nature {
-    :file => @events.has(Event { job, place, is_read: true })
-    :folder => @events.any(event => event.job == job and event.place == place)
-    :device => false
-  }
+  @events.any(event => event.job == job and event.reads(place))
 }
 
-// Whether a step changes what's kept there.
 fn World.writes(self, job: Job, place: Place) -> Bool {
-  match place.nature {
-    :file => @events.has(Event { job, place, is_read: false })
-    :folder => Place.all.any(
-      below => below != place and below.path.starts_with(place.path) and @writes(job, below)
-    )
-    :device => false
-  }
+  @events.any(event => event.job == job and event.writes(place))
 }
 
 fn World.makes(self, job: Job, place: Place) -> Bool {
   @events.first_where(event => event.job == job and event.place == place)?.is_read == false
 }
 
-// Spreads variation from some steps for as many rounds as there are steps.
-fn World.shipped_from(self, take jobs: List<Job>, itself: Place?) -> Set<Text> {
-  for _ in Job.all {
-    jobs = Job.all.filter(job => jobs.has(job) or jobs.any(from => @hands_over(from, job)))
+// The shipped files that a cause reaches, each with the fewest steps that it takes.
+type Reach = Map<Text, Int>
+
+// Spreads variation from some steps, by one step in each round.
+fn World.shipped_from(self, take jobs: List<Job>, itself: Place?) -> Reach {
+  shipped = [Place.app, Place.manual]
+  var reach = Reach()
+  if itself is some(place) and shipped.has(place) { reach[place.path] = 0 }
+  for round in 1..=Job.all.size {
+    for place in shipped.filter(place => jobs.any(job => @writes(job, place))) {
+      if not reach.has(place.path) { reach[place.path] = round }
+    }
+
+    jobs = Job.all.filter(job => jobs.any(from => @hands_over(from, job)))
   }
 
-  shipped = [Place.app, Place.manual].filter(
-    place => itself == place or jobs.any(job => @writes(job, place))
-  )
-  Set.of(shipped.map(place => copy place.path))
+  reach
 }
 
 fn World.hands_over(self, from: Job, to: Job) -> Bool {
@@ -118,8 +129,8 @@ fn World.hands_over(self, from: Job, to: Job) -> Bool {
 }
 
 // Returns each cause's title, with the shipped files that it reaches.
-fn World.expected_causes(self) -> Map<Text, Set<Text>> {
-  var expected = Map<Text, Set<Text>>()
+fn World.expected_causes(self) -> Map<Text, Reach> {
+  var expected = Map<Text, Reach>()
   for event in @events.filter(event => event.place is none) {
     expected["clock request in {event.job.label}"] = @shipped_from([event.job], none)
   }
@@ -150,7 +161,7 @@ fn World.input_title(self, job: Job, place: Place) -> Text? {
   if place is :source and job is :a | :b { none } else { "undeclared input" }
 }
 
-fn World.race_reach(self, place: Place) -> Set<Text> {
+fn World.race_reach(self, place: Place) -> Reach {
   var jobs = List<Job>(), itself: Place? = none
   readers = Job.all.filter(job => @reads(job, place))
   writers = Job.all.filter(job => @writes(job, place))
@@ -181,13 +192,22 @@ fn World.race_lines(self, place: Place) -> Set<Text> {
   lines
 }
 
+// Returns the writers that make a step's read lucky.
+fn World.lucky_writers(self, job: Job, place: Place) -> List<Job> {
+  first_read = @events.find_where(event => event.job == job and event.reads(place)) else return []
+  earlier = @events[..first_read].filter(event => event.writes(place)).map(event => event.job)
+  if place.nature is :file and earlier.has(job) { return [] }
+  Job.all.filter(other => @are_apart(job, other) and earlier.has(other))
+}
+
 // One cause, as it's read back from the report.
-data Entry { title: Text, lines: List<Text> }
+data Entry { title: Text, reach_text: Text, lines: List<Text> }
 
 fn entries_of(text: Str) -> List<Entry> {
   text.split_text("\n\n").filter_map(block => {
-    (heading, some(_)) = block.cut_text(": reaches ") else return none
-    Entry { title: try heading.cut(' ').1, lines: block.lines()[1..].map(line => copy line.trim()) }
+    (heading, some(rest)) = block.cut_text(": reaches ") else return none
+    lines = rest.lines().map(line => copy line.trim())
+    Entry { title: try heading.cut(' ').1, reach_text: lines[0], lines: lines[1..] }
   })
 }
 
@@ -198,16 +218,58 @@ fn Entry.chains(self) -> List<List<Text>> {
   })
 }
 
-fn Entry.shipped(self) -> Set<Text> { Set.of(@chains().map(chain => copy chain[chain.size - 1])) }
+fn Entry.reach(self) -> Reach {
+  Map.of(@chains(), chain => (chain[chain.size - 1], chain.size / 2))
+}
 
-test "the report has the model's causes, ranked by the shipped files that they reach" (
-  world: World,
-) {
+fn expect_causes(world: World) {
   entries = entries_of(world.report())
   expected = world.expected_causes()
   expect entries.size == expected.size
-  expect Map.of(entries, entry => (entry.title, entry.shipped())) == expected
+  expect Map.of(entries, entry => (entry.title, entry.reach())) == expected
   expect entries.map(entry => -expected[entry.title].size).is_sorted()
+  for entry in entries {
+    count = expected[entry.title].size
+    expect entry.reach_text.starts_with(if count == 0 { "no shipped file" } else { "{count} of " })
+    expect entry.chains().size == count
+    expect entry.chains().map(chain => chain.size).is_sorted()
+  }
+}
+
+test "the report ranks the model's causes, and has their shortest chains, nearest first" (
+  world: World,
+) {
+  expect_causes(world)
+}
+
+// Where each step leaves its work for others to read.
+const products: [Place; 5] = [:object, :app, :nested, :log, :manual]
+
+// Events that are drawn freely seldom make a long chain, so here each step reads two others' work.
+test "chains are the shortest where steps pass their work along" (sources: [(Job, Job); 5]) {
+  var events = [Event { job: :a, place: none, is_read: true }; 24]
+  for at, job in Job.all {
+    (first, second) = sources[at]
+    events[4 * at] = Event { job, place: none, is_read: true }
+    events[4 * at + 1] = Event { job, place: products[Int(first)], is_read: true }
+    events[4 * at + 2] = Event { job, place: products[Int(second)], is_read: true }
+    events[4 * at + 3] = Event { job, place: products[at], is_read: false }
+  }
+
+  expect_causes(World { dependencies: [], events })
+}
+
+test "a read is called lucky exactly when unordered writes came before it" (world: World) {
+  entries = entries_of(world.report())
+  for place in Place.all {
+    lines = entries.first_where(entry => entry.title == "race on {place.path}")?.lines else []
+    for job in Job.all {
+      said = lines.filter_map(line => line.strip_prefix("lucky order: {job.label} came after "))
+      named = Job.all.filter(writer => said.any(names => names.contains(writer.label)))
+      expect named == world.lucky_writers(job, place)
+      expect said.size == min(named.size, 1)
+    }
+  }
 }
 
 test "the report names exactly the pairs of steps that race" (world: World) {
