@@ -43,4 +43,5 @@ test "a declared folder covers what's below it, and nothing else" {
 test "the build folder and the rest of the machine don't cover each other" {
   expect folders_above("a/b/c") == ["a/b", "a", "."]
   expect folders_above("/a/b") == ["/a", "/"]
+  expect folders_above(each(".", "/")).is_empty()
 }

@@ -47,6 +47,12 @@ test "an undeclared output is noted if it's shipped or another step reads it" {
     == Outcome { passes: true, text: "[a] wrote undeclared outputs: app, x" }
 }
 
+test "a long list of files is shortened" {
+  events = ["1", "2", "3", "4", "5", "6"].map(name => "write a {name}").join("; ")
+  expect compared("ship .; step a", events).text
+    == "[a] wrote undeclared outputs: 1, 2, 3, 4, 5 and 1 more"
+}
+
 test "a folder that another step lists isn't an undeclared output" {
   steps = "ship app; step a; outputs app obj/a.o; step b; needs a"
   expect compared(steps, "write a app; write a obj/a.o; list b obj")

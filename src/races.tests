@@ -57,3 +57,10 @@ test "a long list of rivals is shortened, but every racing step has its line" {
   expect checked(steps, events).text.contains("{line} and 2 more")
   expect checked(steps, events, shows_all: true).text.contains("{line}, [f], [g]")
 }
+
+test "every racing reader has its line too" {
+  names = ["b", "c", "d", "e", "f", "g"]
+  steps = "ship app; step a; " + names.map(name => "step {name}").join("; ")
+  text = checked(steps, names.map(name => "read {name} x; ").join("") + "write a x").text
+  expect names.all(name => text.contains("[{name}] reads it, unordered with writes by [a]"))
+}

@@ -44,9 +44,16 @@ test "an input that's shipped as it is reaches itself" {
     == ["1. leftover file out/x: reaches no shipped file"]
 }
 
+test "the shipped files are the traced files under any `ship` path, even pinned or outside ones" {
+  steps = "ship out; ship /opt/app; pin out/license; step a"
+  events = "read a out/license; list a out; write a out/x/app; write a /opt/app; write a output"
+  expect headings(steps, events) == ["1. listing of out/: reaches 2 of 3 shipped files"]
+}
+
 test "only a race, or an input that reaches a shipped file, fails the check" {
   steps = "ship app; step a; step b"
   expect checked(steps, "write a app; clock b").passes
   expect not checked(steps, "write a app; clock a").passes
   expect not checked(steps, "write a app; write a log; write b log").passes
+  expect not checked("ship out; step a", "clock a; write a out/1; write a out/2").passes
 }

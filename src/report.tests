@@ -345,3 +345,31 @@ fn findings(root: Str, declarations: Str, events: [Event]) -> List<Text> {
     not line.is_empty() and not line.starts_with("The ")
   })
 }
+
+test "every cause is shown without --all too" (world: World) {
+  // With five steps and two shipped files, no cause has a list that's long enough to shorten.
+  shortened = checked(world.declarations(), trace_text(world.events)).text
+  expect entries_of(shortened) == entries_of(world.report())
+}
+
+test "every name in the report is quoted, so that none can forge a line" {
+  declarations = `ship $'s\n' $'u\n'; step $'a\n'; outputs $'o\n'`
+  events = `read $'a\n' $'/h\n'; list $'a\n' /; list $'a\n' $'d\n'; write $'a\n' $'s\n'`
+  expect checked(declarations, events).text.lines().filter(line => not line.is_empty()) == [
+    "Found 3 possible causes of variation. 3 can reach a shipped file.",
+    "The trace doesn't cover all that's declared, so causes may be missing.",
+    "1. listing of /: reaches 1 of 1 shipped file",
+    `   listed by [$'a\x0a']: the order of its names depends on the file system`,
+    `   chain: / -> [$'a\x0a'] -> $'s\x0a'`,
+    `2. host file $'/h\x0a': reaches 1 of 1 shipped file`,
+    `   read by [$'a\x0a']: it's outside the build folder and isn't pinned`,
+    `   chain: $'/h\x0a' -> [$'a\x0a'] -> $'s\x0a'`,
+    `3. listing of $'d\x0a/': reaches 1 of 1 shipped file`,
+    `   listed by [$'a\x0a']: the order of its names depends on the file system`,
+    `   chain: $'d\x0a/' -> [$'a\x0a'] -> $'s\x0a'`,
+    "The declarations and the trace disagree:",
+    `- $'u\x0a' is shipped, but no step wrote it and no pin names it`,
+    `- [$'a\x0a'] never wrote its declared outputs: $'o\x0a'`,
+    `- [$'a\x0a'] wrote undeclared outputs: $'s\x0a'`,
+  ]
+}

@@ -20,6 +20,11 @@ test "a write changes the listed folders above it" {
   ) == ["folder obj [0]", "file obj/x/a.o [0]"]
 }
 
+test "however far above it they are" {
+  recorded = trace_of("write cc a/b/c/d/e\nlist ld {each(".", "a", "a/b", "a/b/c", "a/b/c/d")}")
+  expect recorded.resources.map(resource => resource.writers.keys()) == [[0], [0]]
+}
+
 test "using an inert device is an event, but touches no resource" {
   action = each("read", "write")
   device = each("/dev/null", "/dev/zero")
