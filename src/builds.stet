@@ -1,11 +1,18 @@
-import ./ordering { Order }
+import ./ordering { Order, waits_for }
 import ./plans { Plan }
 import ./traces { Trace }
 
 // What was declared, beside what happened.
-pub data Build { plan: Plan, order: Order, trace: Trace }
+pub type Build { pub readonly plan: Plan, pub readonly order: Order, pub readonly trace: Trace }
+  // Two steps are ordered exactly when declared dependencies connect them, whatever the trace
+  // shows.
+  claim every earlier in 0..@plan.steps.size, later in 0..@plan.steps.size {
+    @order.precedes(earlier, later) == waits_for(@plan.steps, later, earlier)
+  }
 
 pub fn Build.of(take plan: Plan, take recorded: Trace) -> Build {
+  claim identical(result.plan, old plan) and identical(result.trace, old recorded)
+
   order = Order.of(plan.steps)
   Build { plan, order, trace: recorded }
 }

@@ -1,25 +1,46 @@
 // The order that the declared dependencies guarantee. It never looks at a trace.
 import bitset { BitSet }
 import ./plans { Step, StepId }
-import ./reachability
+import ./reachability { Hops }
+
+part proofs/ordering
 
 pub type Order { from_step_on: List<BitSet> }
+
+spec fn needs_within(steps: [Step], later: Int, earlier: Int, hops: Int) -> Bool {
+  decreases max(hops, 0)
+
+  if later == earlier { return true }
+  if hops <= 0 or not (0 <= later < steps.size) { return false }
+  any needed in 0..steps.size {
+    steps[later].needs.has(needed) and needs_within(steps, needed, earlier, hops - 1)
+  }
+}
+
+// Whether a chain of declared dependencies leads from one step back to another.
+pub spec fn waits_for(steps: [Step], later: Int, earlier: Int) -> Bool {
+  later != earlier and any hops: Hops { needs_within(steps, later, earlier, hops.count) }
+}
 
 pub fn Order.of(steps: [Step]) -> Order {
   // Two steps are ordered exactly when declared dependencies connect them.
   claim every earlier in 0..steps.size, later in 0..steps.size {
-    result.precedes(earlier, later)
-      == (earlier != later and reachability.leads(needed_by(steps), earlier, later))
+    result.precedes(earlier, later) == waits_for(steps, later, earlier)
   }
 
-  Order { from_step_on: reachability.of_each(needed_by(steps)) }
+  edges = needed_by(steps)
+  proof edges_follow_needs(steps, edges)
+  Order { from_step_on: reachability.of_each(edges) }
+}
+
+spec fn is_graph_of(steps: [Step], edges: [BitSet]) -> Bool {
+  edges.size == steps.size and every needed in 0..steps.size, id in 0..steps.size {
+    edges[needed].has(id) == steps[id].needs.has(needed)
+  }
 }
 
 fn needed_by(steps: [Step]) -> List<BitSet> {
-  claim result.size == steps.size
-  claim every needed in 0..steps.size, id in 0..steps.size {
-    result[needed].has(id) == steps[id].needs.has(needed)
-  }
+  claim is_graph_of(steps, result)
 
   var edges = List.filled(steps.size, BitSet.new())
   for id, step in steps {

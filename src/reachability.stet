@@ -4,7 +4,7 @@ import bitset { BitSet }
 
 part proofs/reachability
 
-spec fn leads_within(edges: [BitSet], from: Int, to: Int, hops: Int) -> Bool {
+pub spec fn leads_within(edges: [BitSet], from: Int, to: Int, hops: Int) -> Bool {
   decreases max(hops, 0)
 
   if from == to { return true }
@@ -14,7 +14,7 @@ spec fn leads_within(edges: [BitSet], from: Int, to: Int, hops: Int) -> Bool {
   }
 }
 
-spec data Hops { count: Int }
+pub spec data Hops { count: Int }
 
 // Whether some number of edges, which may be none, lead from one node to another.
 pub spec fn leads(edges: [BitSet], from: Int, to: Int) -> Bool {

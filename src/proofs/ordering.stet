@@ -1,0 +1,31 @@
+part of ordering
+
+proof fn same_within(steps: [Step], edges: [BitSet], earlier: Int, later: Int, hops: Int) {
+  require is_graph_of(steps, edges), 0 <= later < steps.size
+  claim reachability.leads_within(edges, earlier, later, hops)
+    == needs_within(steps, later, earlier, hops)
+  decreases max(hops, 0)
+
+  if hops <= 0 { return }
+  prove every needed in 0..steps.size {
+    reachability.leads_within(edges, earlier, needed, hops - 1)
+      == needs_within(steps, needed, earlier, hops - 1)
+  } by {
+    same_within(steps, edges, earlier, needed, hops - 1)
+  }
+}
+
+proof fn edges_follow_needs(steps: [Step], edges: [BitSet]) {
+  require is_graph_of(steps, edges)
+  claim every earlier in 0..steps.size, later in 0..steps.size {
+    waits_for(steps, later, earlier)
+      == (earlier != later and reachability.leads(edges, earlier, later))
+  }
+
+  prove every earlier in 0..steps.size, later in 0..steps.size, hops: Hops {
+    reachability.leads_within(edges, earlier, later, hops.count)
+      == needs_within(steps, later, earlier, hops.count)
+  } by {
+    same_within(steps, edges, earlier, later, hops.count)
+  }
+}
