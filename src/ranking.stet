@@ -8,32 +8,32 @@ pub data Finding { cause: Cause, origin: Origin, reach: Size }
 // A race can break a build even where it can't change what's shipped.
 pub fn Finding.fails_check(self) -> Bool { @reach > 0 or @cause is :race(_, _) }
 
-pub spec fn can_ship(build: Build, variation: Flow, origin: Origin) -> Bool {
-  any id in variation.shipped { variation.can_vary(build, origin, id) }
+pub spec fn can_ship(build: Build, origin: Origin) -> Bool {
+  any id in flow.shipped_files(build) { flow.can_vary(build, origin, id) }
 }
 
-pub spec fn reach_of(build: Build, variation: Flow, origin: Origin) -> Int {
-  variation.shipped.count(id => variation.can_vary(build, origin, id))
+pub spec fn reach_of(build: Build, origin: Origin) -> Int {
+  flow.shipped_files(build).count(id => flow.can_vary(build, origin, id))
 }
 
 // Causes that reach equally many stay in the order that they're given in.
 pub fn rank(build: Build, variation: Flow, found: [Cause]) -> List<Finding> {
+  proved require variation.describes(build)
+
   // No cause is dropped, and those that reach more come first.
   claim result.size == found.size
   claim every cause in found {
     any finding in result { finding.cause == cause }
   }
 
-  claim every finding in result { finding.reach == reach_of(build, variation, finding.origin) }
+  claim every finding in result { finding.reach == reach_of(build, finding.origin) }
   claim every above in 0..result.size, below in above..result.size {
     result[above].reach >= result[below].reach
   }
 
   // What can't reach a shipped file is never ranked above what can.
   claim every above in 0..result.size, below in above..result.size {
-    if can_ship(build, variation, result[below].origin) {
-      can_ship(build, variation, result[above].origin)
-    }
+    if can_ship(build, result[below].origin) { can_ship(build, result[above].origin) }
   }
 
   var findings = List<Finding>()
@@ -44,9 +44,10 @@ pub fn rank(build: Build, variation: Flow, found: [Cause]) -> List<Finding> {
 }
 
 fn measure(build: Build, variation: Flow, cause: Cause) -> Finding {
+  proved require variation.describes(build)
   claim result.cause == cause
-  claim result.reach == reach_of(build, variation, result.origin)
-  claim (result.reach > 0) == can_ship(build, variation, result.origin)
+  claim result.reach == reach_of(build, result.origin)
+  claim (result.reach > 0) == can_ship(build, result.origin)
 
   origin = cause.origin(build)
   Finding { cause, reach: variation.reached_from(build, origin).size, origin }

@@ -35,6 +35,13 @@ pub data Trace {
   active_steps: Set<StepId>,
 }
 
+pub fn Trace.has_only_steps_of(self, plan: Plan) -> Bool {
+  @resources.all(resource => {
+    resource.readers.all((reader, _) => reader < plan.steps.size)
+      and resource.writers.all((writer, _) => writer < plan.steps.size)
+  })
+}
+
 // Takes a trace a line at a time, since most of a real one is repeats that needn't be kept.
 pub type Reader {
   resources: Map<(Text, Kind), Resource> = Map(),
