@@ -18,3 +18,8 @@ pub fn Build.of(take plan: Plan, take recorded: Trace) -> Build {
   order = Order.of(plan.steps)
   Build { plan, order, trace: recorded }
 }
+
+// Whether no chain of declared dependencies connects two different steps.
+pub spec fn Build.are_unordered(self, a: Int, b: Int) -> Bool {
+  a != b and not waits_for(@plan.steps, a, b) and not waits_for(@plan.steps, b, a)
+}

@@ -4,17 +4,88 @@ import ./flow { Origin }
 import ./inputs { Input }
 import ./plans { StepId }
 import ./races { Race }
-import ./traces { ResourceId }
+import ./traces { Resource, ResourceId }
 
 pub type Cause = race(ResourceId, Race) | clock(StepId) | input(ResourceId, Input)
 
+spec fn has_rival(build: Build, resource: Resource, step: Int) -> Bool {
+  any writer, _ in resource.writers { build.are_unordered(step, writer) }
+}
+
+spec fn is_racing_read(build: Build, id: Int, step: Int) -> Bool {
+  resource = build.trace.resources.get(id) else return false
+  resource.readers.has(step) and has_rival(build, resource, step)
+}
+
+spec fn is_racing_write(build: Build, id: Int, step: Int) -> Bool {
+  resource = build.trace.resources.get(id) else return false
+  resource.kind is :file and resource.writers.has(step) and has_rival(build, resource, step)
+}
+
+spec fn Cause.flags_read(self, id: Int, step: Int) -> Bool {
+  self is :race(raced, race) and raced == id and race.readers.has(step)
+}
+
+spec fn Cause.flags_write(self, id: Int, step: Int) -> Bool {
+  self is :race(raced, race) and raced == id and race.writers.has(step)
+}
+
+// Whether each step that touches a resource is flagged, if an unordered step writes it.
+pub spec fn flags_races_on(build: Build, id: Int, causes: [Cause]) -> Bool {
+  every step in 0..build.plan.steps.size {
+    (if is_racing_read(build, id, step) {
+      any cause in causes { cause.flags_read(id, step) }
+    })
+      and (if is_racing_write(build, id, step) {
+        any cause in causes { cause.flags_write(id, step) }
+      })
+  }
+}
+
+pub spec fn flags_every_race(build: Build, causes: [Cause]) -> Bool {
+  every id in 0..build.trace.resources.size { flags_races_on(build, id, causes) }
+}
+
+// Whether the plan and the trace bear out all that a cause says.
+pub spec fn Cause.is_real(self, build: Build) -> Bool {
+  match self {
+    :race(id, race) => race.readers.size + race.writers.size > 0
+      and (every step in race.readers { is_racing_read(build, id, step) })
+      and (every step in race.writers { is_racing_write(build, id, step) })
+    :clock(step) => build.trace.clock_users.has(step)
+    :input(id, _) => id < build.trace.resources.size
+  }
+}
+
 pub fn find(build: Build) -> List<Cause> {
+  // Unordered steps that touch one file are flagged if either writes it, and ordered ones never
+  // are.
+  claim flags_every_race(build, result)
+  claim every cause in result { cause.is_real(build) }
+
+  clock_requests = build.trace.clock_users.map(step => Cause.clock(step))
+  find_races(build) + clock_requests + find_inputs(build)
+}
+
+fn find_races(build: Build) -> List<Cause> {
+  claim flags_every_race(build, result)
+  claim every cause in result { cause.is_real(build) }
+
   var causes = List<Cause>()
   for id, resource in build.trace.resources {
+    invariant every done in 0..id { flags_races_on(build, done, causes) }
+    invariant every cause in causes { cause.is_real(build) }
+
     if races.find(resource, build.order) is some(race) { causes.push(:race(id, race)) }
   }
 
-  for step in build.trace.clock_users { causes.push(:clock(step)) }
+  causes
+}
+
+fn find_inputs(build: Build) -> List<Cause> {
+  claim every cause in result { cause.is_real(build) }
+
+  var causes = List<Cause>()
   for id, resource in build.trace.resources {
     for input in inputs.find(build, resource) { causes.push(:input(id, input)) }
   }

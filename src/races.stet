@@ -31,7 +31,7 @@ pub fn find(resource: Resource, order: Order) -> Race? {
         resource.readers.has(step) and races(resource, order, step)
       })
       and (every step in race.writers {
-        resource.writers.has(step) and races(resource, order, step)
+        resource.kind is :file and resource.writers.has(step) and races(resource, order, step)
       })
   }
 
