@@ -4,7 +4,7 @@ import ./traces { Trace }
 
 // What was declared, beside what happened.
 pub type Build { pub readonly plan: Plan, pub readonly order: Order, pub readonly trace: Trace }
-  claim @trace.has_only_steps_of(@plan)
+  claim every resource in @trace.resources { resource.has_only_steps_of(@plan) }
   // Two steps are ordered exactly when declared dependencies connect them, whatever the trace
   // shows.
   claim every earlier in 0..@plan.steps.size, later in 0..@plan.steps.size {
@@ -12,7 +12,7 @@ pub type Build { pub readonly plan: Plan, pub readonly order: Order, pub readonl
   }
 
 pub fn Build.of(take plan: Plan, take recorded: Trace) -> Build {
-  require recorded.has_only_steps_of(plan)
+  require recorded.resources.all(resource => resource.has_only_steps_of(plan))
   claim identical(result.plan, old plan) and identical(result.trace, old recorded)
 
   order = Order.of(plan.steps)

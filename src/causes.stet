@@ -31,7 +31,7 @@ spec fn Cause.flags_write(self, id: Int, step: Int) -> Bool {
 }
 
 // Whether each step that touches a resource is flagged, if an unordered step writes it.
-pub spec fn flags_races_on(build: Build, id: Int, causes: [Cause]) -> Bool {
+spec fn flags_races_on(build: Build, id: Int, causes: [Cause]) -> Bool {
   every step in 0..build.plan.steps.size {
     (if is_racing_read(build, id, step) {
       any cause in causes { cause.flags_read(id, step) }
@@ -46,6 +46,30 @@ pub spec fn flags_every_race(build: Build, causes: [Cause]) -> Bool {
   every id in 0..build.trace.resources.size { flags_races_on(build, id, causes) }
 }
 
+spec fn is_input(build: Build, id: Int, step: Int) -> Bool {
+  build.trace.resources.get(id) is some(resource) and inputs.is_input_of(build, resource, step)
+}
+
+spec fn Cause.flags_input(self, id: Int, step: Int) -> Bool {
+  self is :input(source, input) and source == id and input.readers.has(step)
+}
+
+spec fn flags_readers_of(build: Build, id: Int, causes: [Cause]) -> Bool {
+  every step in 0..build.plan.steps.size {
+    if is_input(build, id, step) {
+      any cause in causes { cause.flags_input(id, step) }
+    }
+  }
+}
+
+pub spec fn flags_every_input(build: Build, causes: [Cause]) -> Bool {
+  every id in 0..build.trace.resources.size { flags_readers_of(build, id, causes) }
+}
+
+pub spec fn flags_every_clock_request(build: Build, causes: [Cause]) -> Bool {
+  every step in build.trace.clock_users { causes.has(:clock(step)) }
+}
+
 // Whether the plan and the trace bear out all that a cause says.
 pub spec fn Cause.is_real(self, build: Build) -> Bool {
   match self {
@@ -53,7 +77,8 @@ pub spec fn Cause.is_real(self, build: Build) -> Bool {
       and (every step in race.readers { is_racing_read(build, id, step) })
       and (every step in race.writers { is_racing_write(build, id, step) })
     :clock(step) => build.trace.clock_users.has(step)
-    :input(id, _) => id < build.trace.resources.size
+    :input(id, input) => input.readers.size > 0
+      and every step in input.readers { is_input(build, id, step) }
   }
 }
 
@@ -62,6 +87,10 @@ pub fn find(build: Build) -> List<Cause> {
   // are.
   claim flags_every_race(build, result)
   claim every cause in result { cause.is_real(build) }
+
+  // No clock request, listing or file that comes from the machine goes unreported.
+  claim flags_every_clock_request(build, result)
+  claim flags_every_input(build, result)
 
   clock_requests = build.trace.clock_users.map(step => Cause.clock(step))
   find_races(build) + clock_requests + find_inputs(build)
@@ -83,11 +112,15 @@ fn find_races(build: Build) -> List<Cause> {
 }
 
 fn find_inputs(build: Build) -> List<Cause> {
+  claim flags_every_input(build, result)
   claim every cause in result { cause.is_real(build) }
 
   var causes = List<Cause>()
   for id, resource in build.trace.resources {
-    for input in inputs.find(build, resource) { causes.push(:input(id, input)) }
+    invariant every done in 0..id { flags_readers_of(build, done, causes) }
+    invariant every cause in causes { cause.is_real(build) }
+
+    causes.append(inputs.find(build, resource).map(input => Cause.input(id, input)))
   }
 
   causes

@@ -1,7 +1,7 @@
 // Finds what steps took from the machine, and not from the package or from other steps.
 import ./builds { Build }
 import ./file_names { covers, is_outside_root }
-import ./ordering { Order }
+import ./ordering { Order, waits_for }
 import ./plans { StepId }
 import ./traces { Resource }
 
@@ -14,9 +14,41 @@ pub table Source | title: Str         | explanation: Str {
 
 pub data Input { source: Source, readers: List<StepId> }
 
+// Whether a step reads or lists a resource, and what it gets may depend on the machine.
+pub spec fn is_input_of(build: Build, resource: Resource, reader: Int) -> Bool {
+  step = build.plan.steps.get(reader) else return false
+  if not resource.readers.has(reader) { return false }
+  if resource.kind is :folder { return true }
+
+  is_built = any writer, _ in resource.writers {
+    waits_for(build.plan.steps, reader, writer)
+      or (resource.is_made_by(writer) and not waits_for(build.plan.steps, writer, reader))
+  }
+
+  is_declared_source = covers(step.inputs, resource.name)
+    and not resource.name.starts_with("/")
+    and not resource.is_made()
+  not (covers(build.plan.pinned, resource.name) or is_built or is_declared_source)
+}
+
 pub fn find(build: Build, resource: Resource) -> List<Input> {
+  proved require resource.has_only_steps_of(build.plan)
+  claim every step in 0..build.plan.steps.size {
+    if is_input_of(build, resource, step) {
+      any input in result { input.readers.has(step) }
+    }
+  }
+
+  claim every input in result {
+    input.readers.size > 0 and every step in input.readers { is_input_of(build, resource, step) }
+  }
+
   var readers = Map<Source, List<StepId>>()
   for reader, _ in resource.readers {
+    invariant every step, _ in resource.readers {
+      if not _rest.has(step) and is_input_of(build, resource, step) { is_grouped(readers, step) }
+    }
+
     source = source_of(build, resource, reader) else continue
     readers.get_or_insert(source, []).push(reader)
   }
@@ -24,8 +56,15 @@ pub fn find(build: Build, resource: Resource) -> List<Input> {
   readers.map((source, steps) => Input { source, readers: steps })
 }
 
+spec fn is_grouped(readers: Map<Source, List<StepId>>, step: StepId) -> Bool {
+  any source: Source { readers.get(source) is some(steps) and steps.has(step) }
+}
+
 // Returns how what a step read depends on the machine, or none if it doesn't.
 fn source_of(build: Build, resource: Resource, reader: StepId) -> Source? {
+  proved require resource.has_only_steps_of(build.plan) and resource.readers.has(reader)
+  claim (result is not none) == is_input_of(build, resource, reader)
+
   // No step's declaration can excuse a listing, or a file that only the machine could have
   // supplied.
   claim if resource.kind is :folder { result is not none }

@@ -24,6 +24,11 @@ pub fn Resource.is_made_by(self, step: StepId) -> Bool {
 
 pub fn Resource.is_made(self) -> Bool { @writers.any((writer, _) => @is_made_by(writer)) }
 
+pub fn Resource.has_only_steps_of(self, plan: Plan) -> Bool {
+  @readers.all((reader, _) => reader < plan.steps.size)
+    and @writers.all((writer, _) => writer < plan.steps.size)
+}
+
 // A position in `Trace.resources`.
 pub type ResourceId = Size
 
@@ -33,13 +38,6 @@ pub data Trace {
   device_writes: Set<(StepId, Text)>,
   clock_users: List<StepId>,
   active_steps: Set<StepId>,
-}
-
-pub fn Trace.has_only_steps_of(self, plan: Plan) -> Bool {
-  @resources.all(resource => {
-    resource.readers.all((reader, _) => reader < plan.steps.size)
-      and resource.writers.all((writer, _) => writer < plan.steps.size)
-  })
 }
 
 // Takes a trace a line at a time, since most of a real one is repeats that needn't be kept.
