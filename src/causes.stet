@@ -2,6 +2,7 @@
 import ./builds { Build }
 import ./flow { Origin }
 import ./inputs { Input }
+import ./ordering { waits_for }
 import ./plans { StepId }
 import ./races { Race }
 import ./traces { Resource, ResourceId }
@@ -126,7 +127,51 @@ fn find_inputs(build: Build) -> List<Cause> {
   causes
 }
 
+// Whether a step takes in the cause itself, and not just what other steps made of it.
+spec fn Cause.is_seen_by(self, build: Build, step: Int) -> Bool {
+  match self {
+    :clock(asker) => step == asker
+    :input(_, input) => input.readers.has(step)
+    :race(id, race) => {
+      resource = build.trace.resources.get(id) else return false
+      sees_racing_write = any writer in race.writers {
+        not waits_for(build.plan.steps, writer, step)
+      }
+
+      resource.readers.has(step) and (race.readers.has(step) or sees_racing_write)
+    }
+  }
+}
+
+// Whether the cause leaves a resource varying, even if no step reads it.
+spec fn Cause.is_in(self, build: Build, id: Int) -> Bool {
+  match self {
+    :clock(_) => false
+    :input(source, _) =>
+      source == id and build.trace.resources.get(id) is some(resource) and not resource.is_made()
+    :race(raced, race) => raced == id and race.writers.size > 0
+  }
+}
+
+// Whether a resource can differ between two builds because of this cause.
+pub spec fn Cause.reaches(self, build: Build, id: Int) -> Bool {
+  resource = build.trace.resources.get(id) else return false
+  @is_in(build, id) or any writer, _ in resource.writers {
+    any step: StepId {
+      @is_seen_by(build, step) and flow.affects(build, step, writer)
+    }
+  }
+}
+
+pub spec fn Cause.enters_at(self, build: Build, origin: Origin) -> Bool {
+  (every step: StepId { origin.steps.has(step) == @is_seen_by(build, step) })
+    and (every id: ResourceId { (origin.file == id) == @is_in(build, id) })
+}
+
 pub fn Cause.origin(self, build: Build) -> Origin {
+  proved require @is_real(build)
+  claim @enters_at(build, result)
+
   match self {
     :clock(step) => Origin { steps: [step] }
     :input(id, input) => {

@@ -8,17 +8,18 @@ pub data Finding { cause: Cause, origin: Origin, reach: Size }
 // A race can break a build even where it can't change what's shipped.
 pub fn Finding.fails_check(self) -> Bool { @reach > 0 or @cause is :race(_, _) }
 
-pub spec fn can_ship(build: Build, origin: Origin) -> Bool {
-  any id in flow.shipped_files(build) { flow.can_vary(build, origin, id) }
+pub spec fn can_ship(build: Build, cause: Cause) -> Bool {
+  any id in flow.shipped_files(build) { cause.reaches(build, id) }
 }
 
-pub spec fn reach_of(build: Build, origin: Origin) -> Int {
-  flow.shipped_files(build).count(id => flow.can_vary(build, origin, id))
+pub spec fn reach_of(build: Build, cause: Cause) -> Int {
+  flow.shipped_files(build).count(id => cause.reaches(build, id))
 }
 
 // Causes that reach equally many stay in the order that they're given in.
 pub fn rank(build: Build, variation: Flow, found: [Cause]) -> List<Finding> {
   proved require variation.describes(build)
+  proved require every cause in found { cause.is_real(build) }
 
   // No cause is dropped, and those that reach more come first.
   claim result.size == found.size
@@ -26,14 +27,16 @@ pub fn rank(build: Build, variation: Flow, found: [Cause]) -> List<Finding> {
     any finding in result { finding.cause == cause }
   }
 
-  claim every finding in result { finding.reach == reach_of(build, finding.origin) }
+  claim every finding in result { found.has(finding.cause) }
+  claim every finding in result { finding.cause.enters_at(build, finding.origin) }
+  claim every finding in result { finding.reach == reach_of(build, finding.cause) }
   claim every above in 0..result.size, below in above..result.size {
     result[above].reach >= result[below].reach
   }
 
   // What can't reach a shipped file is never ranked above what can.
   claim every above in 0..result.size, below in above..result.size {
-    if can_ship(build, result[below].origin) { can_ship(build, result[above].origin) }
+    if can_ship(build, result[below].cause) { can_ship(build, result[above].cause) }
   }
 
   var findings = List<Finding>()
@@ -44,11 +47,15 @@ pub fn rank(build: Build, variation: Flow, found: [Cause]) -> List<Finding> {
 }
 
 fn measure(build: Build, variation: Flow, cause: Cause) -> Finding {
-  proved require variation.describes(build)
-  claim result.cause == cause
-  claim result.reach == reach_of(build, result.origin)
-  claim (result.reach > 0) == can_ship(build, result.origin)
+  proved require variation.describes(build) and cause.is_real(build)
+  claim result.cause == cause and cause.enters_at(build, result.origin)
+  claim result.reach == reach_of(build, cause)
+  claim (result.reach > 0) == can_ship(build, cause)
 
   origin = cause.origin(build)
+  prove every id in flow.shipped_files(build) {
+    flow.can_vary(build, origin, id) == cause.reaches(build, id)
+  }
+
   Finding { cause, reach: variation.reached_from(build, origin).size, origin }
 }
