@@ -23,6 +23,12 @@ spec fn is_racing_write(build: Build, id: Int, step: Int) -> Bool {
   resource.kind is :file and resource.writers.has(step) and has_rival(build, resource, step)
 }
 
+pub spec fn has_no_race(build: Build) -> Bool {
+  every id in 0..build.trace.resources.size, step in 0..build.plan.steps.size {
+    not is_racing_read(build, id, step) and not is_racing_write(build, id, step)
+  }
+}
+
 spec fn Cause.flags_read(self, id: Int, step: Int) -> Bool {
   self is :race(raced, race) and raced == id and race.readers.has(step)
 }

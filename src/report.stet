@@ -6,7 +6,7 @@ import ./flow { Flow }
 import ./mismatches { Mismatch }
 import ./plans { StepId }
 import ./races { Race }
-import ./ranking { Finding }
+import ./ranking { Finding, can_ship, reach_of }
 import ./syntax { quote }
 import ./traces { Resource, ResourceId }
 
@@ -17,6 +17,18 @@ pub data Report { build: Build, shows_all: Bool }
 
 // Returns whether the build passes the check.
 pub fn Report.write<E>(self, print: fn(Str) fails E) -> Bool {
+  // A build that has a race never passes.
+  claim if succeeds and result { causes.has_no_race(@build) }
+
+  // Nor does one with a cause that reaches a shipped file, or a gap in its trace. Any other does.
+  claim if succeeds
+      and causes.find(@build) returns found
+      and mismatches.find(@build) returns listed {
+    result
+      == not ((any cause in found { cause is :race(_, _) or can_ship(@build, cause) })
+        or listed.any(mismatch => mismatch.is_gap(@build.plan)))
+  }
+
   variation = Flow.of(@build)
   findings = ranking.rank(@build, variation, causes.find(@build))
   mismatched = mismatches.find(@build)
@@ -35,6 +47,20 @@ pub fn Report.write<E>(self, print: fn(Str) fails E) -> Bool {
 }
 
 fn Report.write_findings<E>(self, variation: Flow, findings: [Finding], print: fn(Str) fails E) {
+  // The findings that are put into words have every cause in this build, and no others.
+  spec reported = findings.map(finding => finding.cause)
+  proved require causes.flags_every_race(@build, reported)
+  proved require causes.flags_every_clock_request(@build, reported)
+  proved require causes.flags_every_input(@build, reported)
+  proved require every finding in findings { finding.cause.is_real(@build) }
+
+  // They're ranked by their reach, so what can't reach a shipped file is never above what can.
+  proved require every finding in findings { finding.reach == reach_of(@build, finding.cause) }
+  proved require every above in 0..findings.size, below in above..findings.size {
+    findings[above].reach >= findings[below].reach
+      and if can_ship(@build, findings[below].cause) { can_ship(@build, findings[above].cause) }
+  }
+
   finder = chains.Finder.new(@build, variation)
   for index, finding in findings {
     reach = reach_text(finding.reach, variation.shipped.size)
