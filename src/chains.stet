@@ -5,21 +5,52 @@ import ./flow { Flow, Origin }
 import ./plans { StepId }
 import ./traces { ResourceId }
 
+part proofs/chains
+
 // A step takes in what's before it in the chain, and writes this resource.
 pub data Link { step: StepId, written: ResourceId }
 
 // It's empty if the cause is in the shipped file itself.
 pub type Chain = List<Link>
 
+spec fn Link.is_traced(self, build: Build) -> Bool {
+  build.trace.resources.get(@written) is some(resource) and resource.writers.has(@step)
+}
+
+spec fn Link.leads_to(self, build: Build, next: StepId) -> Bool {
+  build.trace.resources.get(@written) is some(resource)
+    and flow.hands_over(build, resource, @step, next)
+}
+
+// Whether a chain runs from an origin to a shipped file, by links that the trace shows and that the
+// declared order allows.
+pub spec fn is_chain_from(build: Build, origin: Origin, chain: [Link]) -> Bool {
+  last = chain.last() else return origin.file is some(id) and flow.is_shipped(build, id)
+  is_trail(build, origin, chain) and last.is_traced(build) and flow.is_shipped(build, last.written)
+}
+
+spec fn is_trail(build: Build, origin: Origin, chain: [Link]) -> Bool {
+  chain.size > 0
+    and origin.steps.has(chain[0].step)
+    and every at in 1..chain.size { chain[at - 1].leads_to(build, chain[at].step) }
+}
+
 pub type Finder {
-  build: read Build,
+  pub readonly build: read Build,
   variation: read Flow,
   written_by: List<List<ResourceId>>,
   shipped: BitSet,
   contributors: BitSet,
 }
+  claim lists_only_writes(@build, @written_by)
+  claim every id: ResourceId {
+    if @shipped.has(id) { flow.is_shipped(@build, id) }
+  }
 
 pub fn Finder.new(build: Build, variation: Flow) -> Finder {
+  proved require variation.describes(build)
+  claim identical(result.build, build)
+
   var written_by = List.filled(build.plan.steps.size, List<ResourceId>())
   for id, resource in build.trace.resources {
     for writer, _ in resource.writers { written_by[writer].push(id) }
@@ -39,20 +70,36 @@ pub fn Finder.new(build: Build, variation: Flow) -> Finder {
 
 // Returns a chain to each of the nearest shipped files, for up to `wanted` of them.
 pub fn Finder.chains_from(self, origin: Origin, wanted: Size) -> List<Chain> {
+  // Every link of a chain is something that the trace shows.
+  claim every chain in result { is_chain_from(@build, origin, chain) }
+
   var chains = Map<ResourceId, Chain>()
   if wanted == 0 { return [] }
   if origin.file is some(id) and @shipped.has(id) { chains[id] = [] }
 
   var search = Search { unvisited: @variation.affected_by(origin.steps) }
   search.unvisited.retain_all(@contributors)
-  for step in origin.steps { search.visit(step) }
+  for step in origin.steps {
+    invariant search.is_sound(@build, origin)
+
+    search.visit(step)
+  }
+
   while search.queue.pop_front() is some(step) {
+    invariant search.is_sound(@build, origin)
+    invariant every _, chain in chains { is_chain_from(@build, origin, chain) }
+
     for written in @written_by[step] {
+      invariant search.is_sound(@build, origin) and search.has_found(origin, step)
+      invariant every _, chain in chains { is_chain_from(@build, origin, chain) }
+
       if chains.size == wanted { return chains.values() }
 
       link = Link { step, written }
       if @shipped.has(written) and not chains.has(written) {
-        chains[written] = search.chain_to(link)
+        chain = search.chain_to(link)
+        proof found_trail(search, @build, origin, chain)
+        chains[written] = chain
       }
 
       search.follow(@build, link)
@@ -78,10 +125,25 @@ fn Search.visit(edit self, step: StepId) {
 }
 
 fn Search.follow(edit self, build: Build, link: Link) {
+  proved require link.is_traced(build)
+  claim every origin: Origin {
+    if (old self).is_sound(build, origin) and (old self).has_found(origin, link.step) {
+      @is_sound(build, origin) and @has_found(origin, link.step)
+    }
+  }
+
   readers =
     @waiting.swap_remove(link.written) else build.trace.resources[link.written].readers.keys()
   var still_waiting = List<StepId>()
   for reader in readers {
+    invariant every origin: Origin {
+      if (old self).is_sound(build, origin) and (old self).has_found(origin, link.step) {
+        @is_sound(build, origin) and @has_found(origin, link.step)
+      }
+    }
+
+    invariant every step in still_waiting { readers.has(step) }
+
     if not @unvisited.has(reader) { continue }
     if flow.can_see(build.order, reader, link.step) {
       @reached_by[reader] = link
@@ -95,8 +157,14 @@ fn Search.follow(edit self, build: Build, link: Link) {
 }
 
 fn Search.chain_to(self, last: Link) -> Chain {
+  claim result.last() == last and not @reached_by.has(result[0].step)
+  claim every at in 1..result.size { @reached_by.get(result[at].step) == result[at - 1] }
+
   var chain: Chain = [last], step = last.step
   while @reached_by.get(step) is some(link) {
+    invariant chain.size > 0 and chain[0] == last and chain[chain.size - 1].step == step
+    invariant every at in 1..chain.size { @reached_by.get(chain[at - 1].step) == chain[at] }
+
     chain.push(link)
     step = link.step
   }

@@ -47,6 +47,9 @@ pub fn Report.write<E>(self, print: fn(Str) fails E) -> Bool {
 }
 
 fn Report.write_findings<E>(self, variation: Flow, findings: [Finding], print: fn(Str) fails E) {
+  proved require variation.describes(@build)
+  proved require every finding in findings { finding.cause.enters_at(@build, finding.origin) }
+
   // The findings that are put into words have every cause in this build, and no others.
   spec reported = findings.map(finding => finding.cause)
   proved require causes.flags_every_race(@build, reported)
