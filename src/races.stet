@@ -66,8 +66,25 @@ pub fn rivals(resource: Resource, order: Order, step: StepId) -> List<StepId> {
   resource.writers.keys().filter(writer => order.are_unordered(step, writer))
 }
 
+spec fn wrote_before_read(resource: Resource, writer: StepId, reader: StepId) -> Bool {
+  written_at = resource.writers.get(writer) else return false
+  resource.readers.get(reader) is some(read_at) and written_at < read_at
+}
+
 // Returns the rivals whose work a reader only saw because they happened to run first.
 pub fn lucky_writers(resource: Resource, order: Order, reader: StepId) -> List<StepId> {
+  // Nobody is told that an order was luck if it's declared, or if the write came after the read.
+  claim every writer in result {
+    order.may_overlap(reader, writer) and wrote_before_read(resource, writer, reader)
+  }
+
+  claim every writer, _ in resource.writers {
+    if order.may_overlap(reader, writer) and wrote_before_read(resource, writer, reader) {
+      result.has(writer)
+        == (resource.kind is :folder or not wrote_before_read(resource, reader, reader))
+    }
+  }
+
   if resource.kind is :file and resource.is_made_by(reader) { return [] }
   read_at = resource.readers[reader]
   rivals(resource, order, reader).filter(writer => resource.writers[writer] < read_at)
