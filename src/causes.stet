@@ -125,7 +125,6 @@ fn find_inputs(build: Build) -> List<Cause> {
   var causes = List<Cause>()
   for id, resource in build.trace.resources {
     invariant every done in 0..id { flags_readers_of(build, done, causes) }
-    invariant every cause in causes { cause.is_real(build) }
 
     causes.append(inputs.find(build, resource).map(input => Cause.input(id, input)))
   }

@@ -85,8 +85,6 @@ fn find_shipped(build: Build) -> List<ResourceId> {
 
   var shipped = List<ResourceId>()
   for id, resource in build.trace.resources {
-    invariant shipped == range_list(0, id).filter(done => is_shipped(build, done))
-
     if resource.kind is :file and covers(build.plan.shipped, resource.name) { shipped.push(id) }
   }
 

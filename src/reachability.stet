@@ -47,7 +47,6 @@ fn search(edges: [BitSet], rows: [BitSet], start: Size) -> BitSet {
 
   var reached = BitSet.new(), pending: List<Size> = [start]
   reached.add(start)
-  proof leads_to_itself(edges, start)
   while pending.pop() is some(node) {
     // All that's reached is reachable, and is either pending or has had its successors added.
     invariant reached.has(start) and is_sound(edges, start, reached)

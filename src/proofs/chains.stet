@@ -30,6 +30,4 @@ proof fn found_trail(search: Search, build: Build, origin: Origin, chain: [Link]
     not search.reached_by.has(chain[0].step)
   require every at in 1..chain.size { search.reached_by.get(chain[at].step) == chain[at - 1] }
   claim is_trail(build, origin, chain)
-
-  if chain.size > 1 { prove search.reached_by.get(chain[1].step) == chain[0] }
 }

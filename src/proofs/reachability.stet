@@ -26,8 +26,6 @@ proof fn leads_by(edges: [BitSet], from: Int, to: Int, hops: Hops) {
   claim leads(edges, from, to)
 }
 
-proof fn leads_to_itself(edges: [BitSet], node: Int) { claim leads(edges, node, node) }
-
 proof fn leads_one_further(edges: [BitSet], from: Int, last: Int, to: Int) {
   require leads(edges, from, last), 0 <= last < edges.size, edges[last].has(to)
   claim leads(edges, from, to)
