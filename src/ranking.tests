@@ -21,6 +21,12 @@ test "in a tie, races come first, then clock requests, and then inputs by name" 
     == ["1. race on zz", "2. clock request in [a]", "3. listing of y/", "4. undeclared input z"]
 }
 
+test "a file and a listing of one name tie in the same order, whichever is traced first" {
+  events = each("list a x; read b x", "read b x; list a x")
+  expect headings("ship app; step a; step b", events).map(line => copy line.cut(':').0)
+    == ["1. undeclared input x", "2. listing of x/"]
+}
+
 test "racing writes vary the file, but a racing read only varies the reader" {
   steps = "ship app; step a; step b"
   expect headings(steps, "write a app; write b app")
