@@ -2,6 +2,7 @@
 
 ## Open questions
 - Should a `ship` path fail the check if all that's written there is /dev/null or /dev/zero? Taken as no: the device isn't counted as a shipped file, but the write satisfies the line, as it does for `outputs`.
+- Should a write to a folder's own path, as a tracer might record `mkdir obj`, race with an unordered listing of that folder? Taken as no: only writes below a folder count. The listing is still reported as a cause.
 
 ## Rules that must always hold
 1. Two steps are ordered only if declared dependencies connect them, whatever order the trace shows.

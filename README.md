@@ -82,11 +82,24 @@ A build of 20,000 steps and 2 million events takes about 2 seconds and 320 MB. T
 
 ## What's proved, and what's tested
 
-Once the two inputs have been read, these are proved for any build:
+The proofs start from the two inputs once they've been read, and end at the findings and chains that are about to be put into words. For any build:
 
-- Two steps are ordered exactly when a chain of declared dependencies leads from one to the other.
-- Unordered steps that touch one file make a race if either writes it, and ordered steps never do.
-- From the steps that see a cause, variation is followed through any number of files, to exactly the shipped files that an affected step writes or that the cause itself is in.
-- Ranking drops no cause, and puts those that reach more shipped files first. One that can't reach a shipped file is never above one that can.
+- Two steps are ordered exactly when a chain of declared dependencies leads from one to the other, whatever the trace shows.
+- Unordered steps that touch one file are among the findings if either writes it. No step is said to race unless it's unordered with a writer.
+- Every clock request and listing is among the findings. So is every read of an unpinned file, unless the file is built for the step, or is one of its `inputs` in the root that no step makes. There are no other findings.
+- A finding's count is the number of shipped files that its own cause can reach. Those are the traced files under a `ship` path that the cause is in, or that a step writes after taking it in through any number of files.
+- Findings that reach more shipped files come first. One that can't reach a shipped file is never above one that can.
+- A chain runs from a step that sees the cause to a shipped file, unless the cause is in that file itself. The trace shows each link, and the declared order allows it.
+- The writers that make a read lucky are exactly the unordered ones that wrote before it, and none if the reader had already written the file.
+- A build passes exactly when it has no race, no cause reaches a shipped file and no gap was found in its trace. Finding the gaps is only tested.
 
-The rest is only tested: reading the inputs, matching paths (and so which files count as shipped or pinned), leaving out /dev/null and /dev/zero and nothing else, finding the machine-specific inputs, gathering the causes, choosing the steps that see each one, the chains, the disagreements and the printed text. On generated builds, the printed causes, racing pairs, ranks and chains are compared with a slow, independent model, and with those of the same trace without its reads and writes of the two devices. Indexes are checked at run time, and it isn't proved that the program never crashes.
+These are only tested:
+
+- **Before the proofs:** reading the inputs, giving each path one name, counting a write as a change to the folders above it, and leaving out /dev/null and /dev/zero and nothing else.
+- **Helpers that the claims share with the code:** whether a `ship`, `pin` or `inputs` path covers a file, and whether a step made a file or read it first.
+- **Beside the proofs:** that each cause is found just once, whether a file is called a host file, a leftover or undeclared, the order of ties, the disagreements, and that each reached file has a chain, as short as possible and nearest first.
+- **After the proofs:** the printed text, including that each finding is printed with its own details and chains, `--all` and the exit codes.
+
+On generated builds, the printed causes, counts, racing pairs, lucky reads, ranks, chains and disagreements are compared with slow, independent models. Reports are also compared with those of the same trace in another order, and without its reads and writes of the two devices.
+
+Indexes are checked at run time, and so is the rule that only declared steps touch the trace's files. It isn't proved that the program never crashes, or that it ends.
