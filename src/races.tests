@@ -49,6 +49,13 @@ test "a listing races with a write below the folder, but two such writes don't" 
   expect not checked("{apart}; step c; needs a b", events).text.contains("race on")
 }
 
+test "a listing races with a write that makes, replaces or removes the folder itself" {
+  outcome = checked(apart, "write a app; write a {each("obj", "/b/obj/")}; list b obj")
+  expect outcome.text.contains("race on obj/") and not outcome.passes
+  expect outcome.text.contains("[b] lists it, unordered with writes to or below it by [a]")
+  expect outcome.text.contains("lucky order: [b] came after [a], but nothing makes it wait")
+}
+
 test "a long list of rivals is shortened, but every racing step has its line" {
   names = ["a", "b", "c", "d", "e", "f", "g", "h"]
   steps = "ship app; " + names.map(name => "step {name}").join("; ")
