@@ -13,7 +13,8 @@ table Job | label: Str {
 // A device keeps nothing that's written to it, and reads the same on every machine.
 type Nature = file | folder | device
 
-// Each device's spelling names it whether the root is /b, / or /dev.
+// Each device's spelling names it whether the root is /b, / or /dev. An entry is a folder's own
+// path, which is read or written as a file is.
 table Place | path: Str       | spelling: Str       | nature: Nature {
   source    | "src/x"         | "/b/src/x"          | :file
   object    | "obj/x"         | "./obj//x"          | :file
@@ -25,6 +26,8 @@ table Place | path: Str       | spelling: Str       | nature: Nature {
   tool      | "/usr/cc"       | "/usr/cc"           | :file
   own_null  | "dev/null"      | "/b/dev/null"       | :file
   shm_null  | "/dev/shm/null" | "/dev/shm/null"     | :file
+  obj_entry | "obj"           | "obj/"              | :file
+  dev_entry | "/dev"          | "/dev/shm/.."       | :file
   objects   | "obj/"          | "obj"               | :folder
   devices   | "/dev/"         | "/dev"              | :folder
   null      | "/dev/null"     | "../dev/null"       | :device
@@ -47,7 +50,7 @@ fn Event.reads(self, place: Place) -> Bool {
 fn Event.writes(self, place: Place) -> Bool {
   touched = @place else return false
   if @is_read or touched.nature is not :file { return false }
-  touched == place or (place.nature is :folder and touched.path.starts_with(place.path))
+  touched == place or (place.nature is :folder and "{touched.path}/".starts_with(place.path))
 }
 
 data World { dependencies: List<(Job, Job)>, events: [Event; 24] }

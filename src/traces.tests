@@ -54,3 +54,30 @@ test "an event that isn't understood is refused, and not skipped" {
 
   expect trace_of("\n") fails BadInput { line: none, message: "the trace has no events" }
 }
+
+// Paths in one tree. Their parts are also prefixes of each other, as text.
+table Spot | path: Str {
+  top      | ""
+  a        | "a/"
+  aa       | "aa/"
+  a_a      | "a/a/"
+  a_aa     | "a/aa/"
+  a_a_a    | "a/a/a/"
+}
+
+test "a listed folder has each step's first write to it or below it" (
+  writes: [(Bool, Spot); 5],
+  listed: Spot,
+) {
+  tree = each("./", "/", "/tmp/")
+  var events = "", expected = Map<StepId, Int>()
+  for index, (is_link, spot) in writes {
+    (name, step) = if is_link { ("ld", 1) } else { ("cc", 0) }
+    events.add("write {name} {tree}{spot.path}\n")
+    if spot.path.starts_with(listed.path) and not expected.has(step) { expected[step] = index + 1 }
+  }
+
+  recorded = trace_of("{events}list ld {tree}{listed.path}")
+  expect recorded.resources.filter(resource => resource.kind is :folder) is [folder]
+    and folder.writers == expected
+}
