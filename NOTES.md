@@ -2,7 +2,6 @@
 
 ## Open questions
 - Should a `ship` path fail the check if all that's written there is /dev/null or /dev/zero? Taken as no: the device isn't counted as a shipped file, but the write satisfies the line, as it does for `outputs`.
-- Should a write to a folder's own path, as a tracer might record `mkdir obj`, race with an unordered listing of that folder? Taken as no: only writes below a folder count. The listing is still reported as a cause.
 
 ## Rules that must always hold
 1. Two steps are ordered only if declared dependencies connect them, whatever order the trace shows.
@@ -24,7 +23,7 @@
 - A file that an earlier step wrote needn't be among the reader's `inputs`. One that an unordered step makes is reported as a race, and not also as an input.
 - A write reaches every reader that isn't declared to come before it, even if the file is written again in between, since a write may keep part of a file.
 - Each link of a chain is checked against the declared order by itself. So a chain through two or more races may need an order that no single run has.
-- A write below a folder may change its list of names, so variation also passes to steps that list it.
+- A write to a folder or below it may change its list of names, so variation also passes to steps that list it.
 - A read is called lucky if the step's first read came after an unordered step's write in the trace, unless the reader had already written the file itself. Nothing else depends on how the steps' events interleave.
 - There's one race for each file or folder, however many steps take part, and one clock request for each step.
 - The shipped files are those under a `ship` path that the trace reads or writes.

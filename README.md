@@ -67,7 +67,7 @@ Both are lines of words, quoted as in a shell, with `#` comments. Paths are abso
 
 | Cause | When |
 |-|-|
-| race | Two steps that no chain of `needs` orders touch one file, and either writes it. Or one lists a folder, and the other writes below it. |
+| race | Two steps that no chain of `needs` orders touch one file, and either writes it. Or one lists a folder, and the other writes to it or below it. |
 | clock request | A step asks for the time. |
 | listing | A step lists a folder. The order of the names depends on the file system. |
 | host file | A step reads a file outside the root that's neither pinned nor built for it. |
@@ -95,7 +95,7 @@ The proofs start from the two inputs once they've been read, and end at the find
 
 These are only tested:
 
-- **Before the proofs:** reading the inputs, giving each path one name, counting a write as a change to the folders above it, and leaving out /dev/null and /dev/zero and nothing else.
+- **Before the proofs:** reading the inputs, giving each path one name, counting a write as a change to the listed folders at or above its path, and leaving out /dev/null and /dev/zero and nothing else.
 - **Helpers that the claims share with the code:** whether a `ship`, `pin` or `inputs` path covers a file, and whether a step made a file or read it first.
 - **Beside the proofs:** that each cause is found just once, whether a file is called a host file, a leftover or undeclared, the order of ties, the disagreements, and that each reached file has a chain, as short as possible and nearest first.
 - **After the proofs:** the printed text, including that each finding is printed with its own details and chains, `--all` and the exit codes.

@@ -105,6 +105,7 @@ fn Report.details(self, cause: Cause) -> List<Text> {
 fn Report.race_details(self, resource: Resource, race: Race) -> List<Text> {
   (reads, writes) = match resource.kind {
     :file => ("reads it", "writes")
+    :folder if resource.is_written_folder => ("lists it", "writes to or below it")
     :folder => ("lists it", "writes below it")
   }
 

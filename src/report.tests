@@ -159,7 +159,7 @@ fn World.input_title(self, job: Job, place: Place) -> Text? {
 
   makers = Job.all.filter(other => @makes(other, place))
   if not makers.all(maker => @waits_for(maker, job)) { return none }
-  if place is :host | :shm_null { return "host file" }
+  if place is :host | :shm_null | :dev_entry { return "host file" }
   if not makers.is_empty() { return "leftover file" }
   if place is :source and job is :a | :b { none } else { "undeclared input" }
 }

@@ -4,7 +4,8 @@ import ./plans { Plan, StepId }
 import ./syntax { BadInput, Line, quote }
 
 // A folder stands for its list of names. A listing reads that list, and a write anywhere below the
-// folder may change it, by making the file or a folder on the way to it.
+// folder may change it, by making the file or a folder on the way to it. So may a write to the
+// folder's own path, which makes, replaces or removes it.
 pub type Kind = file | folder
 
 pub data Resource {
@@ -13,6 +14,7 @@ pub data Resource {
   // Each step has the line of the trace on which it first did so.
   readers: Map<StepId, Int> = Map(),
   writers: Map<StepId, Int> = Map(),
+  is_written_folder: Bool = false,  // Whether a write names this folder, and not a path below it.
 }
 
 // Whether a step wrote this without first reading what was there.
@@ -42,7 +44,8 @@ pub data Trace {
 
 // Takes a trace a line at a time, since most of a real one is repeats that needn't be kept.
 pub type Reader {
-  resources: Map<(Text, Kind), Resource> = Map(),
+  files: Map<Text, Resource> = Map(),
+  listed_folders: Map<Text, Resource> = Map(),
   device_writes: Set<(StepId, Text)> = Set(),
   clock_users: Set<StepId> = Set(),
   active_steps: Set<StepId> = Set(),
@@ -58,17 +61,25 @@ pub fn Reader.add_line(edit self, plan: Plan, bytes: [u8]) {
     ("read", [step, path]) => {
       id = @enter(plan, line, step)
       name = plan.root.name_of(path)
-      if not plan.inert_devices.has(name) { @add_read(:file, name, id) }
+      if not plan.inert_devices.has(name) {
+        edit file = @files.get_or_insert(name, Resource { kind: :file, name })
+        keep_first(edit file.readers, id, line.number)
+      }
     }
-    ("list", [step, path]) => @add_read(:folder, plan.root.name_of(path), @enter(plan, line, step))
+    ("list", [step, path]) => {
+      id = @enter(plan, line, step)
+      name = plan.root.name_of(path)
+      edit folder = @listed_folders.get_or_insert(name, Resource { kind: :folder, name })
+      keep_first(edit folder.readers, id, line.number)
+    }
     ("write", [step, path]) => {
       id = @enter(plan, line, step)
       name = plan.root.name_of(path)
       if plan.inert_devices.has(name) {
         @device_writes.add((id, name))
       } else {
-        @add_write(:file, name, id)
-        for folder in file_names.folders_above(name) { @add_write(:folder, folder, id) }
+        edit file = @files.get_or_insert(name, Resource { kind: :file, name })
+        keep_first(edit file.writers, id, line.number)
       }
     }
     ("clock", [step]) => @clock_users.add(@enter(plan, line, step))
@@ -83,14 +94,18 @@ fn Reader.enter(edit self, plan: Plan, line: Line, step: Str) -> StepId {
   id
 }
 
-fn Reader.add_read(edit self, kind: Kind, name: Str, step: StepId) {
-  edit resource = @resources.get_or_insert((name, kind), Resource { kind, name })
-  if not resource.readers.has(step) { resource.readers[step] = @line_number }
+fn keep_first(edit lines: Map<StepId, Int>, step: StepId, line: Int) {
+  edit first = lines.get_or_insert(step, line)
+  first = min(first, line)
 }
 
-fn Reader.add_write(edit self, kind: Kind, name: Str, step: StepId) {
-  edit resource = @resources.get_or_insert((name, kind), Resource { kind, name })
-  if not resource.writers.has(step) { resource.writers[step] = @line_number }
+fn pass_writes_on(file: Resource, edit listed_folders: Map<Text, Resource>) {
+  if file.writers.is_empty() { return }
+  for name in [file.name[..]] + file_names.folders_above(file.name) {
+    edit folder = listed_folders.get(name) else continue
+    if name == file.name { folder.is_written_folder = true }
+    for writer, line in file.writers { keep_first(edit folder.writers, writer, line) }
+  }
 }
 
 // Sorts everything, so that two recordings of one build get the same ranking and the same chains.
@@ -98,13 +113,15 @@ pub fn Reader.finish(take self) -> Trace {
   if @active_steps.is_empty() { fail BadInput { message: "the trace has no events" } }
 
   var resources = List<Resource>()
-  for _, resource in take @resources {
-    if resource.kind is :folder and resource.readers.is_empty() { continue }
-    resources.push(Resource {
-      ..resource,
-      readers: by_step(resource.readers),
-      writers: by_step(resource.writers),
-    })
+  for _, file in take @files {
+    pass_writes_on(file, edit @listed_folders)
+    resources.push(file)
+  }
+
+  for _, folder in take @listed_folders { resources.push(folder) }
+  for edit resource in resources {
+    resource.readers = by_step(resource.readers)
+    resource.writers = by_step(resource.writers)
   }
 
   resources.sort_by(resource => (resource.name[..], resource.kind is :folder))
