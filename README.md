@@ -40,7 +40,7 @@ Lists stop at five items, unless you add `--all`. Give `-` as the trace to read 
 
 ## The two inputs
 
-Both are lines of words, quoted as in a shell, with `#` comments. Paths are absolute, or relative to the root. See [example/](example/).
+Both are lines of words, quoted as in a shell, with `#` comments. Paths are absolute, or relative to the root. They needn't be UTF-8, and can be written as the report prints them, as in `$'caf\xe9'`. See [example/](example/).
 
 **The build file** declares the steps. In it, a folder stands for all that's below it.
 

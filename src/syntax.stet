@@ -1,6 +1,7 @@
 // What the build file and the trace have in common: lines of words, quoted as in a shell.
 import shlex
 import system
+import ./words
 
 // Why an input is refused. There's no line if the fault is in the input as a whole.
 pub data BadInput { line: Int? = none, message: Text }
@@ -9,22 +10,25 @@ pub data Line { number: Int, keyword: Text, operands: List<Text> }
 
 // Returns none for a blank line or a comment. The bytes needn't be UTF-8, as file names needn't.
 pub fn Line.parse(number: Int, bytes: [u8]) -> Line? {
-  var words = shlex.split(system.decode_file_name(bytes), skip_comments: true)
-    else fail BadInput { line: number, message: "a quote or an escape is unfinished or invalid" }
-  if words.is_empty() { return none }
-  if words.has("") { fail BadInput { line: number, message: "a name is empty" } }
+  unquoted = words.split(bytes) catch _ {
+    fail BadInput { line: number, message: "a quote or an escape is unfinished or invalid" }
+  }
 
-  keyword = words.remove(0)
-  Line { number, keyword, operands: words }
+  // Only whole words are decoded, so that a name doesn't depend on where its quotes were.
+  var names = unquoted.map(word => system.decode_file_name(word))
+  if names.is_empty() { return none }
+  if names.has("") { fail BadInput { line: number, message: "a name is empty" } }
+
+  keyword = names.remove(0)
+  Line { number, keyword, operands: names }
 }
 
 pub fn Line.error(self, message: Str) -> BadInput { BadInput { line: @number, message } }
 
 // Writes a name as one shell word, with nothing in it that a terminal would act on.
 pub fn quote(name: Str) -> Text {
-  // A name that's spelled with $'\U…' may not be the decoding of any bytes. It stands for itself.
-  bytes = system.encode_file_name(name) else copy name.bytes
-  if bytes.utf8() is not none and not name.chars.any(char => char.is_unsafe_to_print()) {
+  bytes = system.raw_name_bytes(name)
+  if bytes.utf8() == name and not name.chars.any(char => char.is_unsafe_to_print()) {
     return shlex.quote(name)
   }
 
