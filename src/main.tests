@@ -269,3 +269,9 @@ test "a race isn't hidden by quoting a character a byte at a time" with scenario
     expect outcome.exit_code == 1 and outcome.stdout.contains("race on 'café'")
   })
 }
+
+test "a trace whose end was lost to a run of NULs gets no report" with scenarios {
+  build = "root /b\nship out\nstep a\noutputs out\n"
+  events = "write a out/app\nwrite a out/ma" + "\u{0}".repeat(40)
+  expect_result(build, events, refused("trace:2: the line has a NUL byte"))
+}
