@@ -275,3 +275,16 @@ test "a trace whose end was lost to a run of NULs gets no report" with scenarios
   events = "write a out/app\nwrite a out/ma" + "\u{0}".repeat(40)
   expect_result(build, events, refused("trace:2: the line has a NUL byte"))
 }
+
+test "a NUL anywhere in either input is refused, with its line" (is_trace: Bool, position: u16)
+    with scenarios {
+  (name, text) = if is_trace { ("trace", trace_file) } else { ("build", build_file) }
+  var input = concat(["# A comment may have swallowed the lines after it.\n", text])
+  index = Int(position) % input.size
+  input[index] = 0
+  line = input[..index].count(byte => byte == '\n') + 1
+  with_tool(() => {
+    write_file(name, input)
+    expect run_command("build trace") == refused("{name}:{line}: the line has a NUL byte")
+  })
+}
