@@ -31,4 +31,4 @@
 - A cause has a chain for each shipped file that it reaches. Each has as few steps as possible, and the nearest shipped files come first.
 - The check fails if a declared output or a `ship` path is never written, or a step that declares files has no events. To ship a file that isn't built, pin that very path.
 - An undeclared output is noted if it's shipped or another step reads it, but doesn't fail the check.
-- A dependency cycle, an unknown or repeated step, a build that ships nothing and an empty trace are refused.
+- A dependency cycle, an unknown or repeated step, a build that ships nothing, an empty trace and a NUL byte in either input are refused.

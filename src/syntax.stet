@@ -10,6 +10,11 @@ pub data Line { number: Int, keyword: Text, operands: List<Text> }
 
 // Returns none for a blank line or a comment. The bytes needn't be UTF-8, as file names needn't.
 pub fn Line.parse(number: Int, bytes: [u8]) -> Line? {
+  // No name has one, and a crash may leave them in place of lines that were lost.
+  if bytes.has(0) {
+    fail BadInput { line: number, message: "the line has a NUL byte" }
+  }
+
   unquoted = words.split(bytes) catch _ {
     fail BadInput { line: number, message: "a quote or an escape is unfinished or invalid" }
   }
