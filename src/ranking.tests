@@ -63,3 +63,19 @@ test "only a race, or an input that reaches a shipped file, fails the check" {
   expect not checked(steps, "write a app; write a log; write b log").passes
   expect not checked("ship out; step a", "clock a; write a out/1; write a out/2").passes
 }
+
+test "a shared log doesn't carry a cause back to a step that has already finished" {
+  steps = "ship out; pin log; step link; step check; needs link; step install; needs link; step lint; step doc"
+  events = """
+    read link log; write link log; write link app
+    read lint log; write lint log
+    clock check; read check log; write check log
+    read install app; write install out/a; write install out/b
+    read doc /etc/hostname; write doc out/doc
+    """
+  expect headings(steps, events) == [
+    "1. race on log: reaches 2 of 3 shipped files",
+    "2. host file /etc/hostname: reaches 1 of 3 shipped files",
+    "3. clock request in [check]: reaches no shipped file",
+  ]
+}
