@@ -111,9 +111,21 @@ fn World.makes(self, job: Job, place: Place) -> Bool {
 // The shipped files that a cause reaches, each with the fewest steps that it takes.
 type Reach = Map<Text, Int>
 
+// Returns the steps that what one step takes in can get to. Those that it waits for are over.
+fn World.affected_by(self, start: Job) -> List<Job> {
+  var jobs: List<Job> = [start]
+  open = Job.all.filter(job => not @waits_for(start, job))
+  for _ in open {
+    jobs = open.filter(job => jobs.any(from => from == job or @hands_over(from, job)))
+  }
+
+  jobs
+}
+
 // Spreads variation from some steps, by one step in each round.
 fn World.shipped_from(self, take jobs: List<Job>, itself: Place?) -> Reach {
   shipped = [Place.app, Place.manual]
+  affected = jobs.flat_map(job => @affected_by(job))
   var reach = Reach()
   if itself is some(place) and shipped.has(place) { reach[place.path] = 0 }
   for round in 1..=Job.all.size {
@@ -121,7 +133,7 @@ fn World.shipped_from(self, take jobs: List<Job>, itself: Place?) -> Reach {
       if not reach.has(place.path) { reach[place.path] = round }
     }
 
-    jobs = Job.all.filter(job => jobs.any(from => @hands_over(from, job)))
+    jobs = Job.all.filter(job => affected.has(job) and jobs.any(from => @hands_over(from, job)))
   }
 
   reach
@@ -249,7 +261,7 @@ test "the report ranks the model's causes, and has their shortest chains, neares
 const products: [Place; 5] = [:object, :app, :nested, :log, :manual]
 
 // Events that are drawn freely seldom make a long chain, so here each step reads two others' work.
-test "chains are the shortest where steps pass their work along" (sources: [(Job, Job); 5]) {
+fn relay(sources: [(Job, Job); 5], take dependencies: List<(Job, Job)>) -> World {
   var events = [Event { job: :a, place: none, is_read: true }; 24]
   for at, job in Job.all {
     (first, second) = sources[at]
@@ -259,7 +271,47 @@ test "chains are the shortest where steps pass their work along" (sources: [(Job
     events[4 * at + 3] = Event { job, place: products[at], is_read: false }
   }
 
-  expect_causes(World { dependencies: [], events })
+  World { dependencies, events }
+}
+
+test "chains are the shortest where steps pass their work along" (sources: [(Job, Job); 5]) {
+  expect_causes(relay(sources, []))
+}
+
+// Returns the shipped files at the end of each way to go on from a trail of steps. With
+// `in_one_run`, no step may have to finish before any that's earlier on the trail. Without it, only
+// the trail's first step counts.
+fn World.trail_ends(self, trail: List<Job>, in_one_run: Bool) -> Set<Text> {
+  last = trail[trail.size - 1]
+  written = [Place.app, Place.manual].filter(place => @writes(last, place))
+  var ends = Set<Text>.of(written.map(place => copy place.path))
+  started = trail.first_items(if in_one_run { trail.size } else { 1 })
+  for next in Job.all.filter(job => not trail.has(job) and @hands_over(last, job)) {
+    if started.any(job => @waits_for(job, next)) { continue }
+    ends.add_all(@trail_ends(trail + [next], in_one_run))
+  }
+
+  ends
+}
+
+test "a cause reaches all that it can in some run, and nothing through a step that's over" (
+  sources: [(Job, Job); 5],
+  dependencies: [(Job, Job); 3],
+) {
+  world = relay(sources, copy dependencies[..])
+  entries = entries_of(world.report())
+  for job in Job.all {
+    request = entries.first_where(entry => entry.title == "clock request in {job.label}")
+      else panic("every step asks for the time")
+    reached = Set.of(request.reach().keys())
+    expect reached.has_all(world.trail_ends([job], in_one_run: true))
+    expect world.trail_ends([job], in_one_run: false).has_all(reached)
+    for chain in request.chains() {
+      expect not Job.all.any(other => chain.has(other.label) and world.waits_for(job, other))
+    }
+  }
+
+  expect_causes(world)
 }
 
 test "a read is called lucky exactly when unordered writes came before it" (world: World) {
