@@ -1,6 +1,7 @@
 # Notes
 
 ## Open questions
+- Does "can reach" have to be exact where a chain crosses two or more races? Taken as no, since that can take exponential time. Say that `check` needs `link`, and `stamp` and `lint` are unordered. A clock request in `check` never reaches what `link` writes. But one in `stamp` is counted through `stamp -> check -> lint -> link`, which no single run allows, so it may outrank a real cause. A cause that several steps see may also be shown with such a chain. The build fails for its races anyway, and the chain goes once they're mended.
 - Should a `ship` path fail the check if all that's written there is /dev/null or /dev/zero? Taken as no: the device isn't counted as a shipped file, but the write satisfies the line, as it does for `outputs`.
 
 ## Rules that must always hold
@@ -22,7 +23,7 @@
 - A pin excuses reading a file, but not a race on it or a listing of it.
 - A file that an earlier step wrote needn't be among the reader's `inputs`. One that an unordered step makes is reported as a race, and not also as an input.
 - A write reaches every reader that isn't declared to come before it, even if the file is written again in between, since a write may keep part of a file.
-- Each link of a chain is checked against the declared order by itself. So a chain through two or more races may need an order that no single run has.
+- What a step sees never passes to or through a step that it waits for. Beyond that, each link of a chain is checked against the declared order by itself.
 - A write to a folder or below it may change its list of names, so variation also passes to steps that list it.
 - A read is called lucky if the step's first read came after an unordered step's write in the trace, unless the reader had already written the file itself. Nothing else depends on how the steps' events interleave.
 - There's one race for each file or folder, however many steps take part, and one clock request for each step.

@@ -1,9 +1,11 @@
+import bitset { BitSet }
 import ./ordering { Order, waits_for }
-import ./plans { Plan }
+import ./plans { Plan, StepId }
 import ./traces { Trace }
 
 // What was declared, beside what happened.
 pub type Build { pub readonly plan: Plan, pub readonly order: Order, pub readonly trace: Trace }
+  claim ordering.is_sorted(@plan.steps)
   claim every resource in @trace.resources { resource.has_only_steps_of(@plan) }
   // Two steps are ordered exactly when declared dependencies connect them, whatever the trace
   // shows.
@@ -12,6 +14,10 @@ pub type Build { pub readonly plan: Plan, pub readonly order: Order, pub readonl
   }
 
 pub fn Build.of(take plan: Plan, take recorded: Trace) -> Build {
+  require every id, step in plan.steps {
+    every needed in step.needs { needed < id }
+  }
+
   require recorded.resources.all(resource => resource.has_only_steps_of(plan))
   claim identical(result.plan, old plan) and identical(result.trace, old recorded)
 
@@ -22,4 +28,37 @@ pub fn Build.of(take plan: Plan, take recorded: Trace) -> Build {
 // Whether no chain of declared dependencies connects two different steps.
 pub spec fn Build.are_unordered(self, a: Int, b: Int) -> Bool {
   a != b and not waits_for(@plan.steps, a, b) and not waits_for(@plan.steps, b, a)
+}
+
+pub fn Build.waits_for_any(self, step: StepId, others: BitSet) -> Bool {
+  proved require step < @plan.steps.size
+  claim result == any other in 0..@plan.steps.size {
+    others.has(other) and waits_for(@plan.steps, step, other)
+  }
+
+  proof ordering.waits_only_for_earlier(@plan.steps, step)
+  first = others.first_from(0) else return false
+  for other in first..step {
+    if others.has(other) and @order.is_before(other, step) { return true }
+  }
+
+  false
+}
+
+// Returns those of the others that needn't have finished when a step starts.
+pub fn Build.unfinished_at(self, step: StepId, others: BitSet) -> BitSet {
+  proved require step < @plan.steps.size
+  claim every other: StepId {
+    result.has(other)
+      == (other < @plan.steps.size
+        and others.has(other)
+        and not waits_for(@plan.steps, step, other))
+  }
+
+  var unfinished = BitSet.new()
+  for other in 0..@plan.steps.size {
+    if others.has(other) and not @order.is_before(other, step) { unfinished.add(other) }
+  }
+
+  unfinished
 }

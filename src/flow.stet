@@ -6,6 +6,7 @@ import ./file_names { covers }
 import ./ordering { Order, waits_for }
 import ./plans { StepId }
 import ./reachability { Hops }
+import ./step_sets { StepSet }
 import ./traces { Resource, ResourceId }
 
 part proofs/flow
@@ -27,7 +28,7 @@ spec fn affects_within(build: Build, from: Int, to: Int, hops: Int) -> Bool {
   decreases max(hops, 0)
 
   if from == to { return true }
-  if hops <= 0 { return false }
+  if hops <= 0 or waits_for(build.plan.steps, from, to) { return false }
   any last in 0..build.plan.steps.size {
     feeds(build, last, to) and affects_within(build, from, last, hops - 1)
   }
@@ -37,7 +38,8 @@ spec fn feeds(build: Build, from: Int, to: Int) -> Bool {
   any resource in build.trace.resources { hands_over(build, resource, from, to) }
 }
 
-// Whether variation can pass from one step to another, through any number of files.
+// Whether variation can pass from one step to another, through any number of files. It can't pass
+// to or through a step that's over before the first one starts.
 pub spec fn affects(build: Build, from: Int, to: Int) -> Bool {
   any hops: Hops { affects_within(build, from, to, hops.count) }
 }
@@ -75,9 +77,102 @@ pub fn Flow.of(build: Build) -> Flow {
   // something passes between them.
   claim result.describes(build)
 
-  edges = handovers(build)
-  proof edges_follow_files(build, edges)
-  Flow { downstream: reachability.of_each(edges), shipped: find_shipped(build) }
+  rows = handovers(build)
+  spec edges = rows
+  var downstream = reachability.of_each(rows)
+  successors = as_step_sets(rows)
+  for start in 0..downstream.size {
+    invariant downstream.size == edges.size
+    invariant every from in 0..start, to in 0..edges.size {
+      downstream[from].has(to) == affects(build, from, to)
+    }
+
+    invariant every from in start..edges.size, to in 0..edges.size {
+      downstream[from].has(to) == reachability.leads(edges, from, to)
+    }
+
+    // Only races can lead back in time, so most builds need no second search.
+    proof edges_follow_files(build, edges, start)
+    if build.waits_for_any(start, downstream[start]) {
+      downstream[start] = search_forward(build, successors, start, downstream[start])
+    }
+  }
+
+  Flow { downstream, shipped: find_shipped(build) }
+}
+
+fn as_step_sets(take rows: List<BitSet>) -> List<StepSet> {
+  claim result.size == (old rows).size
+  claim every at, steps in result { identical(steps.bits, (old rows)[at]) }
+
+  var sets = List<StepSet>()
+  for row in take rows { sets.push(StepSet.of(row)) }
+
+  sets
+}
+
+// Returns the candidates that `start` gets to without passing through a step that it waits for.
+fn search_forward(
+  build: Build,
+  successors: [StepSet],
+  start: StepId,
+  candidates: BitSet,
+) -> BitSet {
+  spec size = build.plan.steps.size
+  proved require successors.size == size and start < size
+  proved require every from in 0..size, to in 0..size {
+    successors[from].bits.has(to) == feeds(build, from, to)
+  }
+
+  proved require every to in 0..size {
+    if affects(build, start, to) { candidates.has(to) }
+  }
+
+  claim every to in 0..size { result.has(to) == affects(build, start, to) }
+
+  var others = build.unfinished_at(start, candidates)
+  others.remove(start)
+  var open = StepSet.of(others)
+  var reached = BitSet.of([start]), pending: List<StepId> = [start]
+  proof affects_by(build, start, start, Hops { count: 0 })
+  while pending.pop() is some(step) {
+    invariant reached.has(start)
+      and every waiting in pending { waiting < size and reached.has(waiting) }
+    invariant every to: StepId {
+      if open.bits.has(to) { to < size and not waits_for(build.plan.steps, start, to) }
+    }
+
+    invariant every to in 0..size {
+      if reached.has(to) {
+        affects(build, start, to)
+      } else {
+        open.bits.has(to) or not affects(build, start, to)
+      }
+    }
+
+    invariant every from in 0..size, to in 0..size {
+      if reached.has(from) and open.bits.has(to) and successors[from].bits.has(to) {
+        pending.has(from)
+      }
+    }
+
+    found = open.remove_shared(successors[step])
+    prove every next in found { affects(build, start, next) } by {
+      affects_one_further(build, start, step, next)
+    }
+
+    add_each(edit reached, found)
+    pending.append(found)
+  }
+
+  proof finished_search(build, start, reached)
+  reached
+}
+
+fn add_each(edit set: BitSet, steps: [StepId]) {
+  claim every step: StepId { set.has(step) == ((old set).has(step) or steps.has(step)) }
+
+  for step in steps { set.add(step) }
 }
 
 fn find_shipped(build: Build) -> List<ResourceId> {

@@ -22,6 +22,13 @@ pub spec fn waits_for(steps: [Step], later: Int, earlier: Int) -> Bool {
   later != earlier and any hops: Hops { needs_within(steps, later, earlier, hops.count) }
 }
 
+// Whether each step comes after those that it needs.
+pub spec fn is_sorted(steps: [Step]) -> Bool {
+  every id, step in steps {
+    every needed in step.needs { needed < id }
+  }
+}
+
 pub fn Order.of(steps: [Step]) -> Order {
   // Two steps are ordered exactly when declared dependencies connect them.
   claim every earlier in 0..steps.size, later in 0..steps.size {

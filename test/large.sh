@@ -1,5 +1,5 @@
 #!/bin/sh
-# Checks three large builds, in shapes that are slow for a careless search.
+# Checks large builds, in shapes that are slow for a careless search.
 set -eu
 
 # Each of $1 compilers asks for the time and reads 20 headers, and with $2 set, also updates a shared
@@ -47,3 +47,14 @@ generate 20000 /dev/null
 check
 expect_lines 20000 'reaches 1,000 of 1,000 shipped files'
 expect_lines 0 /dev/null
+
+# The tests share a log with a step that's unordered with the link, which also reads it.
+generate 5000 ""
+echo 'step lint' >> build
+awk 'BEGIN {
+  for (i = 0; i < 5000; i++) print "clock test" i "\nread test" i " journal\nwrite test" i " journal"
+  print "write lint journal\nread lint journal\nread link journal"
+}' >> trace
+check
+expect_lines 5001 'reaches 1,000 of 1,000 shipped files'
+expect_lines 5000 'reaches no shipped file'

@@ -29,3 +29,29 @@ proof fn edges_follow_needs(steps: [Step], edges: [BitSet]) {
     same_within(steps, edges, earlier, later, hops.count)
   }
 }
+
+proof fn needs_only_earlier(steps: [Step], later: Int, earlier: Int, hops: Int) {
+  require is_sorted(steps), needs_within(steps, later, earlier, hops)
+  claim earlier <= later
+  decreases max(hops, 0)
+
+  if later == earlier { return }
+  prove every needed in 0..steps.size {
+    if needs_within(steps, needed, earlier, hops - 1) { earlier <= needed }
+  } by {
+    needs_only_earlier(steps, needed, earlier, hops - 1)
+  }
+}
+
+pub proof fn waits_only_for_earlier(steps: [Step], later: Int) {
+  require is_sorted(steps)
+  claim every earlier: Int {
+    if waits_for(steps, later, earlier) { earlier < later }
+  }
+
+  prove every earlier: Int, hops: Hops {
+    if needs_within(steps, later, earlier, hops.count) { earlier <= later }
+  } by {
+    needs_only_earlier(steps, later, earlier, hops.count)
+  }
+}
