@@ -58,3 +58,16 @@ awk 'BEGIN {
 check
 expect_lines 5001 'reaches 1,000 of 1,000 shipped files'
 expect_lines 5000 'reaches no shipped file'
+
+# Two coarse steps, and 100,000 sources that nobody has declared yet. Each source is a cause.
+generate_coarse() {
+  printf 'root /b\nship out\nstep make\noutputs obj\nstep link\nneeds make\noutputs out\n' > build
+  awk 'BEGIN {
+    for (i = 0; i < 100000; i++) print "read make src/" i "\nwrite make obj/" i "\nread link obj/" i
+    print "write link out/app"
+  }' > trace
+}
+
+generate_coarse
+check
+expect_lines 100000 ' -> [make] -> obj/0 -> [link] -> out/app'
