@@ -59,15 +59,19 @@ check
 expect_lines 5001 'reaches 1,000 of 1,000 shipped files'
 expect_lines 5000 'reaches no shipped file'
 
-# Two coarse steps, and 100,000 sources that nobody has declared yet. Each source is a cause.
-generate_coarse() {
-  printf 'root /b\nship out\nstep make\noutputs obj\nstep link\nneeds make\noutputs out\n' > build
-  awk 'BEGIN {
-    for (i = 0; i < 100000; i++) print "read make src/" i "\nwrite make obj/" i "\nread link obj/" i
-    print "write link out/app"
-  }' > trace
+# A few coarse steps and 100,000 causes, as in a first run, when nothing has been declared yet. The
+# events in $1 are repeated for each number N, and $2 is a line that each cause should get.
+check_many_causes() {
+  echo "many causes: $1"
+  printf 'root /b\nship out\nstep make\nstep other\nstep link\nneeds make\n' > build
+  seq 0 99999 | sed "s|.*|$(echo "$1" | tr N '&')|" | tr ';' '\n' > trace
+  echo 'write link out/app' >> trace
+  check
+  expect_lines 100000 "$2"
 }
 
-generate_coarse
-check
-expect_lines 100000 ' -> [make] -> obj/0 -> [link] -> out/app'
+check_many_causes 'read make src/N; write make obj/N; read link obj/N' 'obj/0 -> [link] -> out/app'
+check_many_causes 'list make src/N; write make d/N/o; list link d; write make tmp/N' '[make] -> d/'
+check_many_causes 'read make /usr/N; write make out/N' 'reaches 100,000 of 100,001'
+check_many_causes 'read link out/N' 'reaches 2 of 100,001'
+check_many_causes 'write make out/N; write other out/N' 'reaches 1 of 100,001'
