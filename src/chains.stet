@@ -59,13 +59,35 @@ pub fn Finder.new(build: Build, variation: Flow) -> Finder {
   // A file says more than the name of its folder does, so chains try files first.
   for edit ids in written_by { ids.sort_by(id => build.trace.resources[id].kind is :folder) }
 
-  Finder {
-    build,
-    variation,
-    written_by,
-    shipped: BitSet.of(variation.shipped),
-    contributors: variation.contributors(build),
+  shipped = BitSet.of(variation.shipped)
+  for step in 0..written_by.size {
+    written_by[step] = worth_following(build, shipped, step, written_by[step])
   }
+
+  Finder { build, variation, written_by, shipped, contributors: variation.contributors(build) }
+}
+
+// Keeps what's shipped, and the first resource that leads to each reader. Otherwise every cause's
+// search would try each of the thousands of files that one step may hand to another.
+fn worth_following(
+  build: Build,
+  shipped: BitSet,
+  writer: StepId,
+  written: [ResourceId],
+) -> List<ResourceId> {
+  claim every id in result { written.has(id) }
+
+  var kept = List<ResourceId>(), fed = BitSet.of([writer])
+  for id in written {
+    var is_needed = shipped.has(id)
+    for reader, _ in build.trace.resources[id].readers {
+      if fed.add(reader) { is_needed = true }
+    }
+
+    if is_needed { kept.push(id) }
+  }
+
+  kept
 }
 
 // Returns a chain to each of the nearest shipped files, for up to `wanted` of them.

@@ -45,10 +45,14 @@ pub spec fn affects(build: Build, from: Int, to: Int) -> Bool {
 }
 
 pub spec fn can_vary(build: Build, origin: Origin, id: Int) -> Bool {
-  if origin.file is some(itself) and itself == id { return true }
+  (origin.file is some(itself) and itself == id) or is_downstream_of(build, origin.steps, id)
+}
+
+// Whether a resource is written by one of these steps, or by one that they affect.
+pub spec fn is_downstream_of(build: Build, steps: [StepId], id: Int) -> Bool {
   file = build.trace.resources.get(id) else return false
   any writer, _ in file.writers {
-    any step in origin.steps { affects(build, step, writer) }
+    any step in steps { affects(build, step, writer) }
   }
 }
 
@@ -253,26 +257,42 @@ pub fn Flow.affected_by(self, steps: [StepId]) -> BitSet {
   affected
 }
 
-// Returns the shipped files that can vary because of an origin.
-pub fn Flow.reached_from(self, build: Build, origin: Origin) -> List<ResourceId> {
+// Returns the shipped files that can vary because of what these steps see.
+pub fn Flow.reached_from(self, build: Build, steps: [StepId]) -> List<ResourceId> {
   proved require @describes(build)
-  claim result == shipped_files(build).filter(id => can_vary(build, origin, id))
+  claim result == shipped_files(build).filter(id => is_downstream_of(build, steps, id))
+
+  affected = @affected_by(steps)
+  prove every to in 0..build.plan.steps.size {
+    affected.has(to) == any step in steps { affects(build, step, to) }
+  }
+
+  prove every id in @shipped {
+    id < build.trace.resources.size
+      and is_downstream_of(build, steps, id)
+        == any writer, _ in build.trace.resources[id].writers { affected.has(writer) }
+  }
+
+  @shipped.filter(id => build.trace.resources[id].writers.any((writer, _) => affected.has(writer)))
+}
+
+// Whether an origin leaves a shipped file varying that its steps don't reach.
+pub fn Flow.ships_only_directly(self, build: Build, origin: Origin) -> Bool {
+  proved require @describes(build)
+  claim result
+    == (origin.file is some(id)
+      and is_shipped(build, id)
+      and not is_downstream_of(build, origin.steps, id))
+
+  file = build.trace.resources[origin.file else return false]
+  if file.kind is :folder or not covers(build.plan.shipped, file.name) { return false }
 
   affected = @affected_by(origin.steps)
   prove every to in 0..build.plan.steps.size {
     affected.has(to) == any step in origin.steps { affects(build, step, to) }
   }
 
-  prove every id in @shipped {
-    id < build.trace.resources.size
-      and can_vary(build, origin, id)
-        == (origin.file == id
-          or any writer, _ in build.trace.resources[id].writers { affected.has(writer) })
-  }
-
-  @shipped.filter(id => {
-    origin.file == id or build.trace.resources[id].writers.any((writer, _) => affected.has(writer))
-  })
+  not file.writers.any((writer, _) => affected.has(writer))
 }
 
 // Returns the steps that can affect a shipped file.

@@ -3,7 +3,7 @@ import ./helpers { build_of }
 // Returns the shipped files that step a can affect.
 fn reached(steps: Str, events: Str) -> Text {
   build = build_of("ship out; {steps}", events)
-  files = Flow.of(build).reached_from(build, Origin { steps: [build.plan.ids["a"]] })
+  files = Flow.of(build).reached_from(build, [build.plan.ids["a"]])
   files.map(id => build.trace.resources[id].name).join(" ")
 }
 

@@ -2,6 +2,7 @@
 import ./builds { Build }
 import ./causes { Cause }
 import ./flow { Flow, Origin }
+import ./plans { StepId }
 
 pub data Finding { cause: Cause, origin: Origin, reach: Size }
 
@@ -39,15 +40,31 @@ pub fn rank(build: Build, variation: Flow, found: [Cause]) -> List<Finding> {
     if can_ship(build, result[below].cause) { can_ship(build, result[above].cause) }
   }
 
-  var findings = List<Finding>()
-  for cause in found { findings.push(measure(build, variation, cause)) }
+  var findings = List<Finding>(), counts = Counts()
+  for cause in found {
+    invariant are_right(build, counts)
+
+    findings.push(measure(build, variation, cause, edit counts))
+  }
 
   findings.sort_by(finding => -finding.reach)
   findings
 }
 
-fn measure(build: Build, variation: Flow, cause: Cause) -> Finding {
-  proved require variation.describes(build) and cause.is_real(build)
+// How many shipped files some steps reach. Thousands of causes may be seen by the same steps.
+type Counts = Map<List<StepId>, Size>
+
+spec fn reach_of_steps(build: Build, steps: [StepId]) -> Int {
+  flow.shipped_files(build).count(id => flow.is_downstream_of(build, steps, id))
+}
+
+spec fn are_right(build: Build, counts: Counts) -> Bool {
+  every steps, count in counts { count == reach_of_steps(build, steps) }
+}
+
+fn measure(build: Build, variation: Flow, cause: Cause, edit counts: Counts) -> Finding {
+  proved require variation.describes(build) and cause.is_real(build) and are_right(build, counts)
+  claim are_right(build, counts)
   claim result.cause == cause and cause.enters_at(build, result.origin)
   claim result.reach == reach_of(build, cause)
   claim (result.reach > 0) == can_ship(build, cause)
@@ -57,5 +74,18 @@ fn measure(build: Build, variation: Flow, cause: Cause) -> Finding {
     flow.can_vary(build, origin, id) == cause.reaches(build, id)
   }
 
-  Finding { cause, reach: variation.reached_from(build, origin).size, origin }
+  Finding { cause, reach: count_reached(build, variation, origin, edit counts), origin }
+}
+
+fn count_reached(build: Build, variation: Flow, origin: Origin, edit counts: Counts) -> Size {
+  proved require variation.describes(build) and are_right(build, counts)
+  claim are_right(build, counts)
+  claim result == flow.shipped_files(build).count(id => flow.can_vary(build, origin, id))
+
+  if not counts.has(origin.steps) {
+    counts[origin.steps] = variation.reached_from(build, origin.steps).size
+  }
+
+  proof flow.own_file_counts_once(build, origin, build.trace.resources.size)
+  counts[origin.steps] + if variation.ships_only_directly(build, origin) { 1 } else { 0 }
 }

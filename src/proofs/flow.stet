@@ -101,3 +101,17 @@ proof fn finished_search(build: Build, start: Int, reached: BitSet) {
     stays_inside(build, reached, start, to, hops.count)
   }
 }
+
+pub proof fn own_file_counts_once(build: Build, origin: Origin, end: Size) {
+  spec files = range_list(0, end).filter(id => is_shipped(build, id))
+  spec is_extra = origin.file is some(own)
+    and own < end
+    and is_shipped(build, own)
+    and not is_downstream_of(build, origin.steps, own)
+  claim files.count(id => can_vary(build, origin, id))
+    == files.count(id => is_downstream_of(build, origin.steps, id)) + if is_extra { 1 } else { 0 }
+
+  decreases end
+
+  if end > 0 { own_file_counts_once(build, origin, end - 1) }
+}
