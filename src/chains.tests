@@ -59,3 +59,15 @@ test "five chains are shown, unless all are asked for" {
   expect checked("ship out; step a", events).text.contains("and 2 more chains")
   expect chains_in("ship out; step a", events, shows_all: true).size == 7
 }
+
+test "a file that's counted has a chain, even by a step whose own causes can't get there" {
+  steps = "ship app; step link; step check; needs link; step stamp; step lint"
+  events = """
+    clock stamp; write stamp x
+    read check x; write check y
+    read lint y; write lint z
+    read link z; write link app
+    """
+  text = checked(steps, events).text
+  expect text.count("reaches 1 of 1") == chains_in(steps, events).size
+}
