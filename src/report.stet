@@ -129,7 +129,10 @@ fn Report.race_details(self, resource: Resource, race: Race) -> List<Text> {
 }
 
 fn Report.chain_lines(self, finder: chains.Finder, finding: Finding) -> List<Text> {
-  found = finder.chains_from(finding.origin, wanted: @shown_of(finding.reach))
+  wanted = @shown_of(finding.reach)
+  found = finder.chains_from(finding.origin, wanted)
+  if found.size != wanted { panic("each shipped file that a cause reaches has a chain") }
+
   var lines = found.map(chain => "chain: {@chain_text(finding.cause, chain)}")
   hidden = finding.reach - found.size
   if hidden > 0 {

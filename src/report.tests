@@ -278,6 +278,18 @@ test "chains are the shortest where steps pass their work along" (sources: [(Job
   expect_causes(relay(sources, []))
 }
 
+test "work that's handed around a ring of all the steps, with any two dependencies of one step" {
+  stride = each(1..5)
+  var sources = [(Job.a, Job.a); 5]
+  for at in 0..5 {
+    previous = Job.all[(at + stride) % 5]
+    sources[at] = (previous, previous)
+  }
+
+  job = each(Job.all)
+  expect_causes(relay(sources, [(job, each(Job.all)), (job, each(Job.all))]))
+}
+
 // Returns the shipped files at the end of each way to go on from a trail of steps. With
 // `in_one_run`, no step may have to finish before any that's earlier on the trail. Without it, only
 // the trail's first step counts.
