@@ -40,7 +40,6 @@ pub type Finder {
   variation: read Flow,
   written_by: List<List<ResourceId>>,
   shipped: BitSet,
-  contributors: BitSet,
 }
   claim lists_only_writes(@build, @written_by)
   claim every id: ResourceId {
@@ -64,7 +63,7 @@ pub fn Finder.new(build: Build, variation: Flow) -> Finder {
     written_by[step] = worth_following(build, shipped, step, written_by[step])
   }
 
-  Finder { build, variation, written_by, shipped, contributors: variation.contributors(build) }
+  Finder { build, variation, written_by, shipped }
 }
 
 // Keeps what's shipped, and the first resource that leads to each reader. Otherwise every cause's
@@ -100,7 +99,7 @@ pub fn Finder.chains_from(self, origin: Origin, wanted: Size) -> List<Chain> {
   if origin.file is some(id) and @shipped.has(id) { chains[id] = [] }
 
   var search = Search { unvisited: @variation.affected_by(origin.steps) }
-  search.unvisited.retain_all(@contributors)
+  search.unvisited.retain_all(@variation.contributors)
   for step in origin.steps {
     invariant search.is_sound(@build, origin)
 

@@ -65,7 +65,11 @@ pub spec fn shipped_files(build: Build) -> [Int] {
   range_list(0, build.trace.resources.size).filter(id => is_shipped(build, id))
 }
 
-pub type Flow { downstream: List<BitSet>, pub readonly shipped: List<ResourceId> }
+pub type Flow {
+  downstream: List<BitSet>,
+  pub readonly shipped: List<ResourceId>,
+  pub readonly contributors: BitSet,  // No chain to a shipped file has any other step.
+}
 
 // Whether it holds just what a build ships, and just which of its steps affect which.
 pub spec fn Flow.describes(self, build: Build) -> Bool {
@@ -84,6 +88,10 @@ pub fn Flow.of(build: Build) -> Flow {
   rows = handovers(build)
   spec edges = rows
   var downstream = reachability.of_each(rows)
+  shipped = find_shipped(build)
+
+  // This comes first, since a step may pass another's variation to where its own can't go.
+  contributors = leading_to(build, downstream, shipped)
   successors = as_step_sets(rows)
   for start in 0..downstream.size {
     invariant downstream.size == edges.size
@@ -102,7 +110,7 @@ pub fn Flow.of(build: Build) -> Flow {
     }
   }
 
-  Flow { downstream, shipped: find_shipped(build) }
+  Flow { downstream, shipped, contributors }
 }
 
 fn as_step_sets(take rows: List<BitSet>) -> List<StepSet> {
@@ -295,11 +303,11 @@ pub fn Flow.ships_only_directly(self, build: Build, origin: Origin) -> Bool {
   not file.writers.any((writer, _) => affected.has(writer))
 }
 
-// Returns the steps that can affect a shipped file.
-pub fn Flow.contributors(self, build: Build) -> BitSet {
-  writers = BitSet.of(@shipped.flat_map(id => build.trace.resources[id].writers.keys()))
+// Returns the steps that lead to a writer of one of these files.
+fn leading_to(build: Build, downstream: [BitSet], files: [ResourceId]) -> BitSet {
+  writers = BitSet.of(files.flat_map(id => build.trace.resources[id].writers.keys()))
   var steps = BitSet.new()
-  for step, affected in @downstream {
+  for step, affected in downstream {
     if affected.has_any(writers) { steps.add(step) }
   }
 
