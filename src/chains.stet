@@ -55,11 +55,10 @@ pub fn Finder.new(build: Build, variation: Flow) -> Finder {
     for writer, _ in resource.writers { written_by[writer].push(id) }
   }
 
-  // A file says more than the name of its folder does, so chains try files first.
-  for edit ids in written_by { ids.sort_by(id => build.trace.resources[id].kind is :folder) }
-
   shipped = BitSet.of(variation.shipped)
   for step in 0..written_by.size {
+    invariant lists_only_writes(build, written_by)  // The lists only shrink.
+
     written_by[step] = worth_following(build, shipped, step, written_by[step])
   }
 
@@ -77,7 +76,9 @@ fn worth_following(
   claim every id in result { written.has(id) }
 
   var kept = List<ResourceId>(), fed = BitSet.of([writer])
-  for id in written {
+
+  // A file says more than the name of its folder does, so chains try files first.
+  for id in written.sorted_by(each => build.trace.resources[each].kind is :folder) {
     var is_needed = shipped.has(id)
     for reader, _ in build.trace.resources[id].readers {
       if fed.add(reader) { is_needed = true }

@@ -94,7 +94,6 @@ pub fn Flow.of(build: Build) -> Flow {
   contributors = leading_to(build, downstream, shipped)
   successors = as_step_sets(rows)
   for start in 0..downstream.size {
-    invariant downstream.size == edges.size
     invariant every from in 0..start, to in 0..edges.size {
       downstream[from].has(to) == affects(build, from, to)
     }
@@ -146,7 +145,6 @@ fn search_forward(
   others.remove(start)
   var open = StepSet.of(others)
   var reached = BitSet.of([start]), pending: List<StepId> = [start]
-  proof affects_by(build, start, start, Hops { count: 0 })
   while pending.pop() is some(step) {
     invariant reached.has(start)
       and every waiting in pending { waiting < size and reached.has(waiting) }
@@ -271,10 +269,6 @@ pub fn Flow.reached_from(self, build: Build, steps: [StepId]) -> List<ResourceId
   claim result == shipped_files(build).filter(id => is_downstream_of(build, steps, id))
 
   affected = @affected_by(steps)
-  prove every to in 0..build.plan.steps.size {
-    affected.has(to) == any step in steps { affects(build, step, to) }
-  }
-
   prove every id in @shipped {
     id < build.trace.resources.size
       and is_downstream_of(build, steps, id)
@@ -296,10 +290,6 @@ pub fn Flow.ships_only_directly(self, build: Build, origin: Origin) -> Bool {
   if file.kind is :folder or not covers(build.plan.shipped, file.name) { return false }
 
   affected = @affected_by(origin.steps)
-  prove every to in 0..build.plan.steps.size {
-    affected.has(to) == any step in origin.steps { affects(build, step, to) }
-  }
-
   not file.writers.any((writer, _) => affected.has(writer))
 }
 

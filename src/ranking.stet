@@ -41,11 +41,7 @@ pub fn rank(build: Build, variation: Flow, found: [Cause]) -> List<Finding> {
   }
 
   var findings = List<Finding>(), counts = Counts()
-  for cause in found {
-    invariant are_right(build, counts)
-
-    findings.push(measure(build, variation, cause, edit counts))
-  }
+  for cause in found { findings.push(measure(build, variation, cause, edit counts)) }
 
   findings.sort_by(finding => -finding.reach)
   findings

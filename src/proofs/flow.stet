@@ -25,10 +25,6 @@ proof fn same_within(build: Build, edges: [BitSet], from: Int, to: Int, hops: In
   prove every last in 0..edges.size { agree_within(build, edges, from, last, hops - 1) } by {
     same_within(build, edges, from, last, hops - 1)
   }
-
-  if reachability.leads_within(edges, from, to, hops) {
-    reachability.leads_by(edges, from, to, Hops { count: hops })
-  }
 }
 
 proof fn edges_follow_files(build: Build, edges: [BitSet], from: Int) {
@@ -81,7 +77,6 @@ proof fn stays_inside(build: Build, reached: BitSet, start: Int, to: Int, hops: 
   decreases max(hops, 0)
 
   if start == to { return }
-  affects_by(build, start, to, Hops { count: hops })
   prove every last in 0..build.plan.steps.size {
     if affects_within(build, start, last, hops - 1) { reached.has(last) }
   } by {

@@ -21,7 +21,7 @@ spec fn is_closed(edges: [BitSet], reached: BitSet) -> Bool {
   }
 }
 
-pub proof fn leads_by(edges: [BitSet], from: Int, to: Int, hops: Hops) {
+proof fn leads_by(edges: [BitSet], from: Int, to: Int, hops: Hops) {
   require leads_within(edges, from, to, hops.count)
   claim leads(edges, from, to)
 }
