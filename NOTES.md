@@ -2,7 +2,10 @@
 
 ## Open questions
 - Does "can reach" have to be exact where a chain crosses two or more races? Taken as no, since that can take exponential time. Say that `check` needs `link`, and `stamp` and `lint` are unordered. A clock request in `check` never reaches what `link` writes. But one in `stamp` is counted through `stamp -> check -> lint -> link`, which no single run allows, so it may outrank a real cause. A cause that several steps see may also be shown with such a chain. The build fails for its races anyway, and the chain goes once they're mended.
-- Should a `ship` path fail the check if all that's written there is /dev/null or /dev/zero? Taken as no: the device isn't counted as a shipped file, but the write satisfies the line, as it does for `outputs`.
+- Should making or removing a folder race with an unordered step that uses a file below it? Taken as no, since a trace has no event for `mkdir`. So `write a obj` and an unordered `write b obj/x.o` pass, though b may only have worked because a came first. A written folder also counts as a file, so `write a dist` satisfies `ship dist` and is a shipped file. The alternative is an event for folders, which could also let two `mkdir -p` steps pass.
+- Should a `ship` folder above the root ship the root's files too? Taken as no, as for `pin`. So `ship ..` covers ../pkg.deb, and a cause that only reaches files in the root passes, unless there's also a `ship .`. The alternative would count every object file as shipped.
+- Should a step that appends to its own declared output be reported, if its `inputs` cover that file too? Taken as no, since it looks like a source that's patched in place. So `inputs .` hides a stale archive that `ar` adds to. The alternative is to call it a leftover file.
+- Should a `ship` path fail the check if all that's written there is /dev/null or /dev/zero? Taken as no: the device isn't counted as a shipped file, but the write satisfies the line, as it does for `outputs`. So a build that ships only /dev/null passes whatever its inputs are.
 
 ## Rules that must always hold
 1. Two steps are ordered only if declared dependencies connect them, whatever order the trace shows.
@@ -17,7 +20,7 @@
 ## Other rules
 - "Connect" means a chain of dependencies in one direction. Two steps that only share a dependency are unordered.
 - Paths are compared as text, after resolving `.`, `..` and the root. Links and case aren't resolved, so the tracer has to record real paths.
-- A folder above the root doesn't stand for the files in the root, so `pin /usr` doesn't pin a build in /usr/src.
+- A folder above the root doesn't stand for the files in the root, so `pin /usr` doesn't pin a build in /usr/src. Nor does a write in the root change a listing of such a folder.
 - /dev/null and /dev/zero are known by their absolute paths, so in a build whose root is /, dev/null is the device.
 - A file from outside the build folder is machine-specific even when a step declares it. Only `pin` clears it.
 - A pin excuses reading a file, but not a race on it or a listing of it.

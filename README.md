@@ -42,7 +42,7 @@ Lists stop at five items, unless you add `--all`. Give `-` as the trace to read 
 
 Both are lines of words, quoted as in a shell, with `#` comments. Paths are absolute, or relative to the root. They needn't be UTF-8, and can be written as the report prints them, as in `$'caf\xe9'`. See [example/](example/).
 
-**The build file** declares the steps. In it, a folder stands for all that's below it.
+**The build file** declares the steps. In it, a folder stands for all that's below it, except that one above the root leaves out the root's files.
 
 | Line | Meaning |
 |-|-|
@@ -78,7 +78,7 @@ These are possible causes, and not certain ones: a trace can't see inside a step
 
 **/dev/null and /dev/zero** keep nothing and read the same on every machine, so they don't count as files, pinned or not and however they're spelled. Reading or writing one is never a cause, a link in a chain or an undeclared output, and neither is a shipped file. Writing one doesn't affect a listing of /dev or /. The line is still an event: its step has to be declared, and a write satisfies an `outputs` line that names the device. Every other path is an ordinary file, including /dev/urandom, those under /dev/shm and a package's own dev/null.
 
-A build of 20,000 steps and 2 million events takes about 2 seconds and 320 MB. The cost grows with the square of the steps, so 100,000 take about 40 seconds and 5 GB.
+A build of 20,000 steps and 2 million events takes about 2 seconds and 320 MB. The cost grows with the square of the steps, so 100,000 take about 40 seconds and 5 GB. Races among thousands of steps cost more: 20,000 steps that all ask for the time and append to one log take about a minute.
 
 ## What's proved, and what's tested
 
@@ -87,9 +87,9 @@ The proofs start from the two inputs once they've been read, and end at the find
 - Two steps are ordered exactly when a chain of declared dependencies leads from one to the other, whatever the trace shows.
 - Unordered steps that touch one file are among the findings if either writes it. No step is said to race unless it's unordered with a writer.
 - Every clock request and listing is among the findings. So is every read of an unpinned file, unless the file is built for the step, or is one of its `inputs` in the root that no step makes. There are no other findings.
-- A finding's count is the number of shipped files that its own cause can reach. Those are the traced files under a `ship` path that the cause is in, or that a step writes after taking it in through any number of files.
-- Findings that reach more shipped files come first. One that can't reach a shipped file is never above one that can.
-- A chain runs from a step that sees the cause to a shipped file, unless the cause is in that file itself. The trace shows each link, and the declared order allows it.
+- A finding's count is the number of shipped files that its own cause can reach. Those are the traced files under a `ship` path that the cause is in, or that a step writes after taking it in through any number of files. It never passes through a step that has to finish before the one that saw it starts.
+- Findings that reach more shipped files come first. One that can't reach a shipped file, in that sense, is never above one that can. Across two or more races, a cause may still be counted by a chain that no single run allows (see NOTES.md).
+- A chain runs from a step that sees the cause to a shipped file, unless the cause is in that file itself. The trace shows each link, and the declared order allows that link.
 - The writers that make a read lucky are exactly the unordered ones that wrote before it, and none if the reader had already written the file.
 - A build passes exactly when it has no race, no cause reaches a shipped file and no gap was found in its trace. Finding the gaps is only tested.
 
@@ -97,9 +97,9 @@ These are only tested:
 
 - **Before the proofs:** reading the inputs, giving each path one name, counting a write as a change to the listed folders at or above its path, and leaving out /dev/null and /dev/zero and nothing else.
 - **Helpers that the claims share with the code:** whether a `ship`, `pin` or `inputs` path covers a file, and whether a step made a file or read it first.
-- **Beside the proofs:** that each cause is found just once, whether a file is called a host file, a leftover or undeclared, the order of ties, the disagreements, and that each reached file has a chain, as short as possible and nearest first.
+- **Beside the proofs:** that each cause is found just once, whether a file is called a host file, a leftover or undeclared, the order of ties, the disagreements, and that chains are as short as possible and nearest first.
 - **After the proofs:** the printed text, including that each finding is printed with its own details and chains, `--all` and the exit codes.
 
-On generated builds, the printed causes, counts, racing pairs, lucky reads, ranks, chains and disagreements are compared with slow, independent models. Reports are also compared with those of the same trace in another order, and without its reads and writes of the two devices.
+On generated builds, the printed causes, counts, racing pairs, lucky reads, ranks, chains and disagreements are compared with slow, independent models. Reports are also compared with those of the same trace in another order, and without its reads and writes of the two devices. Generated names have to survive any quoting, and read back as they're printed.
 
-Indexes are checked at run time, and so is the rule that only declared steps touch the trace's files. It isn't proved that the program never crashes, or that it ends.
+Indexes are checked at run time, and so are three rules: only declared steps touch the trace's files, the steps have been sorted by their dependencies, and a cause gets as many chains as it should. It isn't proved that the program never crashes, or that it ends.
