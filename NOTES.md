@@ -1,11 +1,8 @@
 # Notes
 
 ## Open questions
-- Does "can reach" have to be exact where a chain crosses two or more races? Taken as no, since that can take exponential time. Say that `check` needs `link`, and `stamp` and `lint` are unordered. A clock request in `check` never reaches what `link` writes. But one in `stamp` is counted through `stamp -> check -> lint -> link`, which no single run allows, so it may outrank a real cause. A cause that several steps see may also be shown with such a chain. The build fails for its races anyway, and the chain goes once they're mended.
 - Should making or removing a folder race with an unordered step that uses a file below it? Taken as no, since a trace has no event for `mkdir`. So `write a obj` and an unordered `write b obj/x.o` pass, though b may only have worked because a came first. A written folder also counts as a file, so `write a dist` satisfies `ship dist` and is a shipped file. The alternative is an event for folders, which could also let two `mkdir -p` steps pass.
-- Should a `ship` folder above the root ship the root's files too? Taken as no, as for `pin`. So `ship ..` covers ../pkg.deb, and a cause that only reaches files in the root passes, unless there's also a `ship .`. The alternative would count every object file as shipped.
 - Should a step that appends to its own declared output be reported, if its `inputs` cover that file too? Taken as no, since it looks like a source that's patched in place. So `inputs .` hides a stale archive that `ar` adds to. The alternative is to call it a leftover file.
-- Should a `ship` path fail the check if all that's written there is /dev/null or /dev/zero? Taken as no: the device isn't counted as a shipped file, but the write satisfies the line, as it does for `outputs`. So a build that ships only /dev/null passes whatever its inputs are.
 
 ## Rules that must always hold
 1. Two steps are ordered only if declared dependencies connect them, whatever order the trace shows.
@@ -20,13 +17,15 @@
 ## Other rules
 - "Connect" means a chain of dependencies in one direction. Two steps that only share a dependency are unordered.
 - Paths are compared as text, after resolving `.`, `..` and the root. Links and case aren't resolved, so the tracer has to record real paths.
-- A folder above the root doesn't stand for the files in the root, so `pin /usr` doesn't pin a build in /usr/src. Nor does a write in the root change a listing of such a folder.
+- A folder above the root doesn't stand for the files in the root, so `pin /usr` doesn't pin a build in /usr/src, and `ship ..` covers ../pkg.deb but nothing in the root. Nor does a write in the root change a listing of such a folder.
 - /dev/null and /dev/zero are known by their absolute paths, so in a build whose root is /, dev/null is the device.
+- A write to /dev/null or /dev/zero satisfies a `ship` line, so a build that ships only /dev/null passes whatever its inputs are.
 - A file from outside the build folder is machine-specific even when a step declares it. Only `pin` clears it.
 - A pin excuses reading a file, but not a race on it or a listing of it.
 - A file that an earlier step wrote needn't be among the reader's `inputs`. One that an unordered step makes is reported as a race, and not also as an input.
 - A write reaches every reader that isn't declared to come before it, even if the file is written again in between, since a write may keep part of a file.
 - What a step sees never passes to or through a step that it waits for. Beyond that, each link of a chain is checked against the declared order by itself.
+- Reach needn't be exact across two or more races. If `check` needs `link`, and `stamp` and `lint` are unordered, a clock request in `stamp` is counted through `stamp -> check -> lint -> link`, which no single run allows, so it may outrank a real cause. A cause that several steps see may also be shown with such a chain.
 - A write to a folder or below it may change its list of names, so variation also passes to steps that list it.
 - A read is called lucky if the step's first read came after an unordered step's write in the trace, unless the reader had already written the file itself. Nothing else depends on how the steps' events interleave.
 - There's one race for each file or folder, however many steps take part, and one clock request for each step.
