@@ -71,3 +71,17 @@ test "every racing reader has its line too" {
   text = checked(steps, names.map(name => "read {name} x; ").join("") + "write a x").text
   expect names.all(name => text.contains("[{name}] reads it, unordered with writes by [a]"))
 }
+
+test "a step that writes into a folder races with an unordered step that makes it" {
+  steps = "ship app; step dirs; outputs obj; step cc; outputs obj/x.o app"
+  outcome = checked(steps, "write dirs obj; write cc obj/x.o; write cc app")
+  expect not outcome.passes
+  expect outcome.text == """
+    Found 1 possible cause of variation. 1 can reach a shipped file.
+
+    1. race on obj/: reaches 1 of 1 shipped file
+       [cc] writes into it, unordered with its making or removal by [dirs]
+       lucky order: [cc] came after [dirs], but nothing makes it wait
+       chain: obj/ -> [cc] -> app
+    """
+}
