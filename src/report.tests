@@ -27,8 +27,10 @@ table Place | path: Str       | spelling: Str       | nature: Nature {
   own_null  | "dev/null"      | "/b/dev/null"       | :file
   shm_null  | "/dev/shm/null" | "/dev/shm/null"     | :file
   obj_entry | "obj"           | "obj/"              | :file
+  lib_entry | "obj/lib"       | "obj/./lib"         | :file
   dev_entry | "/dev"          | "/dev/shm/.."       | :file
   objects   | "obj/"          | "obj"               | :folder
+  libraries | "obj/lib/"      | "/b/obj/lib/"       | :folder
   devices   | "/dev/"         | "/dev"              | :folder
   null      | "/dev/null"     | "../dev/null"       | :device
   zero      | "/dev/zero"     | "/dev//./zero"      | :device
@@ -51,6 +53,15 @@ fn Event.writes(self, place: Place) -> Bool {
   touched = @place else return false
   if @is_read or touched.nature is not :file { return false }
   touched == place or (place.nature is :folder and "{touched.path}/".starts_with(place.path))
+}
+
+// Whether it writes a folder's own path.
+fn Event.makes_or_removes(self, folder: Place) -> Bool {
+  @writes(folder) and @place is some(touched) and "{touched.path}/" == folder.path
+}
+
+fn Event.writes_into(self, folder: Place) -> Bool {
+  folder.nature is :folder and @writes(folder) and not @makes_or_removes(folder)
 }
 
 data World { dependencies: List<(Job, Job)>, events: [Event; 24] }
@@ -106,6 +117,19 @@ fn World.writes(self, job: Job, place: Place) -> Bool {
 
 fn World.makes(self, job: Job, place: Place) -> Bool {
   @events.first_where(event => event.job == job and event.place == place)?.is_read == false
+}
+
+// Returns the events that come before a step first writes into a folder, if it ever does.
+fn World.before_filling(self, job: Job, folder: Place) -> [Event]? {
+  first = try @events.find_where(event => event.job == job and event.writes_into(folder))
+  @events[..first]
+}
+
+// Returns the steps that a step races with by writing into a folder.
+fn World.folder_rivals(self, job: Job, folder: Place) -> List<Job> {
+  if @before_filling(job, folder) is none { return [] }
+  racing = @events.filter(event => event.makes_or_removes(folder) and @are_apart(job, event.job))
+  Job.all.filter(rival => racing.any(event => event.job == rival))
 }
 
 // The shipped files that a cause reaches, each with the fewest steps that it takes.
@@ -177,7 +201,7 @@ fn World.input_title(self, job: Job, place: Place) -> Text? {
 }
 
 fn World.race_reach(self, place: Place) -> Reach {
-  var jobs = List<Job>(), itself: Place? = none
+  var jobs = Job.all.filter(job => not @folder_rivals(job, place).is_empty()), itself: Place? = none
   readers = Job.all.filter(job => @reads(job, place))
   writers = Job.all.filter(job => @writes(job, place))
   for a in writers {
@@ -202,6 +226,8 @@ fn World.race_lines(self, place: Place) -> Set<Text> {
         lines.add("{job.label} writes {rival.label}")
       }
     }
+
+    for rival in @folder_rivals(job, place) { lines.add("{job.label} writes into {rival.label}") }
   }
 
   lines
@@ -213,6 +239,13 @@ fn World.lucky_writers(self, job: Job, place: Place) -> List<Job> {
   earlier = @events[..first_read].filter(event => event.writes(place)).map(event => event.job)
   if place.nature is :file and earlier.has(job) { return [] }
   Job.all.filter(other => @are_apart(job, other) and earlier.has(other))
+}
+
+// Returns the rivals that make a step's write into a folder lucky.
+fn World.lucky_makers(self, job: Job, folder: Place) -> List<Job> {
+  earlier = @before_filling(job, folder) else return []
+  @folder_rivals(job, folder)
+    .filter(rival => earlier.any(event => event.job == rival and event.makes_or_removes(folder)))
 }
 
 // One cause, as it's read back from the report.
@@ -326,20 +359,24 @@ test "a cause reaches all that it can in some run, and nothing through a step th
   expect_causes(world)
 }
 
-test "a read is called lucky exactly when unordered writes came before it" (world: World) {
+fn expect_luck(world: World) {
   entries = entries_of(world.report())
   for place in Place.all {
     lines = entries.first_where(entry => entry.title == "race on {place.path}")?.lines else []
     for job in Job.all {
       said = lines.filter_map(line => line.strip_prefix("lucky order: {job.label} came after "))
-      named = Job.all.filter(writer => said.any(names => names.contains(writer.label)))
-      expect named == world.lucky_writers(job, place)
-      expect said.size == min(named.size, 1)
+      named = said.map(names => Job.all.filter(writer => names.contains(writer.label)))
+      expected = [world.lucky_writers(job, place), world.lucky_makers(job, place)]
+      expect named == expected.filter(jobs => not jobs.is_empty())
     }
   }
 }
 
-test "the report names exactly the pairs of steps that race" (world: World) {
+test "an order is called lucky exactly when unordered writes came first" (world: World) {
+  expect_luck(world)
+}
+
+fn expect_racing_pairs(world: World) {
   entries = entries_of(world.report())
   for place in Place.all {
     var named = Set<Text>()
@@ -356,6 +393,10 @@ test "the report names exactly the pairs of steps that race" (world: World) {
   }
 }
 
+test "the report names exactly the pairs of steps that race" (world: World) {
+  expect_racing_pairs(world)
+}
+
 fn job_named(label: Str) -> Job {
   Job.all.first_where(job => job.label == label) else panic("no such step")
 }
@@ -364,20 +405,53 @@ fn place_named(path: Str) -> Place {
   Place.all.first_where(place => place.path == path) else panic("no such file")
 }
 
-test "every link of a chain is in the trace, and none runs against the declared order" (
-  world: World,
-) {
+fn expect_traced_links(world: World) {
   for entry in entries_of(world.report()) {
     for chain in entry.chains() {
       expect entry.title.ends_with(if chain[0] == "clock" { chain[1] } else { chain[0] })
       for at in 1..chain.size by 2 {
         job = job_named(chain[at])
-        expect chain[at - 1] == "clock" or world.reads(job, place_named(chain[at - 1]))
+        expect chain[at - 1] == "clock"
+          or world.reads(job, place_named(chain[at - 1]))
+          or (at == 1
+            and entry.title.starts_with("race on")
+            and not world.folder_rivals(job, place_named(chain[0])).is_empty())
         expect world.writes(job, place_named(chain[at + 1]))
         expect at == 1 or not world.waits_for(job_named(chain[at - 2]), job)
       }
     }
   }
+}
+
+test "every link of a chain is in the trace, and none runs against the declared order" (
+  world: World,
+) {
+  expect_traced_links(world)
+}
+
+// Events that are drawn freely seldom meet at one folder, so these keep to a few places.
+table Nook | place: Place {
+  outer    | :obj_entry
+  inner    | :lib_entry
+  object   | :object
+  nested   | :nested
+  listing  | :objects
+  app      | :app
+}
+
+test "steps that crowd into two nested folders race as the model says" (
+  dependencies: List<(Job, Job)>,
+  deeds: [(Job, Nook, Bool); 14],
+) {
+  var world = World { dependencies, events: [Event { job: :a, place: none, is_read: true }; 24] }
+  for at, (job, nook, is_read) in deeds {
+    world.events[at] = Event { job, place: nook.place, is_read }
+  }
+
+  expect_racing_pairs(world)
+  expect_causes(world)
+  expect_luck(world)
+  expect_traced_links(world)
 }
 
 test "the order of the steps in a trace changes only what's called lucky" (
