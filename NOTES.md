@@ -1,7 +1,6 @@
 # Notes
 
 ## Open questions
-- Should making or removing a folder race with an unordered step that uses a file below it? Taken as no, since a trace has no event for `mkdir`. So `write a obj` and an unordered `write b obj/x.o` pass, though b may only have worked because a came first. A written folder also counts as a file, so `write a dist` satisfies `ship dist` and is a shipped file. The alternative is an event for folders, which could also let two `mkdir -p` steps pass.
 - Should a step that appends to its own declared output be reported, if its `inputs` cover that file too? Taken as no, since it looks like a source that's patched in place. So `inputs .` hides a stale archive that `ar` adds to. The alternative is to call it a leftover file.
 
 ## Rules that must always hold
@@ -13,6 +12,7 @@
 6. Every link of a chain is something that the trace shows.
 7. A build file or a trace that can't be understood is refused, and never gets a clean report.
 8. Nothing written to /dev/null or /dev/zero reaches another step: adding reads and writes of them to a trace changes no cause, rank or chain.
+9. A step that writes into a folder that only unordered steps make is always flagged.
 
 ## Other rules
 - "Connect" means a chain of dependencies in one direction. Two steps that only share a dependency are unordered.
@@ -27,6 +27,7 @@
 - What a step sees never passes to or through a step that it waits for. Beyond that, each link of a chain is checked against the declared order by itself.
 - Reach needn't be exact across two or more races. If `check` needs `link`, and `stamp` and `lint` are unordered, a clock request in `stamp` is counted through `stamp -> check -> lint -> link`, which no single run allows, so it may outrank a real cause. A cause that several steps see may also be shown with such a chain.
 - A write to a folder or below it may change its list of names, so variation also passes to steps that list it.
+- A step that races by writing into a folder sees that race, so it reaches all that the step writes. Nothing else passes to a step because it writes into a folder.
 - A read is called lucky if the step's first read came after an unordered step's write in the trace, unless the reader had already written the file itself. Nothing else depends on how the steps' events interleave.
 - There's one race for each file or folder, however many steps take part, and one clock request for each step.
 - The shipped files are those under a `ship` path that the trace reads or writes.

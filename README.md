@@ -67,7 +67,7 @@ Both are lines of words, quoted as in a shell, with `#` comments. Paths are abso
 
 | Cause | When |
 |-|-|
-| race | Two steps that no chain of `needs` orders touch one file, and either writes it. Or one lists a folder, and the other writes to it or below it. |
+| race | Two steps that no chain of `needs` orders touch one file, and either writes it. Or one lists a folder, and the other writes to it or below it. Or one writes into a folder, at any depth, and the other makes or removes that folder. |
 | clock request | A step asks for the time. |
 | listing | A step lists a folder. The order of the names depends on the file system. |
 | host file | A step reads a file outside the root that's neither pinned nor built for it. |

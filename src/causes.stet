@@ -23,9 +23,17 @@ spec fn is_racing_write(build: Build, id: Int, step: Int) -> Bool {
   resource.kind is :file and resource.writers.has(step) and has_rival(build, resource, step)
 }
 
+spec fn is_racing_fill(build: Build, id: Int, step: Int) -> Bool {
+  folder = build.trace.resources.get(id) else return false
+  folder.fillers.has(step)
+    and any writer, _ in folder.path_writers { build.are_unordered(step, writer) }
+}
+
 pub spec fn has_no_race(build: Build) -> Bool {
   every id in 0..build.trace.resources.size, step in 0..build.plan.steps.size {
-    not is_racing_read(build, id, step) and not is_racing_write(build, id, step)
+    not is_racing_read(build, id, step)
+      and not is_racing_write(build, id, step)
+      and not is_racing_fill(build, id, step)
   }
 }
 
@@ -37,6 +45,10 @@ spec fn Cause.flags_write(self, id: Int, step: Int) -> Bool {
   self is :race(raced, race) and raced == id and race.writers.has(step)
 }
 
+spec fn Cause.flags_fill(self, id: Int, step: Int) -> Bool {
+  self is :race(raced, race) and raced == id and race.fillers.has(step)
+}
+
 // Whether each step that touches a resource is flagged, if an unordered step writes it.
 spec fn flags_races_on(build: Build, id: Int, causes: [Cause]) -> Bool {
   every step in 0..build.plan.steps.size {
@@ -45,6 +57,9 @@ spec fn flags_races_on(build: Build, id: Int, causes: [Cause]) -> Bool {
     })
       and (if is_racing_write(build, id, step) {
         any cause in causes { cause.flags_write(id, step) }
+      })
+      and (if is_racing_fill(build, id, step) {
+        any cause in causes { cause.flags_fill(id, step) }
       })
   }
 }
@@ -80,9 +95,10 @@ pub spec fn flags_every_clock_request(build: Build, causes: [Cause]) -> Bool {
 // Whether the plan and the trace bear out all that a cause says.
 pub spec fn Cause.is_real(self, build: Build) -> Bool {
   match self {
-    :race(id, race) => race.readers.size + race.writers.size > 0
+    :race(id, race) => race.readers.size + race.writers.size + race.fillers.size > 0
       and (every step in race.readers { is_racing_read(build, id, step) })
       and (every step in race.writers { is_racing_write(build, id, step) })
+      and (every step in race.fillers { is_racing_fill(build, id, step) })
     :clock(step) => build.trace.clock_users.has(step)
     :input(id, input) => input.readers.size > 0
       and every step in input.readers { is_input(build, id, step) }
@@ -143,7 +159,8 @@ spec fn Cause.is_seen_by(self, build: Build, step: Int) -> Bool {
         not waits_for(build.plan.steps, writer, step)
       }
 
-      resource.readers.has(step) and (race.readers.has(step) or sees_racing_write)
+      race.fillers.has(step)
+        or (resource.readers.has(step) and (race.readers.has(step) or sees_racing_write))
     }
   }
 }
@@ -187,12 +204,15 @@ pub fn Cause.origin(self, build: Build) -> Origin {
     :race(id, race) => {
       resource = build.trace.resources[id]
       racing = Set.of(race.readers)
-      steps = resource.readers.keys().filter(reader => {
+      readers = resource.readers.keys().filter(reader => {
         // Even a step that waits for two racing writers gets whichever of them wrote last.
         racing.has(reader) or race.writers.any(writer => flow.can_see(build.order, reader, writer))
       })
 
-      Origin { steps, file: if race.writers.is_empty() { none } else { id } }
+      Origin {
+        steps: readers + race.fillers,
+        file: if race.writers.is_empty() { none } else { id },
+      }
     }
   }
 }

@@ -6,6 +6,7 @@ import ./traces { Resource }
 pub data Race {
   readers: List<StepId>,  // Those that are unordered with a writer.
   writers: List<StepId>,  // Those that are unordered with another writer.
+  fillers: List<StepId>,  // Those that write into a folder, unordered with its making or removal.
 }
 
 pub fn find(resource: Resource, order: Order) -> Race? {
@@ -24,14 +25,22 @@ pub fn find(resource: Resource, order: Order) -> Race? {
     }
   }
 
+  // So is a step that writes into a folder, unordered with its making or removal.
+  claim every filler, _ in resource.fillers {
+    if races_to_fill(resource, order, filler) { result is some(race) and race.fillers.has(filler) }
+  }
+
   // Nobody is sent to mend a step that's already ordered with every writer.
   claim if result is some(race) {
-    race.readers.size + race.writers.size > 0
+    race.readers.size + race.writers.size + race.fillers.size > 0
       and (every step in race.readers {
         resource.readers.has(step) and races(resource, order, step)
       })
       and (every step in race.writers {
         resource.kind is :file and resource.writers.has(step) and races(resource, order, step)
+      })
+      and (every step in race.fillers {
+        resource.fillers.has(step) and races_to_fill(resource, order, step)
       })
   }
 
@@ -41,7 +50,9 @@ pub fn find(resource: Resource, order: Order) -> Race? {
     :folder => []  // Steps can add their own files to one folder in any order.
   }
 
-  if readers.is_empty() and writers.is_empty() { none } else { Race { readers, writers } }
+  fillers = resource.fillers.keys().filter(step => has_folder_rival(resource, order, step))
+  if readers.is_empty() and writers.is_empty() and fillers.is_empty() { return none }
+  Race { readers, writers, fillers }
 }
 
 spec fn races(resource: Resource, order: Order, step: StepId) -> Bool {
@@ -52,6 +63,16 @@ fn has_rival(resource: Resource, order: Order, step: StepId) -> Bool {
   claim result == races(resource, order, step)
 
   resource.writers.any((writer, _) => order.are_unordered(step, writer))
+}
+
+spec fn races_to_fill(folder: Resource, order: Order, filler: StepId) -> Bool {
+  any writer, _ in folder.path_writers { order.may_overlap(filler, writer) }
+}
+
+fn has_folder_rival(folder: Resource, order: Order, filler: StepId) -> Bool {
+  claim result == races_to_fill(folder, order, filler)
+
+  folder.path_writers.any((writer, _) => order.are_unordered(filler, writer))
 }
 
 // Returns the writers that a step races with. A Race doesn't keep these, since 10,000 steps that
@@ -88,4 +109,14 @@ pub fn lucky_writers(resource: Resource, order: Order, reader: StepId) -> List<S
   if resource.kind is :file and resource.is_made_by(reader) { return [] }
   read_at = resource.readers[reader]
   rivals(resource, order, reader).filter(writer => resource.writers[writer] < read_at)
+}
+
+// Returns the steps that a step races with by writing into a folder.
+pub fn folder_rivals(folder: Resource, order: Order, filler: StepId) -> List<StepId> {
+  folder.path_writers.keys().filter(writer => order.are_unordered(filler, writer))
+}
+
+// Whether a step made or removed a folder before another first wrote into it.
+pub fn came_before_filling(folder: Resource, rival: StepId, filler: StepId) -> Bool {
+  folder.path_writers[rival] < folder.fillers[filler]
 }

@@ -85,3 +85,12 @@ test "a step that writes into a folder races with an unordered step that makes i
        chain: obj/ -> [cc] -> app
     """
 }
+
+test "only a write below a folder relies on it, with `below` as for listings" {
+  event = each("read b obj/x.o", "write b objects/x.o", "write b /obj/x.o")
+  expect not checked(apart, "write a obj; {event}").text.contains("race on")
+  expect not checked(apart, "write a /; write b x").text.contains("race on")
+  expect not checked(apart, "write a /dev; write b /dev/null").text.contains("race on")
+  expect checked(apart, "write a .; write b x").text.contains("race on ./:")
+  expect checked(apart, "write a /; write b /tmp/x").text.contains("race on /:")
+}

@@ -105,8 +105,8 @@ fn Report.details(self, cause: Cause) -> List<Text> {
 fn Report.race_details(self, resource: Resource, race: Race) -> List<Text> {
   (reads, writes) = match resource.kind {
     :file => ("reads it", "writes")
-    :folder if resource.is_written_folder => ("lists it", "writes to or below it")
-    :folder => ("lists it", "writes below it")
+    :folder if resource.path_writers.is_empty() => ("lists it", "writes below it")
+    :folder => ("lists it", "writes to or below it")
   }
 
   var lines = List<Text>()
@@ -115,9 +115,7 @@ fn Report.race_details(self, resource: Resource, race: Race) -> List<Text> {
     rivals = races.rivals(resource, @build.order, reader)
     lines.push("{name} {reads}, unordered with {writes} by {@step_names(rivals)}")
     lucky = races.lucky_writers(resource, @build.order, reader)
-    if not lucky.is_empty() {
-      lines.push("lucky order: {name} came after {@step_names(lucky)}, but nothing makes it wait")
-    }
+    if not lucky.is_empty() { lines.push(@lucky_line(reader, lucky)) }
   }
 
   for writer in race.writers {
@@ -125,7 +123,19 @@ fn Report.race_details(self, resource: Resource, race: Race) -> List<Text> {
     lines.push("{@step_name(writer)} writes it, unordered with writes by {@step_names(rivals)}")
   }
 
+  for filler in race.fillers {
+    rivals = races.folder_rivals(resource, @build.order, filler)
+    (name, others) = (@step_name(filler), @step_names(rivals))
+    lines.push("{name} writes into it, unordered with its making or removal by {others}")
+    lucky = rivals.filter(rival => races.came_before_filling(resource, rival, filler))
+    if not lucky.is_empty() { lines.push(@lucky_line(filler, lucky)) }
+  }
+
   lines
+}
+
+fn Report.lucky_line(self, step: StepId, earlier: [StepId]) -> Text {
+  "lucky order: {@step_name(step)} came after {@step_names(earlier)}, but nothing makes it wait"
 }
 
 fn Report.chain_lines(self, finder: chains.Finder, finding: Finding) -> List<Text> {

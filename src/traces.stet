@@ -14,7 +14,9 @@ pub data Resource {
   // Each step has the line of the trace on which it first did so.
   readers: Map<StepId, Int> = Map(),
   writers: Map<StepId, Int> = Map(),
-  is_written_folder: Bool = false,  // Whether a write names this folder, and not a path below it.
+  // A folder's writers again, by whether they wrote its own path or wrote into it, at any depth.
+  path_writers: Map<StepId, Int> = Map(),
+  fillers: Map<StepId, Int> = Map(),
 }
 
 // Whether a step wrote this without first reading what was there.
@@ -29,6 +31,8 @@ pub fn Resource.is_made(self) -> Bool { @writers.any((writer, _) => @is_made_by(
 pub fn Resource.has_only_steps_of(self, plan: Plan) -> Bool {
   @readers.all((reader, _) => reader < plan.steps.size)
     and @writers.all((writer, _) => writer < plan.steps.size)
+    and @path_writers.all((writer, _) => writer < plan.steps.size)
+    and @fillers.all((filler, _) => filler < plan.steps.size)
 }
 
 // A position in `Trace.resources`.
@@ -45,7 +49,7 @@ pub data Trace {
 // Takes a trace a line at a time, since most of a real one is repeats that needn't be kept.
 pub type Reader {
   files: Map<Text, Resource> = Map(),
-  listed_folders: Map<Text, Resource> = Map(),
+  folders: Map<Text, Resource> = Map(),
   device_writes: Set<(StepId, Text)> = Set(),
   clock_users: Set<StepId> = Set(),
   active_steps: Set<StepId> = Set(),
@@ -69,7 +73,7 @@ pub fn Reader.add_line(edit self, plan: Plan, bytes: [u8]) {
     ("list", [step, path]) => {
       id = @enter(plan, line, step)
       name = plan.root.name_of(path)
-      edit folder = @listed_folders.get_or_insert(name, Resource { kind: :folder, name })
+      edit folder = @folders.get_or_insert(name, Resource { kind: :folder, name })
       keep_first(edit folder.readers, id, line.number)
     }
     ("write", [step, path]) => {
@@ -99,29 +103,43 @@ fn keep_first(edit lines: Map<StepId, Int>, step: StepId, line: Int) {
   first = min(first, line)
 }
 
-fn pass_writes_on(file: Resource, edit listed_folders: Map<Text, Resource>) {
+// A folder only matters if it's listed, or if its own path is written as well as one below it.
+fn pass_writes_up(file: Resource, files: Map<Text, Resource>, edit folders: Map<Text, Resource>) {
   if file.writers.is_empty() { return }
-  for name in [file.name[..]] + file_names.folders_above(file.name) {
-    edit folder = listed_folders.get(name) else continue
-    if name == file.name { folder.is_written_folder = true }
-    for writer, line in file.writers { keep_first(edit folder.writers, writer, line) }
+  for name in file_names.folders_above(file.name) {
+    if not folders.has(name) {
+      if not (files.get(name) is some(entry) and not entry.writers.is_empty()) { continue }
+      folders[name] = Resource { kind: :folder, name }
+    }
+
+    edit folder = folders[name]
+    for writer, line in file.writers { keep_first(edit folder.fillers, writer, line) }
   }
+}
+
+fn with_writers(take folder: Resource, files: Map<Text, Resource>) -> Resource {
+  folder.writers = folder.fillers
+  entry = files.get(folder.name) else return folder
+  folder.path_writers = entry.writers
+  for writer, line in entry.writers { keep_first(edit folder.writers, writer, line) }
+  folder
 }
 
 // Sorts everything, so that two recordings of one build get the same ranking and the same chains.
 pub fn Reader.finish(take self) -> Trace {
   if @active_steps.is_empty() { fail BadInput { message: "the trace has no events" } }
 
-  var resources = List<Resource>()
-  for _, file in take @files {
-    pass_writes_on(file, edit @listed_folders)
-    resources.push(file)
-  }
+  for _, file in @files { pass_writes_up(file, @files, edit @folders) }
 
-  for _, folder in take @listed_folders { resources.push(folder) }
+  var resources = List<Resource>()
+  for _, folder in take @folders { resources.push(with_writers(folder, @files)) }
+
+  for _, file in take @files { resources.push(file) }
   for edit resource in resources {
     resource.readers = by_step(resource.readers)
     resource.writers = by_step(resource.writers)
+    resource.path_writers = by_step(resource.path_writers)
+    resource.fillers = by_step(resource.fillers)
   }
 
   resources.sort_by(resource => (resource.name[..], resource.kind is :folder))

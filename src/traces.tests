@@ -78,6 +78,7 @@ test "a listed folder has each step's first write to it or below it" (
   }
 
   recorded = trace_of("{events}list ld {tree}{listed.path}")
-  expect recorded.resources.filter(resource => resource.kind is :folder) is [folder]
+  expect recorded.resources.filter(resource => not resource.readers.is_empty()) is [folder]
+    and folder.kind is :folder
     and folder.writers == expected
 }
