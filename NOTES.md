@@ -5,7 +5,7 @@
 
 ## Rules that must always hold
 1. Two steps are ordered only if declared dependencies connect them, whatever order the trace shows.
-2. Unordered steps that touch one file are always flagged if either writes it, and ordered steps never are. /dev/null and /dev/zero don't count as files, here or below.
+2. Unordered steps that touch one file are always flagged if either writes it, unless both only `mkdir` it, and ordered steps never are. /dev/null and /dev/zero don't count as files, here or below.
 3. No clock request, folder listing or file that comes from my machine goes unreported.
 4. A cause is followed through any number of intermediate files, to every shipped file that it can reach.
 5. An input that can't reach a shipped file is never ranked above one that can.
@@ -13,6 +13,7 @@
 7. A build file or a trace that can't be understood is refused, and never gets a clean report.
 8. Nothing written to /dev/null or /dev/zero reaches another step: adding reads and writes of them to a trace changes no cause, rank or chain.
 9. A step that writes into a folder that only unordered steps make is always flagged.
+10. Steps that each make sure of a folder before writing into it never race for making it.
 
 ## Other rules
 - "Connect" means a chain of dependencies in one direction. Two steps that only share a dependency are unordered.
@@ -28,7 +29,8 @@
 - Reach needn't be exact across two or more races. If `check` needs `link`, and `stamp` and `lint` are unordered, a clock request in `stamp` is counted through `stamp -> check -> lint -> link`, which no single run allows, so it may outrank a real cause. A cause that several steps see may also be shown with such a chain.
 - A write to a folder or below it may change its list of names, so variation also passes to steps that list it.
 - A step that races by writing into a folder sees that race, so it reaches all that the step writes. Nothing else passes to a step because it writes into a folder.
-- A read is called lucky if the step's first read came after an unordered step's write in the trace, unless the reader had already written the file itself. Nothing else depends on how the steps' events interleave.
+- A read is called lucky if the step's first read came after an unordered step's write in the trace, unless the reader had already written the file itself.
+- A write into a folder is called lucky for each step that it races with and that has a `mkdir` or a `write` of the folder earlier in the trace than the first such write. Only what's called lucky depends on how the steps' events interleave.
 - There's one race for each file or folder, however many steps take part, and one clock request for each step.
 - The shipped files are those under a `ship` path that the trace reads or writes.
 - All shipped files count equally in the ranking. In a tie, races come first, then clock requests, and then other inputs by name, with a file before a listing of the same name.

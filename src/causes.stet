@@ -5,28 +5,38 @@ import ./inputs { Input }
 import ./ordering { waits_for }
 import ./plans { StepId }
 import ./races { Race }
-import ./traces { Resource, ResourceId }
+import ./traces { ResourceId }
 
 pub type Cause = race(ResourceId, Race) | clock(StepId) | input(ResourceId, Input)
 
-spec fn has_rival(build: Build, resource: Resource, step: Int) -> Bool {
-  any writer, _ in resource.writers { build.are_unordered(step, writer) }
+spec fn has_rival(build: Build, writers: Map<StepId, Int>, step: Int) -> Bool {
+  any writer, _ in writers { build.are_unordered(step, writer) }
 }
 
 spec fn is_racing_read(build: Build, id: Int, step: Int) -> Bool {
   resource = build.trace.resources.get(id) else return false
-  resource.readers.has(step) and has_rival(build, resource, step)
+  resource.readers.has(step) and has_rival(build, resource.writers, step)
 }
 
+// At least one of the two steps has a `write` of the file, and not just a `mkdir`.
 spec fn is_racing_write(build: Build, id: Int, step: Int) -> Bool {
-  resource = build.trace.resources.get(id) else return false
-  resource.kind is :file and resource.writers.has(step) and has_rival(build, resource, step)
+  file = build.trace.resources.get(id) else return false
+  file.kind is :file
+    and file.writers.has(step)
+    and if file.path_writers.has(step) {
+      has_rival(build, file.writers, step)
+    } else {
+      has_rival(build, file.path_writers, step)
+    }
 }
 
 spec fn is_racing_fill(build: Build, id: Int, step: Int) -> Bool {
   folder = build.trace.resources.get(id) else return false
+  is_excused = folder.is_made_before_filling(step)
+    or any maker, _ in folder.path_makers { waits_for(build.plan.steps, step, maker) }
   folder.fillers.has(step)
-    and any writer, _ in folder.path_writers { build.are_unordered(step, writer) }
+    and (has_rival(build, folder.path_writers, step)
+      or (has_rival(build, folder.path_makers, step) and not is_excused))
 }
 
 pub spec fn has_no_race(build: Build) -> Bool {

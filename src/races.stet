@@ -18,10 +18,8 @@ pub fn find(resource: Resource, order: Order) -> Race? {
   }
 
   claim every writer, _ in resource.writers {
-    every other, _ in resource.writers {
-      if resource.kind is :file and order.may_overlap(other, writer) {
-        result is some(race) and race.writers.has(other)
-      }
+    if resource.kind is :file and races_to_write(resource, order, writer) {
+      result is some(race) and race.writers.has(writer)
     }
   }
 
@@ -34,19 +32,22 @@ pub fn find(resource: Resource, order: Order) -> Race? {
   claim if result is some(race) {
     race.readers.size + race.writers.size + race.fillers.size > 0
       and (every step in race.readers {
-        resource.readers.has(step) and races(resource, order, step)
+        resource.readers.has(step) and races(resource.writers, order, step)
       })
       and (every step in race.writers {
-        resource.kind is :file and resource.writers.has(step) and races(resource, order, step)
+        resource.kind is :file
+          and resource.writers.has(step)
+          and races_to_write(resource, order, step)
       })
       and (every step in race.fillers {
         resource.fillers.has(step) and races_to_fill(resource, order, step)
       })
   }
 
-  readers = resource.readers.keys().filter(step => has_rival(resource, order, step))
+  readers = resource.readers.keys().filter(step => has_rival(resource.writers, order, step))
   writers: List<StepId> = match resource.kind {
-    :file => resource.writers.keys().filter(step => has_rival(resource, order, step))
+    :file => resource.writers.keys()
+      .filter(step => has_rival(clashing_writers(resource, step), order, step))
     :folder => []  // Steps can add their own files to one folder in any order.
   }
 
@@ -55,36 +56,56 @@ pub fn find(resource: Resource, order: Order) -> Race? {
   Race { readers, writers, fillers }
 }
 
-spec fn races(resource: Resource, order: Order, step: StepId) -> Bool {
-  any writer, _ in resource.writers { order.may_overlap(step, writer) }
+spec fn races(writers: Map<StepId, Int>, order: Order, step: StepId) -> Bool {
+  any writer, _ in writers { order.may_overlap(step, writer) }
 }
 
-fn has_rival(resource: Resource, order: Order, step: StepId) -> Bool {
-  claim result == races(resource, order, step)
+fn has_rival(writers: Map<StepId, Int>, order: Order, step: StepId) -> Bool {
+  claim result == races(writers, order, step)
 
-  resource.writers.any((writer, _) => order.are_unordered(step, writer))
+  writers.any((writer, _) => order.are_unordered(step, writer))
+}
+
+spec fn races_to_write(file: Resource, order: Order, step: StepId) -> Bool {
+  if file.path_writers.has(step) {
+    races(file.writers, order, step)
+  } else {
+    races(file.path_writers, order, step)
+  }
+}
+
+// Two `mkdir` lines of one path never race with each other.
+pub fn clashing_writers(file: Resource, writer: StepId) -> read Map<StepId, Int> {
+  if file.path_writers.has(writer) { file.writers } else { file.path_writers }
 }
 
 spec fn races_to_fill(folder: Resource, order: Order, filler: StepId) -> Bool {
-  any writer, _ in folder.path_writers { order.may_overlap(filler, writer) }
+  is_excused = folder.is_made_before_filling(filler)
+    or any maker, _ in folder.path_makers { order.precedes(maker, filler) }
+  races(folder.path_writers, order, filler)
+    or (races(folder.path_makers, order, filler) and not is_excused)
 }
 
 fn has_folder_rival(folder: Resource, order: Order, filler: StepId) -> Bool {
   claim result == races_to_fill(folder, order, filler)
 
-  folder.path_writers.any((writer, _) => order.are_unordered(filler, writer))
+  has_rival(folder.path_writers, order, filler)
+    or (not is_sure_of(folder, order, filler) and has_rival(folder.path_makers, order, filler))
+}
+
+// Whether a `mkdir` of a folder comes before a step's writes into it in every run.
+fn is_sure_of(folder: Resource, order: Order, filler: StepId) -> Bool {
+  folder.is_made_before_filling(filler)
+    or folder.path_makers.any((maker, _) => order.is_before(maker, filler))
 }
 
 // Returns the writers that a step races with. A Race doesn't keep these, since 10,000 steps that
 // share a log file make 50 million pairs.
-pub fn rivals(resource: Resource, order: Order, step: StepId) -> List<StepId> {
-  claim every writer, _ in resource.writers {
-    result.has(writer) == order.may_overlap(step, writer)
-  }
+pub fn rivals(writers: Map<StepId, Int>, order: Order, step: StepId) -> List<StepId> {
+  claim every writer, _ in writers { result.has(writer) == order.may_overlap(step, writer) }
+  claim every rival in result { writers.has(rival) }
 
-  claim every rival in result { resource.writers.has(rival) }
-
-  resource.writers.keys().filter(writer => order.are_unordered(step, writer))
+  writers.keys().filter(writer => order.are_unordered(step, writer))
 }
 
 spec fn wrote_before_read(resource: Resource, writer: StepId, reader: StepId) -> Bool {
@@ -108,15 +129,23 @@ pub fn lucky_writers(resource: Resource, order: Order, reader: StepId) -> List<S
 
   if resource.kind is :file and resource.is_made_by(reader) { return [] }
   read_at = resource.readers[reader]
-  rivals(resource, order, reader).filter(writer => resource.writers[writer] < read_at)
+  rivals(resource.writers, order, reader).filter(writer => resource.writers[writer] < read_at)
 }
 
 // Returns the steps that a step races with by writing into a folder.
 pub fn folder_rivals(folder: Resource, order: Order, filler: StepId) -> List<StepId> {
-  folder.path_writers.keys().filter(writer => order.are_unordered(filler, writer))
+  var found = rivals(folder.path_writers, order, filler)
+  if is_sure_of(folder, order, filler) { return found }
+
+  found.append(rivals(folder.path_makers, order, filler))
+  found.sort()
+  found.dedup()
+  found
 }
 
 // Whether a step made or removed a folder before another first wrote into it.
 pub fn came_before_filling(folder: Resource, rival: StepId, filler: StepId) -> Bool {
-  folder.path_writers[rival] < folder.fillers[filler]
+  filled_at = folder.fillers[filler]
+  (folder.path_makers.get(rival) is some(made_at) and made_at < filled_at)
+    or (folder.path_writers.get(rival) is some(written_at) and written_at < filled_at)
 }

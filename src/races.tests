@@ -94,3 +94,29 @@ test "only a write below a folder relies on it, with `below` as for listings" {
   expect checked(apart, "write a .; write b x").text.contains("race on ./:")
   expect checked(apart, "write a /; write b /tmp/x").text.contains("race on /:")
 }
+
+test "a step is sure of a folder that it makes first, or that a step it waits for makes" {
+  steps = "ship app; step dirs; step gen; needs dirs; step cc; needs gen; step other"
+  events = "mkdir other obj; mkdir {each("dirs", "gen", "cc")} obj; write cc obj/x/a.o"
+  expect not checked(steps, events).text.contains("race on")
+}
+
+test "nothing else excuses it" {
+  steps = "ship app; step dirs; step cc; needs dirs; step later; needs cc; step other"
+  before = each("clock cc", "write dirs obj", "write cc obj", "mkdir later obj", "mkdir cc obj/x")
+  text = checked(steps, "{before}; write cc obj/x/a.o; mkdir cc obj; mkdir other obj").text
+  expect text.contains("[cc] writes into it, unordered with its making or removal by [other]")
+}
+
+test "a step that both makes and writes a folder's path is named once, and is lucky by either" {
+  own = each("", "mkdir b obj; ")
+  text = checked(apart, "{own}mkdir a obj; write b obj/x.o; write a obj").text
+  expect text.contains("[b] writes into it, unordered with its making or removal by [a]\n")
+  expect text.contains("lucky order: [b] came after [a], but nothing makes it wait")
+}
+
+test "a mkdir races with a write of its path, but not with another mkdir" {
+  text = checked("{apart}; step c", "mkdir a x; mkdir b x; write c x").text
+  expect text.contains("[a] writes it, unordered with writes by [c]\n")
+  expect text.contains("[c] writes it, unordered with writes by [a], [b]\n")
+}

@@ -105,21 +105,22 @@ fn Report.details(self, cause: Cause) -> List<Text> {
 fn Report.race_details(self, resource: Resource, race: Race) -> List<Text> {
   (reads, writes) = match resource.kind {
     :file => ("reads it", "writes")
-    :folder if resource.path_writers.is_empty() => ("lists it", "writes below it")
+    :folder if resource.path_writers.is_empty() and resource.path_makers.is_empty() =>
+      ("lists it", "writes below it")
     :folder => ("lists it", "writes to or below it")
   }
 
   var lines = List<Text>()
   for reader in race.readers {
     name = @step_name(reader)
-    rivals = races.rivals(resource, @build.order, reader)
+    rivals = races.rivals(resource.writers, @build.order, reader)
     lines.push("{name} {reads}, unordered with {writes} by {@step_names(rivals)}")
     lucky = races.lucky_writers(resource, @build.order, reader)
     if not lucky.is_empty() { lines.push(@lucky_line(reader, lucky)) }
   }
 
   for writer in race.writers {
-    rivals = races.rivals(resource, @build.order, writer)
+    rivals = races.rivals(races.clashing_writers(resource, writer), @build.order, writer)
     lines.push("{@step_name(writer)} writes it, unordered with writes by {@step_names(rivals)}")
   }
 

@@ -36,13 +36,15 @@ table Place | path: Str       | spelling: Str       | nature: Nature {
   zero      | "/dev/zero"     | "/dev//./zero"      | :device
 }
 
-// `place` is read, or else written. A folder is only ever listed, and none is the clock.
-data Event { job: Job, place: Place?, is_read: Bool }
+type Action = read | write | mkdir
+
+// Whatever the action, a folder is only ever listed, and none is the clock.
+data Event { job: Job, place: Place?, action: Action }
 
 // Whether it takes in something that's kept there.
 fn Event.reads(self, place: Place) -> Bool {
   match place.nature {
-    :file => @place == place and @is_read
+    :file => @place == place and @action is :read
     :folder => @place == place
     :device => false
   }
@@ -51,7 +53,7 @@ fn Event.reads(self, place: Place) -> Bool {
 // Whether it changes what's kept there.
 fn Event.writes(self, place: Place) -> Bool {
   touched = @place else return false
-  if @is_read or touched.nature is not :file { return false }
+  if @action is :read or touched.nature is not :file { return false }
   touched == place or (place.nature is :folder and "{touched.path}/".starts_with(place.path))
 }
 
@@ -88,8 +90,7 @@ fn trace_text(events: [Event]) -> Text {
   lines = events.map(event => match event.place {
     none => "clock {event.job.name}"
     some(place) if place.nature is :folder => "list {event.job.name} {place.spelling}"
-    some(place) =>
-      "{if event.is_read { "read" } else { "write" }} {event.job.name} {place.spelling}"
+    some(place) => "{event.action.name} {event.job.name} {place.spelling}"
   })
 
   lines.join("\n")
@@ -116,7 +117,16 @@ fn World.writes(self, job: Job, place: Place) -> Bool {
 }
 
 fn World.makes(self, job: Job, place: Place) -> Bool {
-  @events.first_where(event => event.job == job and event.place == place)?.is_read == false
+  first = @events.first_where(event => event.job == job and event.place == place) else return false
+  first.action is not :read
+}
+
+// Whether two steps' writes clash, which two `mkdir` lines never do.
+fn World.clash(self, a: Job, b: Job, place: Place) -> Bool {
+  place.nature is :file
+    and @are_apart(a, b)
+    and [a, b].all(job => @writes(job, place))
+    and [a, b].any(job => @events.has(Event { job, place, action: :write }))
 }
 
 // Returns the events that come before a step first writes into a folder, if it ever does.
@@ -127,8 +137,16 @@ fn World.before_filling(self, job: Job, folder: Place) -> [Event]? {
 
 // Returns the steps that a step races with by writing into a folder.
 fn World.folder_rivals(self, job: Job, folder: Place) -> List<Job> {
-  if @before_filling(job, folder) is none { return [] }
-  racing = @events.filter(event => event.makes_or_removes(folder) and @are_apart(job, event.job))
+  earlier = @before_filling(job, folder) else return []
+  own_path = @events.filter(event => event.makes_or_removes(folder))
+  is_excused = own_path.any(event => {
+    event.action is :mkdir
+      and (@waits_for(job, event.job) or (event.job == job and earlier.has(event)))
+  })
+
+  racing = own_path.filter(
+    event => @are_apart(job, event.job) and (event.action is :write or not is_excused)
+  )
   Job.all.filter(rival => racing.any(event => event.job == rival))
 }
 
@@ -206,7 +224,7 @@ fn World.race_reach(self, place: Place) -> Reach {
   writers = Job.all.filter(job => @writes(job, place))
   for a in writers {
     jobs += readers.filter(job => @are_apart(a, job))
-    for b in writers.filter(b => @are_apart(a, b) and place.nature is :file) {
+    for b in writers.filter(b => @clash(a, b, place)) {
       itself = place
       jobs += readers.filter(job => not @waits_for(a, job) and not @waits_for(b, job))
     }
@@ -222,9 +240,7 @@ fn World.race_lines(self, place: Place) -> Set<Text> {
     for rival in Job.all.filter(rival => @writes(rival, place) and @are_apart(job, rival)) {
       verb = if place.nature is :folder { "lists" } else { "reads" }
       if @reads(job, place) { lines.add("{job.label} {verb} {rival.label}") }
-      if @writes(job, place) and place.nature is :file {
-        lines.add("{job.label} writes {rival.label}")
-      }
+      if @clash(job, rival, place) { lines.add("{job.label} writes {rival.label}") }
     }
 
     for rival in @folder_rivals(job, place) { lines.add("{job.label} writes into {rival.label}") }
@@ -295,13 +311,13 @@ const products: [Place; 5] = [:object, :app, :nested, :log, :manual]
 
 // Events that are drawn freely seldom make a long chain, so here each step reads two others' work.
 fn relay(sources: [(Job, Job); 5], take dependencies: List<(Job, Job)>) -> World {
-  var events = [Event { job: :a, place: none, is_read: true }; 24]
+  var events = [Event { job: :a, place: none, action: :read }; 24]
   for at, job in Job.all {
     (first, second) = sources[at]
-    events[4 * at] = Event { job, place: none, is_read: true }
-    events[4 * at + 1] = Event { job, place: products[Int(first)], is_read: true }
-    events[4 * at + 2] = Event { job, place: products[Int(second)], is_read: true }
-    events[4 * at + 3] = Event { job, place: products[at], is_read: false }
+    events[4 * at] = Event { job, place: none, action: :read }
+    events[4 * at + 1] = Event { job, place: products[Int(first)], action: :read }
+    events[4 * at + 2] = Event { job, place: products[Int(second)], action: :read }
+    events[4 * at + 3] = Event { job, place: products[at], action: :write }
   }
 
   World { dependencies, events }
@@ -441,11 +457,11 @@ table Nook | place: Place {
 
 test "steps that crowd into two nested folders race as the model says" (
   dependencies: List<(Job, Job)>,
-  deeds: [(Job, Nook, Bool); 14],
+  deeds: [(Job, Nook, Action); 18],
 ) {
-  var world = World { dependencies, events: [Event { job: :a, place: none, is_read: true }; 24] }
-  for at, (job, nook, is_read) in deeds {
-    world.events[at] = Event { job, place: nook.place, is_read }
+  var world = World { dependencies, events: [Event { job: :a, place: none, action: :read }; 24] }
+  for at, (job, nook, action) in deeds {
+    world.events[at] = Event { job, place: nook.place, action }
   }
 
   expect_racing_pairs(world)

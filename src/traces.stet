@@ -13,10 +13,10 @@ pub data Resource {
   name: Text,
   // Each step has the line of the trace on which it first did so.
   readers: Map<StepId, Int> = Map(),
-  writers: Map<StepId, Int> = Map(),
-  // A folder's writers again, by whether they wrote its own path or wrote into it, at any depth.
-  path_writers: Map<StepId, Int> = Map(),
-  fillers: Map<StepId, Int> = Map(),
+  writers: Map<StepId, Int> = Map(),       // All that are in any of the next three.
+  path_writers: Map<StepId, Int> = Map(),  // By a `write` of this very path.
+  path_makers: Map<StepId, Int> = Map(),   // By a `mkdir` of this very path.
+  fillers: Map<StepId, Int> = Map(),       // By either, anywhere below this folder.
 }
 
 // Whether a step wrote this without first reading what was there.
@@ -28,10 +28,17 @@ pub fn Resource.is_made_by(self, step: StepId) -> Bool {
 
 pub fn Resource.is_made(self) -> Bool { @writers.any((writer, _) => @is_made_by(writer)) }
 
+// Whether a step has a `mkdir` of this folder before it first writes into it.
+pub fn Resource.is_made_before_filling(self, step: StepId) -> Bool {
+  made_at = @path_makers.get(step) else return false
+  @fillers.get(step) is some(filled_at) and made_at < filled_at
+}
+
 pub fn Resource.has_only_steps_of(self, plan: Plan) -> Bool {
   @readers.all((reader, _) => reader < plan.steps.size)
     and @writers.all((writer, _) => writer < plan.steps.size)
     and @path_writers.all((writer, _) => writer < plan.steps.size)
+    and @path_makers.all((maker, _) => maker < plan.steps.size)
     and @fillers.all((filler, _) => filler < plan.steps.size)
 }
 
@@ -76,7 +83,7 @@ pub fn Reader.add_line(edit self, plan: Plan, bytes: [u8]) {
       edit folder = @folders.get_or_insert(name, Resource { kind: :folder, name })
       keep_first(edit folder.readers, id, line.number)
     }
-    ("write", [step, path]) => {
+    ("write" | "mkdir", [step, path]) => {
       id = @enter(plan, line, step)
       name = plan.root.name_of(path)
       if plan.inert_devices.has(name) {
@@ -84,10 +91,12 @@ pub fn Reader.add_line(edit self, plan: Plan, bytes: [u8]) {
       } else {
         edit file = @files.get_or_insert(name, Resource { kind: :file, name })
         keep_first(edit file.writers, id, line.number)
+        edit by_keyword = if line.keyword == "mkdir" { file.path_makers } else { file.path_writers }
+        keep_first(edit by_keyword, id, line.number)
       }
     }
     ("clock", [step]) => @clock_users.add(@enter(plan, line, step))
-    else => fail line.error("expected `read|write|list STEP PATH` or `clock STEP`")
+    else => fail line.error("expected `read|write|list|mkdir STEP PATH` or `clock STEP`")
   }
 }
 
@@ -120,7 +129,8 @@ fn pass_writes_up(file: Resource, files: Map<Text, Resource>, edit folders: Map<
 fn with_writers(take folder: Resource, files: Map<Text, Resource>) -> Resource {
   folder.writers = folder.fillers
   entry = files.get(folder.name) else return folder
-  folder.path_writers = entry.writers
+  folder.path_writers = entry.path_writers
+  folder.path_makers = entry.path_makers
   for writer, line in entry.writers { keep_first(edit folder.writers, writer, line) }
   folder
 }
@@ -139,6 +149,7 @@ pub fn Reader.finish(take self) -> Trace {
     resource.readers = by_step(resource.readers)
     resource.writers = by_step(resource.writers)
     resource.path_writers = by_step(resource.path_writers)
+    resource.path_makers = by_step(resource.path_makers)
     resource.fillers = by_step(resource.fillers)
   }
 

@@ -8,8 +8,9 @@ fn trace_of(text: Str) -> Trace {
 test "a file keeps each step's first read and first write" {
   recorded = trace_of("read ld a.o\n# a comment\nwrite cc ./a.o\nread cc /b/a.o\nread ld a.o")
   readers = Map<StepId, Int>.of_pairs([(0, 4), (1, 1)])
+  writers = Map<StepId, Int>.of_pairs([(0, 3)])
   expect recorded.resources
-    == [Resource { kind: :file, name: "a.o", readers, writers: Map.of_pairs([(0, 3)]) }]
+    == [Resource { kind: :file, name: "a.o", readers, writers, path_writers: writers }]
   expect recorded.resources[0].readers.keys() == [0, 1]
 }
 
@@ -26,7 +27,7 @@ test "however far above it they are" {
 }
 
 test "using an inert device is an event, but touches no resource" {
-  action = each("read", "write")
+  action = each("read", "write", "mkdir")
   device = each("/dev/null", "/dev/zero")
   recorded = trace_of("{action} ld {device}")
   expect recorded.resources.is_empty()
@@ -47,6 +48,7 @@ test "a step that asks for the time counts once" {
 test "an event that isn't understood is refused, and not skipped" {
   event = each("open cc a", "read cc", "read cc a b", "clock", "clock cc now", "write cc #a#")
   expect trace_of("clock cc\n{event}") fails BadInput { line: 2, .. }
+  expect trace_of(each("mkdir cc", "mkdir cc a b", "mkdir as a")) fails BadInput { line: 1, .. }
   expect trace_of("read as a") fails BadInput {
     line: 1,
     message: "step as isn't in the build file",
