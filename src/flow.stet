@@ -2,7 +2,6 @@
 // can't see inside a step, so whatever a step takes in may affect all that it writes.
 import bitset { BitSet }
 import ./builds { Build }
-import ./file_names { covers }
 import ./ordering { Order, waits_for }
 import ./plans { StepId }
 import ./reachability { Hops }
@@ -58,7 +57,7 @@ pub spec fn is_downstream_of(build: Build, steps: [StepId], id: Int) -> Bool {
 
 pub spec fn is_shipped(build: Build, id: Int) -> Bool {
   resource = build.trace.resources.get(id) else return false
-  resource.kind is :file and covers(build.plan.shipped, resource.name)
+  resource.is_shipped_by(build.plan)
 }
 
 pub spec fn shipped_files(build: Build) -> [Int] {
@@ -190,7 +189,7 @@ fn find_shipped(build: Build) -> List<ResourceId> {
 
   var shipped = List<ResourceId>()
   for id, resource in build.trace.resources {
-    if resource.kind is :file and covers(build.plan.shipped, resource.name) { shipped.push(id) }
+    if resource.is_shipped_by(build.plan) { shipped.push(id) }
   }
 
   shipped
@@ -287,7 +286,7 @@ pub fn Flow.ships_only_directly(self, build: Build, origin: Origin) -> Bool {
       and not is_downstream_of(build, origin.steps, id))
 
   file = build.trace.resources[origin.file else return false]
-  if file.kind is :folder or not covers(build.plan.shipped, file.name) { return false }
+  if not file.is_shipped_by(build.plan) { return false }
 
   affected = @affected_by(origin.steps)
   not file.writers.any((writer, _) => affected.has(writer))

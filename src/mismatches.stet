@@ -21,21 +21,22 @@ pub fn Mismatch.is_gap(self, plan: Plan) -> Bool {
   }
 }
 
-// What one step wrote, or the whole build.
+// What one step wrote, or the whole build. A `mkdir` only counts for its step, since it satisfies
+// an `outputs` line but not a `ship` line.
 data Written { files: List<read Resource> = [], devices: List<Str> = [] }
 
 pub fn find(build: Build) -> List<Mismatch> {
   var written = Written {}
   var written_by = List.filled(build.plan.steps.size, Written {})
   for resource in build.trace.resources {
-    if resource.kind is :folder or resource.writers.is_empty() { continue }
-    written.files.push(resource)
+    if resource.kind is :folder { continue }
+    if not resource.path_writers.is_empty() { written.files.push(resource) }
     for writer, _ in resource.writers { written_by[writer].files.push(resource) }
   }
 
-  for (writer, name) in build.trace.device_writes {
-    written.devices.push_unique(name)
-    written_by[writer].devices.push(name)
+  for write in build.trace.device_writes {
+    if not write.is_mkdir { written.devices.push_unique(write.name) }
+    written_by[write.step].devices.push(write.name)
   }
 
   var found = List<Mismatch>()
@@ -53,9 +54,11 @@ fn of_step(build: Build, id: StepId, written: Written) -> List<Mismatch> {
 
   outputs = build.plan.steps[id].outputs
   missing = unwritten(outputs, written)
-  extra = written.files.filter(
-    file => not covers(outputs, file.name) and not is_scratch(build.plan, file, id)
-  )
+  extra = written.files.filter(file => {
+    file.path_writers.has(id)
+      and not covers(outputs, file.name)
+      and not is_scratch(build.plan, file, id)
+  })
 
   var found = List<Mismatch>()
   if not missing.is_empty() { found.push(:unwritten_outputs(id, missing)) }

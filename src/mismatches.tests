@@ -76,6 +76,15 @@ test "a written device on a `ship` line isn't a shipped file, nor said to be unw
   expect not outcome.text.contains("/dev/null")
 }
 
+test "a mkdir satisfies an output but no `ship` line, and is never an undeclared output" {
+  path = each("dist", "/dev/null")
+  expect compared("ship {path}; step a; outputs {path}; step b", "mkdir a {path}; mkdir b {path}")
+    == Outcome {
+      passes: false,
+      text: "{path} is shipped, but no step wrote it and no pin names it",
+    }
+}
+
 // The rest compares the list with a slow model, on generated builds that have no causes.
 type Job = a | b | c
 
@@ -86,11 +95,11 @@ table Name | path: Str | is_file: Bool {
   object   | "x"       | true
 }
 
-type Deed = reads | writes | declares_input | declares_output
+type Deed = reads | writes | makes_folder | declares_input | declares_output
 
 data Fact { job: Job, deed: Deed, name: Name }
 
-data World { shipped: (Name, Name), facts: [Fact; 8] }
+data World { shipped: (Name, Name), facts: [Fact; 10] }
 
 fn World.has(self, job: Job, deed: Deed, name: Name) -> Bool {
   @facts.has(Fact { job, deed, name }) and (name.is_file or deed is not :reads | :writes)
@@ -112,6 +121,7 @@ fn World.outcome(self) -> Outcome {
     for name in @names(job, :declares_output) { declarations.add("; outputs {name.path}") }
     for name in @names(job, :reads) { events.add("; read {job} {name.path}") }
     for name in @names(job, :writes) { events.add("; write {job} {name.path}") }
+    for name in @names(job, :makes_folder) { events.add("; mkdir {job} {name.path}") }
   }
 
   checked(declarations, events)
@@ -139,13 +149,14 @@ fn World.expected_lines(self) -> Map<Text, Bool> {
   for job in Job.all {
     written = @names(job, :writes)
     outputs = @names(job, :declares_output)
-    if written.is_empty() and @names(job, :reads).is_empty() {
+    made = written + @names(job, :makes_folder)
+    if made.is_empty() and @names(job, :reads).is_empty() {
       declared = outputs + @names(job, :declares_input)
       lines["[{job}] has no events in the trace"] = not declared.is_empty()
       continue
     }
 
-    missing = outputs.filter(name => not written.any(file => name.stands_for(file)))
+    missing = outputs.filter(name => not made.any(file => name.stands_for(file)))
     if not missing.is_empty() {
       lines["[{job}] never wrote its declared outputs: {paths(missing)}"] = true
     }

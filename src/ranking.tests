@@ -56,6 +56,14 @@ test "the shipped files are the traced files under any `ship` path, even pinned 
   expect headings(steps, events) == ["1. listing of out/: reaches 2 of 3 shipped files"]
 }
 
+test "a mkdir doesn't make its path a shipped file, though a read or a write still does" {
+  steps = "ship out; step a; step b; needs a"
+  events = "clock a; mkdir a out; write b out/x"
+  expect headings(steps, events) == ["1. clock request in [a]: reaches no shipped file"]
+  expect headings(steps, "{events}; {each("read", "write")} a out")[0]
+    == "1. clock request in [a]: reaches 1 of 2 shipped files"
+}
+
 test "only a race, or an input that reaches a shipped file, fails the check" {
   steps = "ship app; step a; step b"
   expect checked(steps, "write a app; clock b").passes

@@ -166,7 +166,9 @@ fn World.affected_by(self, start: Job) -> List<Job> {
 
 // Spreads variation from some steps, by one step in each round.
 fn World.shipped_from(self, take jobs: List<Job>, itself: Place?) -> Reach {
-  shipped = [Place.app, Place.manual]
+  shipped = [Place.app, Place.manual].filter(
+    place => @events.any(event => event.place == place and event.action is not :mkdir)
+  )
   affected = jobs.flat_map(job => @affected_by(job))
   var reach = Reach()
   if itself is some(place) and shipped.has(place) { reach[place.path] = 0 }

@@ -28,6 +28,13 @@ pub fn Resource.is_made_by(self, step: StepId) -> Bool {
 
 pub fn Resource.is_made(self) -> Bool { @writers.any((writer, _) => @is_made_by(writer)) }
 
+// A path that only `mkdir` lines name is no shipped file, even under a `ship` path.
+pub fn Resource.is_shipped_by(self, plan: Plan) -> Bool {
+  @kind is :file
+    and not (@readers.is_empty() and @path_writers.is_empty())
+    and file_names.covers(plan.shipped, @name)
+}
+
 // Whether a step has a `mkdir` of this folder before it first writes into it.
 pub fn Resource.is_made_before_filling(self, step: StepId) -> Bool {
   made_at = @path_makers.get(step) else return false
@@ -45,10 +52,12 @@ pub fn Resource.has_only_steps_of(self, plan: Plan) -> Bool {
 // A position in `Trace.resources`.
 pub type ResourceId = Size
 
+pub data DeviceWrite { step: StepId, name: Text, is_mkdir: Bool }
+
 pub data Trace {
   resources: List<Resource>,
   // An inert device carries nothing, so it's no resource. But a step may be declared to write one.
-  device_writes: Set<(StepId, Text)>,
+  device_writes: Set<DeviceWrite>,
   clock_users: List<StepId>,
   active_steps: Set<StepId>,
 }
@@ -57,7 +66,7 @@ pub data Trace {
 pub type Reader {
   files: Map<Text, Resource> = Map(),
   folders: Map<Text, Resource> = Map(),
-  device_writes: Set<(StepId, Text)> = Set(),
+  device_writes: Set<DeviceWrite> = Set(),
   clock_users: Set<StepId> = Set(),
   active_steps: Set<StepId> = Set(),
   line_number: Int = 0,
@@ -86,12 +95,13 @@ pub fn Reader.add_line(edit self, plan: Plan, bytes: [u8]) {
     ("write" | "mkdir", [step, path]) => {
       id = @enter(plan, line, step)
       name = plan.root.name_of(path)
+      is_mkdir = line.keyword == "mkdir"
       if plan.inert_devices.has(name) {
-        @device_writes.add((id, name))
+        @device_writes.add(DeviceWrite { step: id, name, is_mkdir })
       } else {
         edit file = @files.get_or_insert(name, Resource { kind: :file, name })
         keep_first(edit file.writers, id, line.number)
-        edit by_keyword = if line.keyword == "mkdir" { file.path_makers } else { file.path_writers }
+        edit by_keyword = if is_mkdir { file.path_makers } else { file.path_writers }
         keep_first(edit by_keyword, id, line.number)
       }
     }
