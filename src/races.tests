@@ -120,3 +120,75 @@ test "a mkdir races with a write of its path, but not with another mkdir" {
   expect text.contains("[a] writes it, unordered with writes by [c]\n")
   expect text.contains("[c] writes it, unordered with writes by [a], [b]\n")
 }
+
+// The rest runs generated builds in every order that their dependencies allow, on a pretend disk.
+// It knows nothing of races or excuses, only that a step fails if a folder that it needs is
+// missing.
+type Job = a | b | c | d
+
+table Folder | path: Str {
+  outer      | "obj"
+  inner      | "obj/lib"
+  other      | "gen"
+}
+
+// A step makes a folder, or else writes a file of its own there.
+data Deed { job: Job, folder: Folder, is_mkdir: Bool }
+
+data World { dependencies: [(Job, Job); 3], deeds: [Deed; 8] }
+
+fn World.needs(self, later: Job, earlier: Job) -> Bool {
+  Int(earlier) < Int(later)
+    and (@dependencies.has((later, earlier)) or @dependencies.has((earlier, later)))
+}
+
+fn World.orders_after(self, done: List<Job>) -> List<List<Job>> {
+  left = Job.all.filter(job => not done.has(job))
+  if left.is_empty() { return [done] }
+  ready = left.filter(job => not left.any(other => @needs(job, other)))
+  ready.flat_map(job => @orders_after(done + [job]))
+}
+
+fn World.deeds_in(self, order: [Job]) -> List<Deed> {
+  order.flat_map(job => @deeds.filter(deed => deed.job == job))
+}
+
+// A folder that no step makes was there before the build.
+fn World.works_in(self, order: [Job]) -> Bool {
+  var missing = @deeds.filter(deed => deed.is_mkdir).map(deed => deed.folder)
+  for deed in @deeds_in(order) {
+    if deed.folder is :inner and missing.has(:outer) { return false }
+    if deed.is_mkdir { missing.retain(folder => folder != deed.folder) }
+    if missing.has(deed.folder) { return false }
+  }
+
+  true
+}
+
+fn World.passes_as_run_in(self, order: [Job]) -> Bool {
+  var declarations = "ship app; step start", events = "write start app"
+  for job in Job.all {
+    declarations.add("; step {job}")
+    for other in Job.all.filter(other => @needs(job, other)) { declarations.add("; needs {other}") }
+  }
+
+  for deed in @deeds_in(order) {
+    events.add(
+      if deed.is_mkdir {
+        "; mkdir {deed.job} {deed.folder.path}"
+      } else {
+        "; write {deed.job} {deed.folder.path}/{deed.job}.o"
+      }
+    )
+  }
+
+  checked(declarations, events).passes
+}
+
+test "a build that worked once passes exactly when no order leaves it without a folder" (
+  world: World,
+) {
+  orders = world.orders_after([])
+  working = orders.filter(order => world.works_in(order))
+  for order in working { expect world.passes_as_run_in(order) == (working == orders) }
+}
