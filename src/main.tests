@@ -427,3 +427,59 @@ test "a tree of empty folders doesn't satisfy a `ship` line" with scenarios {
     """
   expect_result(build, events, CommandResult { exit_code: 1, stdout })
 }
+
+test "broad inputs don't hide an archive that's added to, and a source may be patched"
+    with scenarios {
+  build = """
+    root /b
+    ship lib.a
+    step patch
+    inputs src
+    outputs src
+    step ar
+    needs patch
+    inputs .
+    outputs lib.a
+    """
+  events = """
+    read patch src/x.c
+    write patch src/x.c
+    read ar src/x.c
+    read ar lib.a
+    write ar lib.a
+    """
+  stdout = """
+    Found 1 possible cause of variation. 1 can reach a shipped file.
+
+    1. leftover file lib.a: reaches 1 of 1 shipped file
+       read by [ar]: this build only makes it later, so it may be from an earlier one
+       chain: lib.a is itself shipped
+
+    """
+  expect_result(build, events, CommandResult { exit_code: 1, stdout })
+}
+
+test "the closest declaration says whether an updated file is a leftover" with scenarios {
+  build = "root /b\nship app\nstep cc\ninputs obj/seed\noutputs obj app\n"
+  events = """
+    read cc obj/seed
+    write cc obj/seed
+    read cc obj/cache
+    write cc obj/cache
+    read cc obj/old.o
+    write cc app
+    """
+  stdout = """
+    Found 2 possible causes of variation. 2 can reach a shipped file.
+
+    1. leftover file obj/cache: reaches 1 of 1 shipped file
+       read by [cc]: this build only makes it later, so it may be from an earlier one
+       chain: obj/cache -> [cc] -> app
+
+    2. undeclared input obj/old.o: reaches 1 of 1 shipped file
+       read by [cc]: it isn't among the step's inputs, and no earlier step wrote it
+       chain: obj/old.o -> [cc] -> app
+
+    """
+  expect_result(build, events, CommandResult { exit_code: 1, stdout })
+}
