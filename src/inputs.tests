@@ -51,3 +51,36 @@ test "the report names each input, and each step that asks for the time" {
   expect text.contains("listing of /") and text.contains("listed by [a]: the order")
   expect text.contains("undeclared input x") and text.contains("read by [a], [b]: it isn't")
 }
+
+// Whether a step declares a path as an input, an output, both or neither.
+data Roles { is_input: Bool, is_output: Bool }
+
+// Only the first four cover the file, each more closely than the last.
+const declarable: List<Text> = [
+  ".", "out", "out/lib", "out/lib/x.a", "out/lib/x", "/", "out/lib/x.a/y",
+]
+
+test "an old file that a step adds to is a leftover if its outputs name it most closely" (
+  roles: [Roles; 7],
+) {
+  var declarations = "", input_depth = -1, output_depth = -1
+  for depth, path in declarable {
+    if roles[depth].is_input { declarations.add("; inputs {path}") }
+    if roles[depth].is_output { declarations.add("; outputs {path}") }
+    if depth < 4 and roles[depth].is_input { input_depth = depth }
+    if depth < 4 and roles[depth].is_output { output_depth = depth }
+  }
+
+  file = "out/lib/x.a"
+  if_only_read = if input_depth >= 0 { "" } else { "undeclared {file}: a" }
+  if_added_to = if output_depth > input_depth { "leftover {file}: a" } else { if_only_read }
+  expect found(declarations, "read a {file}; write a {file}") == if_added_to
+  expect found(declarations, "read a {file}") == if_only_read
+  expect found(declarations, "write a {file}; read a {file}; write a {file}") == ""
+  expect found("{declarations}; pin out", "read a {file}; write a {file}") == ""
+}
+
+test "a step's own output is still a host file outside the root, and no input once it's built" {
+  expect found("outputs /x", "read a /x; write a /x") == "host_file /x: a"
+  expect found("needs c; outputs x", "write c x; read a x; write a x") == ""
+}

@@ -78,6 +78,8 @@ fn World.declarations(self) -> Text {
   for job in reverse Job.all {
     declarations.add("; step {job.name}")
     if job is :a | :b { declarations.add("; inputs src") }
+    if job is :a { declarations.add("; outputs src/x") }
+    if job is :b | :c { declarations.add("; outputs src out") }
     for other in Job.all {
       if @needs(job, other) { declarations.add("; needs {other.name}") }
     }
@@ -217,6 +219,10 @@ fn World.input_title(self, job: Job, place: Place) -> Text? {
   if not makers.all(maker => @waits_for(maker, job)) { return none }
   if place is :host | :shm_null | :dev_entry { return "host file" }
   if not makers.is_empty() { return "leftover file" }
+
+  // Only b's outputs name the source no more closely than its inputs do.
+  is_own_output = (job, place) is (:a | :c, :source) | (:b | :c, :app | :manual)
+  if is_own_output and @writes(job, place) { return "leftover file" }
   if place is :source and job is :a | :b { none } else { "undeclared input" }
 }
 
