@@ -1,7 +1,8 @@
 # Notes
 
 ## Open questions
-- Should a step that appends to its own declared output be reported, if its `inputs` cover that file too? Taken as no, since it looks like a source that's patched in place. So `inputs .` hides a stale archive that `ar` adds to. The alternative is to call it a leftover file.
+- Should a step be flagged if it writes into a folder that only a step that waits for it makes? Taken as no: the two are ordered, so it's no race, and a trace that records every `mkdir` can't show it.
+- If a step is sure of a folder, and so only races with another's `write` of it, does that other's earlier `mkdir` make the order lucky? Taken as yes, since it "made or removed it before". The alternative is to count only the `write`.
 
 ## Rules that must always hold
 1. Two steps are ordered only if declared dependencies connect them, whatever order the trace shows.
@@ -14,6 +15,7 @@
 8. Nothing written to /dev/null or /dev/zero reaches another step: adding reads and writes of them to a trace changes no cause, rank or chain.
 9. A step that writes into a folder that only unordered steps make is always flagged.
 10. Steps that each make sure of a folder before writing into it never race for making it.
+11. Broad `inputs` never hide that a step adds to an old file that its `outputs` name more closely.
 
 ## Other rules
 - "Connect" means a chain of dependencies in one direction. Two steps that only share a dependency are unordered.

@@ -72,12 +72,14 @@ Both are lines of words, quoted as in a shell, with `#` comments. Paths are abso
 | clock request | A step asks for the time. |
 | listing | A step lists a folder. The order of the names depends on the file system. |
 | host file | A step reads a file outside the root that's neither pinned nor built for it. |
-| leftover file | A step reads an unpinned file in the root that only a later step makes. |
+| leftover file | A step reads an unpinned file in the root that only a later step makes, or adds to its own old output. |
 | undeclared input | A step reads any other file in the root that's not pinned, built for it or among its `inputs`. |
 
 These are possible causes, and not certain ones: a trace can't see inside a step, so whatever a step takes in is assumed to affect all that it writes. After them comes a list of where the declarations and the trace disagree.
 
 **Folders.** A step writes into a folder if it has a `write` or a `mkdir` anywhere below it. It then races with each unordered step that has a `mkdir` of the folder, unless a step that it waits for has one too, or it has one itself before it first writes into the folder. It always races with an unordered `write` of the folder's own path, such as a removal. Otherwise a `mkdir` counts as a `write`, for listings and `outputs` too. But two of one path never race with each other, and a `mkdir` doesn't make its path a shipped file, isn't an undeclared output and doesn't satisfy a `ship` line.
+
+**Old outputs.** If a step reads an unpinned file in the root that wasn't built for it, and then writes it, the deepest of its `inputs` and `outputs` paths that cover the file decides. If that's only in `outputs`, as with `inputs .` and `outputs lib.a`, it's a leftover file. To patch a source in place, give an `inputs` path that's at least as deep, such as `inputs src` with `outputs src`, or `inputs src/x.c` with `outputs src/x.c`.
 
 **/dev/null and /dev/zero** keep nothing and read the same on every machine, so they don't count as files, pinned or not and however they're spelled. Reading or writing one is never a cause, a link in a chain or an undeclared output, and neither is a shipped file. Writing one doesn't affect a listing of /dev or /. The line is still an event: its step has to be declared, and a write satisfies an `outputs` line that names the device. Every other path is an ordinary file, including /dev/urandom, those under /dev/shm and a package's own dev/null.
 

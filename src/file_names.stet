@@ -51,3 +51,13 @@ pub fn folders_above(name: Str) -> List<Str> {
 pub fn covers(declared: Set<Text>, name: Str) -> Bool {
   declared.has(name) or folders_above(name).any(folder => declared.has(folder))
 }
+
+// Whether one of `declared` covers a name, and is deeper than each of `others` that does.
+pub fn covers_more_closely(declared: Set<Text>, others: Set<Text>, name: Str) -> Bool {
+  for path in [name] + folders_above(name) {
+    if others.has(path) { return false }
+    if declared.has(path) { return true }
+  }
+
+  false
+}

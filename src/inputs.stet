@@ -1,6 +1,6 @@
 // Finds what steps took from the machine, and not from the package or from other steps.
 import ./builds { Build }
-import ./file_names { covers, is_outside_root }
+import ./file_names { covers, covers_more_closely, is_outside_root }
 import ./ordering { Order, waits_for }
 import ./plans { StepId }
 import ./traces { Resource }
@@ -28,6 +28,8 @@ pub spec fn is_input_of(build: Build, resource: Resource, reader: Int) -> Bool {
   is_declared_source = covers(step.inputs, resource.name)
     and not resource.name.starts_with("/")
     and not resource.is_made()
+    and not (resource.writers.has(reader)
+      and covers_more_closely(step.outputs, step.inputs, resource.name))
   not (covers(build.plan.pinned, resource.name) or is_built or is_declared_source)
 }
 
@@ -77,7 +79,15 @@ fn source_of(build: Build, resource: Resource, reader: StepId) -> Source? {
   if is_built_for(resource, build.order, reader) { return none }
   if is_outside_root(resource.name) { return :host_file }
   if resource.is_made() { return :leftover }
-  if covers(build.plan.steps[reader].inputs, resource.name) { none } else { :undeclared }
+
+  // No step made the file, so one that writes it is adding to what was there.
+  step = build.plan.steps[reader]
+  if resource.writers.has(reader)
+      and covers_more_closely(step.outputs, step.inputs, resource.name) {
+    return :leftover
+  }
+
+  if covers(step.inputs, resource.name) { none } else { :undeclared }
 }
 
 // A file that an unordered step makes counts as built, since that's reported as a race. If an
