@@ -75,3 +75,17 @@ check_many_causes 'list make src/N; write make d/N/o; list link d; write make tm
 check_many_causes 'read make /usr/N; write make out/N' 'reaches 100,000 of 100,001'
 check_many_causes 'read link out/N' 'reaches 2 of 100,001'
 check_many_causes 'write make out/N; write other out/N' 'reaches 1 of 100,001'
+check_many_causes 'mkdir other d/N; write make d/N/o; read link d/N/o' 'by [other]'
+
+# Every compiler makes sure of the folder, and then only one other step does.
+generate 20000 ""
+mv trace compiled
+seq 0 19999 | sed 's/.*/mkdir cc& obj/' | cat - compiled > trace
+check
+expect_lines 0 'race on'
+
+echo 'step dirs' >> build
+echo 'mkdir dirs obj' | cat - compiled > trace
+check
+expect_lines 1 'race on obj/: reaches 1,000 of 1,000 shipped files'
+expect_lines 20000 'writes into it, unordered with its making or removal by [dirs]'
