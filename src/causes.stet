@@ -23,20 +23,20 @@ spec fn is_racing_write(build: Build, id: Int, step: Int) -> Bool {
   file = build.trace.resources.get(id) else return false
   file.kind is :file
     and file.writers.has(step)
-    and if file.path_writers.has(step) {
+    and if file.path_writers().has(step) {
       has_rival(build, file.writers, step)
     } else {
-      has_rival(build, file.path_writers, step)
+      has_rival(build, file.path_writers(), step)
     }
 }
 
 spec fn is_racing_fill(build: Build, id: Int, step: Int) -> Bool {
   folder = build.trace.resources.get(id) else return false
   is_excused = folder.is_made_before_filling(step)
-    or any maker, _ in folder.path_makers { waits_for(build.plan.steps, step, maker) }
-  folder.fillers.has(step)
-    and (has_rival(build, folder.path_writers, step)
-      or (has_rival(build, folder.path_makers, step) and not is_excused))
+    or any maker, _ in folder.path_makers() { waits_for(build.plan.steps, step, maker) }
+  folder.fillers().has(step)
+    and (has_rival(build, folder.path_writers(), step)
+      or (has_rival(build, folder.path_makers(), step) and not is_excused))
 }
 
 pub spec fn has_no_race(build: Build) -> Bool {

@@ -24,7 +24,7 @@ pub fn find(resource: Resource, order: Order) -> Race? {
   }
 
   // So is a step that writes into a folder, unordered with its making or removal.
-  claim every filler, _ in resource.fillers {
+  claim every filler, _ in resource.fillers() {
     if races_to_fill(resource, order, filler) { result is some(race) and race.fillers.has(filler) }
   }
 
@@ -40,7 +40,7 @@ pub fn find(resource: Resource, order: Order) -> Race? {
           and races_to_write(resource, order, step)
       })
       and (every step in race.fillers {
-        resource.fillers.has(step) and races_to_fill(resource, order, step)
+        resource.fillers().has(step) and races_to_fill(resource, order, step)
       })
   }
 
@@ -51,7 +51,7 @@ pub fn find(resource: Resource, order: Order) -> Race? {
     :folder => []  // Steps can add their own files to one folder in any order.
   }
 
-  fillers = resource.fillers.keys().filter(step => has_folder_rival(resource, order, step))
+  fillers = resource.fillers().keys().filter(step => has_folder_rival(resource, order, step))
   if readers.is_empty() and writers.is_empty() and fillers.is_empty() { return none }
   Race { readers, writers, fillers }
 }
@@ -67,36 +67,36 @@ fn has_rival(writers: Map<StepId, Int>, order: Order, step: StepId) -> Bool {
 }
 
 spec fn races_to_write(file: Resource, order: Order, step: StepId) -> Bool {
-  if file.path_writers.has(step) {
+  if file.path_writers().has(step) {
     races(file.writers, order, step)
   } else {
-    races(file.path_writers, order, step)
+    races(file.path_writers(), order, step)
   }
 }
 
 // Two `mkdir` lines of one path never race with each other.
 pub fn clashing_writers(file: Resource, writer: StepId) -> read Map<StepId, Int> {
-  if file.path_writers.has(writer) { file.writers } else { file.path_writers }
+  if file.path_writers().has(writer) { file.writers } else { file.path_writers() }
 }
 
 spec fn races_to_fill(folder: Resource, order: Order, filler: StepId) -> Bool {
   is_excused = folder.is_made_before_filling(filler)
-    or any maker, _ in folder.path_makers { order.precedes(maker, filler) }
-  races(folder.path_writers, order, filler)
-    or (races(folder.path_makers, order, filler) and not is_excused)
+    or any maker, _ in folder.path_makers() { order.precedes(maker, filler) }
+  races(folder.path_writers(), order, filler)
+    or (races(folder.path_makers(), order, filler) and not is_excused)
 }
 
 fn has_folder_rival(folder: Resource, order: Order, filler: StepId) -> Bool {
   claim result == races_to_fill(folder, order, filler)
 
-  has_rival(folder.path_writers, order, filler)
-    or (not is_sure_of(folder, order, filler) and has_rival(folder.path_makers, order, filler))
+  has_rival(folder.path_writers(), order, filler)
+    or (not is_sure_of(folder, order, filler) and has_rival(folder.path_makers(), order, filler))
 }
 
 // Whether a `mkdir` of a folder comes before a step's writes into it in every run.
 fn is_sure_of(folder: Resource, order: Order, filler: StepId) -> Bool {
   folder.is_made_before_filling(filler)
-    or folder.path_makers.any((maker, _) => order.is_before(maker, filler))
+    or folder.path_makers().any((maker, _) => order.is_before(maker, filler))
 }
 
 // Returns the writers that a step races with. A Race doesn't keep these, since 10,000 steps that
@@ -134,10 +134,10 @@ pub fn lucky_writers(resource: Resource, order: Order, reader: StepId) -> List<S
 
 // Returns the steps that a step races with by writing into a folder.
 pub fn folder_rivals(folder: Resource, order: Order, filler: StepId) -> List<StepId> {
-  var found = rivals(folder.path_writers, order, filler)
+  var found = rivals(folder.path_writers(), order, filler)
   if is_sure_of(folder, order, filler) { return found }
 
-  found.append(rivals(folder.path_makers, order, filler))
+  found.append(rivals(folder.path_makers(), order, filler))
   found.sort()
   found.dedup()
   found
@@ -145,7 +145,7 @@ pub fn folder_rivals(folder: Resource, order: Order, filler: StepId) -> List<Ste
 
 // Whether a step made or removed a folder before another first wrote into it.
 pub fn came_before_filling(folder: Resource, rival: StepId, filler: StepId) -> Bool {
-  filled_at = folder.fillers[filler]
-  (folder.path_makers.get(rival) is some(made_at) and made_at < filled_at)
-    or (folder.path_writers.get(rival) is some(written_at) and written_at < filled_at)
+  filled_at = folder.fillers()[filler]
+  (folder.path_makers().get(rival) is some(made_at) and made_at < filled_at)
+    or (folder.path_writers().get(rival) is some(written_at) and written_at < filled_at)
 }

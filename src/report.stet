@@ -105,7 +105,7 @@ fn Report.details(self, cause: Cause) -> List<Text> {
 fn Report.race_details(self, resource: Resource, race: Race) -> List<Text> {
   (reads, writes) = match resource.kind {
     :file => ("reads it", "writes")
-    :folder if resource.path_writers.is_empty() and resource.path_makers.is_empty() =>
+    :folder if resource.path_writers().is_empty() and resource.path_makers().is_empty() =>
       ("lists it", "writes below it")
     :folder => ("lists it", "writes to or below it")
   }

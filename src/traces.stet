@@ -13,10 +13,33 @@ pub data Resource {
   name: Text,
   // Each step has the line of the trace on which it first did so.
   readers: Map<StepId, Int> = Map(),
-  writers: Map<StepId, Int> = Map(),       // All that are in any of the next three.
-  path_writers: Map<StepId, Int> = Map(),  // By a `write` of this very path.
-  path_makers: Map<StepId, Int> = Map(),   // By a `mkdir` of this very path.
-  fillers: Map<StepId, Int> = Map(),       // By either, anywhere below this folder.
+  writers: Map<StepId, Int> = Map(),
+  // It's none for a file that no `mkdir` names. Most are such, and there may be millions.
+  breakdown: Box<Breakdown>? = none,
+}
+
+// A resource's writers again, by how they wrote it.
+pub data Breakdown {
+  path_writers: Map<StepId, Int> = Map(),
+  path_makers: Map<StepId, Int> = Map(),
+  fillers: Map<StepId, Int> = Map(),
+}
+
+const nobody: Map<StepId, Int> = Map()
+
+// The steps that have a `write` of this very path.
+pub fn Resource.path_writers(self) -> read Map<StepId, Int> {
+  if @breakdown is some(parts) { parts.path_writers } else { @writers }
+}
+
+// The steps that have a `mkdir` of this very path.
+pub fn Resource.path_makers(self) -> read Map<StepId, Int> {
+  if @breakdown is some(parts) { parts.path_makers } else { nobody }
+}
+
+// The steps that write into this folder, by a `write` or a `mkdir` anywhere below it.
+pub fn Resource.fillers(self) -> read Map<StepId, Int> {
+  if @breakdown is some(parts) { parts.fillers } else { nobody }
 }
 
 // Whether a step wrote this without first reading what was there.
@@ -31,22 +54,22 @@ pub fn Resource.is_made(self) -> Bool { @writers.any((writer, _) => @is_made_by(
 // A path that only `mkdir` lines name is no shipped file, even under a `ship` path.
 pub fn Resource.is_shipped_by(self, plan: Plan) -> Bool {
   @kind is :file
-    and not (@readers.is_empty() and @path_writers.is_empty())
+    and not (@readers.is_empty() and @path_writers().is_empty())
     and file_names.covers(plan.shipped, @name)
 }
 
 // Whether a step has a `mkdir` of this folder before it first writes into it.
 pub fn Resource.is_made_before_filling(self, step: StepId) -> Bool {
-  made_at = @path_makers.get(step) else return false
-  @fillers.get(step) is some(filled_at) and made_at < filled_at
+  made_at = @path_makers().get(step) else return false
+  @fillers().get(step) is some(filled_at) and made_at < filled_at
 }
 
 pub fn Resource.has_only_steps_of(self, plan: Plan) -> Bool {
   @readers.all((reader, _) => reader < plan.steps.size)
     and @writers.all((writer, _) => writer < plan.steps.size)
-    and @path_writers.all((writer, _) => writer < plan.steps.size)
-    and @path_makers.all((maker, _) => maker < plan.steps.size)
-    and @fillers.all((filler, _) => filler < plan.steps.size)
+    and @path_writers().all((writer, _) => writer < plan.steps.size)
+    and @path_makers().all((maker, _) => maker < plan.steps.size)
+    and @fillers().all((filler, _) => filler < plan.steps.size)
 }
 
 // A position in `Trace.resources`.
@@ -100,9 +123,7 @@ pub fn Reader.add_line(edit self, plan: Plan, bytes: [u8]) {
         @device_writes.add(DeviceWrite { step: id, name, is_mkdir })
       } else {
         edit file = @files.get_or_insert(name, Resource { kind: :file, name })
-        keep_first(edit file.writers, id, line.number)
-        edit by_keyword = if is_mkdir { file.path_makers } else { file.path_writers }
-        keep_first(edit by_keyword, id, line.number)
+        file.add_write(id, line.number, is_mkdir)
       }
     }
     ("clock", [step]) => @clock_users.add(@enter(plan, line, step))
@@ -115,6 +136,15 @@ fn Reader.enter(edit self, plan: Plan, line: Line, step: Str) -> StepId {
   id = plan.ids.get(step) else fail line.error("step {quote(step)} isn't in the build file")
   @active_steps.add(id)
   id
+}
+
+fn Resource.add_write(edit self, step: StepId, line: Int, is_mkdir: Bool) {
+  if is_mkdir and @breakdown is none { @breakdown = Box.of(Breakdown { path_writers: @writers }) }
+  keep_first(edit @writers, step, line)
+  if edit @breakdown is some(parts) {
+    edit lines = if is_mkdir { parts.path_makers } else { parts.path_writers }
+    keep_first(edit lines, step, line)
+  }
 }
 
 fn keep_first(edit lines: Map<StepId, Int>, step: StepId, line: Int) {
@@ -132,17 +162,20 @@ fn pass_writes_up(file: Resource, files: Map<Text, Resource>, edit folders: Map<
     }
 
     edit folder = folders[name]
-    for writer, line in file.writers { keep_first(edit folder.fillers, writer, line) }
+    for writer, line in file.writers { keep_first(edit folder.writers, writer, line) }
   }
 }
 
-fn with_writers(take folder: Resource, files: Map<Text, Resource>) -> Resource {
-  folder.writers = folder.fillers
-  entry = files.get(folder.name) else return folder
-  folder.path_writers = entry.path_writers
-  folder.path_makers = entry.path_makers
-  for writer, line in entry.writers { keep_first(edit folder.writers, writer, line) }
-  folder
+// Completes a folder whose writers so far are those that write into it.
+fn add_own_path(edit folder: Resource, files: Map<Text, Resource>) {
+  var parts = Breakdown { fillers: folder.writers }
+  if files.get(folder.name) is some(entry) {
+    parts.path_writers = entry.path_writers()
+    parts.path_makers = entry.path_makers()
+    for writer, line in entry.writers { keep_first(edit folder.writers, writer, line) }
+  }
+
+  folder.breakdown = Box.of(parts)
 }
 
 // Sorts everything, so that two recordings of one build get the same ranking and the same chains.
@@ -150,17 +183,19 @@ pub fn Reader.finish(take self) -> Trace {
   if @active_steps.is_empty() { fail BadInput { message: "the trace has no events" } }
 
   for _, file in @files { pass_writes_up(file, @files, edit @folders) }
+  for _, edit folder in @folders { add_own_path(edit folder, @files) }
 
   var resources = List<Resource>()
-  for _, folder in take @folders { resources.push(with_writers(folder, @files)) }
-
   for _, file in take @files { resources.push(file) }
+  for _, folder in take @folders { resources.push(folder) }
   for edit resource in resources {
     resource.readers = by_step(resource.readers)
     resource.writers = by_step(resource.writers)
-    resource.path_writers = by_step(resource.path_writers)
-    resource.path_makers = by_step(resource.path_makers)
-    resource.fillers = by_step(resource.fillers)
+    if edit resource.breakdown is some(parts) {
+      parts.path_writers = by_step(parts.path_writers)
+      parts.path_makers = by_step(parts.path_makers)
+      parts.fillers = by_step(parts.fillers)
+    }
   }
 
   resources.sort_by(resource => (resource.name[..], resource.kind is :folder))

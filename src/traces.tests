@@ -8,9 +8,8 @@ fn trace_of(text: Str) -> Trace {
 test "a file keeps each step's first read and first write" {
   recorded = trace_of("read ld a.o\n# a comment\nwrite cc ./a.o\nread cc /b/a.o\nread ld a.o")
   readers = Map<StepId, Int>.of_pairs([(0, 4), (1, 1)])
-  writers = Map<StepId, Int>.of_pairs([(0, 3)])
   expect recorded.resources
-    == [Resource { kind: :file, name: "a.o", readers, writers, path_writers: writers }]
+    == [Resource { kind: :file, name: "a.o", readers, writers: Map.of_pairs([(0, 3)]) }]
   expect recorded.resources[0].readers.keys() == [0, 1]
 }
 
