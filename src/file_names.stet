@@ -54,9 +54,11 @@ pub fn covers(declared: Set<Text>, name: Str) -> Bool {
 
 // Whether one of `declared` covers a name, and is deeper than each of `others` that does.
 pub fn covers_more_closely(declared: Set<Text>, others: Set<Text>, name: Str) -> Bool {
-  for path in [name] + folders_above(name) {
-    if others.has(path) { return false }
-    if declared.has(path) { return true }
+  if others.has(name) { return false }
+  if declared.has(name) { return true }
+  for folder in folders_above(name) {
+    if others.has(folder) { return false }
+    if declared.has(folder) { return true }
   }
 
   false

@@ -51,6 +51,10 @@ pub fn find(build: Build, resource: Resource) -> List<Input> {
       if not _rest.has(step) and is_input_of(build, resource, step) { is_grouped(readers, step) }
     }
 
+    invariant every _, steps in readers {
+      steps.size > 0 and every step in steps { is_input_of(build, resource, step) }
+    }
+
     source = source_of(build, resource, reader) else continue
     readers.get_or_insert(source, []).push(reader)
   }
@@ -71,6 +75,15 @@ fn source_of(build: Build, resource: Resource, reader: StepId) -> Source? {
   // supplied.
   claim if resource.kind is :folder { result is not none }
   claim if resource.writers.is_empty() and resource.name.starts_with("/") {
+    result is not none or covers(build.plan.pinned, resource.name)
+  }
+
+  // No `inputs` hide that a step adds to an old file that its `outputs` name more closely.
+  spec declared = build.plan.steps[reader]
+  claim if resource.writers.has(reader)
+      and (every writer, _ in resource.writers { writer == reader })
+      and not resource.is_made_by(reader)
+      and covers_more_closely(declared.outputs, declared.inputs, resource.name) {
     result is not none or covers(build.plan.pinned, resource.name)
   }
 

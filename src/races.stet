@@ -28,6 +28,20 @@ pub fn find(resource: Resource, order: Order) -> Race? {
     if races_to_fill(resource, order, filler) { result is some(race) and race.fillers.has(filler) }
   }
 
+  // A step that writes into a folder that only unordered steps make is never excused.
+  spec makers = resource.path_makers()
+  claim every filler, _ in resource.fillers() {
+    if not makers.is_empty() and (every maker, _ in makers { order.may_overlap(filler, maker) }) {
+      result is some(race) and race.fillers.has(filler)
+    }
+  }
+
+  // Steps that each make sure of a folder first never race for making it.
+  claim if result is some(race) and resource.path_writers().is_empty() {
+    race.writers.is_empty()
+      and every filler in race.fillers { not resource.is_made_before_filling(filler) }
+  }
+
   // Nobody is sent to mend a step that's already ordered with every writer.
   claim if result is some(race) {
     race.readers.size + race.writers.size + race.fillers.size > 0
