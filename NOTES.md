@@ -34,6 +34,7 @@
 - A read is called lucky if the step's first read came after an unordered step's write in the trace, unless the reader had already written the file itself.
 - A write into a folder is called lucky for each step that it races with and that has a `mkdir` or a `write` of the folder earlier in the trace than the first such write. Only what's called lucky depends on how the steps' events interleave.
 - There's one race for each file or folder, however many steps take part, and one clock request for each step.
+- If one step adds to its own old output and another reads that file undeclared, those are two causes.
 - The shipped files are those under a `ship` path that the trace reads or writes. A path that has a `mkdir` as well is one of them, and the `mkdir` then counts as a write to it.
 - All shipped files count equally in the ranking. In a tie, races come first, then clock requests, and then other inputs by name, with a file before a listing of the same name.
 - A cause has a chain for each shipped file that it reaches. Each has as few steps as possible, and the nearest shipped files come first.

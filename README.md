@@ -90,9 +90,10 @@ A build of 20,000 steps and 2 million events takes about 2 seconds and 320 MB. T
 The proofs start from the two inputs once they've been read, and end at the findings and chains that are about to be put into words. For any build:
 
 - Two steps are ordered exactly when a chain of declared dependencies leads from one to the other, whatever the trace shows.
-- Unordered steps that touch one file are among the findings if either writes it. No step is said to race unless it's unordered with a writer.
-- Every clock request and listing is among the findings. So is every read of an unpinned file, unless the file is built for the step, or is one of its `inputs` in the root that no step makes. There are no other findings.
-- A finding's count is the number of shipped files that its own cause can reach. Those are the traced files under a `ship` path that the cause is in, or that a step writes after taking it in through any number of files. It never passes through a step that has to finish before the one that saw it starts.
+- Unordered steps that touch one file are among the findings if either writes it, unless both only have a `mkdir` of it. No step is said to race unless it's unordered with a writer.
+- A step is among the findings for writing into a folder exactly when **Folders** above says that it races. So it always is if only unordered steps have a `mkdir` of the folder, and never if it has one first itself and no step has a `write` of the folder's path.
+- Every clock request and listing is among the findings. So is every read of an unpinned file, unless the file is built for the step, or is one of its `inputs` in the root that no step makes. Its `inputs` don't excuse a file that it then writes and that its `outputs` name more closely. There are no other findings.
+- A finding's count is the number of shipped files that its own cause can reach. Those are the files under a `ship` path, read or written in the trace, that the cause is in, or that a step writes after taking it in through any number of files. It never passes through a step that has to finish before the one that saw it starts.
 - Findings that reach more shipped files come first. One that can't reach a shipped file, in that sense, is never above one that can. Across two or more races, a cause may still be counted by a chain that no single run allows (see NOTES.md).
 - A chain runs from a step that sees the cause to a shipped file, unless the cause is in that file itself. The trace shows each link, and the declared order allows that link.
 - The writers that make a read lucky are exactly the unordered ones that wrote before it, and none if the reader had already written the file.
@@ -100,11 +101,11 @@ The proofs start from the two inputs once they've been read, and end at the find
 
 These are only tested:
 
-- **Before the proofs:** reading the inputs, giving each path one name, counting a write as a change to the listed folders at or above its path, and leaving out /dev/null and /dev/zero and nothing else.
-- **Helpers that the claims share with the code:** whether a `ship`, `pin` or `inputs` path covers a file, and whether a step made a file or read it first.
-- **Beside the proofs:** that each cause is found just once, whether a file is called a host file, a leftover or undeclared, the order of ties, the disagreements, and that chains are as short as possible and nearest first.
+- **Before the proofs:** reading the inputs, giving each path one name, telling a `mkdir` from a `write`, finding the folders that each one changes or writes into, and leaving out /dev/null and /dev/zero and nothing else.
+- **Helpers that the claims share with the code:** whether a `ship`, `pin` or `inputs` path covers a file, whether `outputs` name it more closely, that a `mkdir` alone ships nothing, whether a step made a file or read it first, and whether it made a folder before writing into it.
+- **Beside the proofs:** that each cause is found just once, whether a file is called a host file, a leftover or undeclared, which steps a write into a folder is said to race with or be lucky after, the order of ties, the disagreements, and that chains are as short as possible and nearest first.
 - **After the proofs:** the printed text, including that each finding is printed with its own details and chains, `--all` and the exit codes.
 
-On generated builds, the printed causes, counts, racing pairs, lucky reads, ranks, chains and disagreements are compared with slow, independent models. Reports are also compared with those of the same trace in another order, and without its reads and writes of the two devices. Generated names have to survive any quoting, and read back as they're printed.
+On generated builds, the printed causes, counts, racing pairs, lucky orders, ranks, chains and disagreements are compared with slow, independent models. Reports are also compared with those of the same trace in another order, and without its reads and writes of the two devices. Builds that make folders are run in every allowed order on a pretend disk, and have to pass exactly when no order lacks a folder. Generated names have to survive any quoting, and read back as they're printed.
 
 Indexes are checked at run time, and so are three rules: only declared steps touch the trace's files, the steps have been sorted by their dependencies, and a cause gets as many chains as it should. It isn't proved that the program never crashes, or that it ends.
