@@ -102,7 +102,7 @@ The proofs start from the two inputs once they've been read, and end at the find
 These are only tested:
 
 - **Before the proofs:** reading the inputs, giving each path one name, telling a `mkdir` from a `write`, finding the folders that each one changes or writes into, and leaving out /dev/null and /dev/zero and nothing else.
-- **Helpers that the claims share with the code:** whether a `ship`, `pin` or `inputs` path covers a file, whether `outputs` name it more closely, that a `mkdir` alone ships nothing, whether a step made a file or read it first, and whether it made a folder before writing into it.
+- **Helpers that the claims share with the code:** whether a `ship`, `pin` or `inputs` path covers a file, whether `outputs` name it more closely, whether a step made a file or read it first, and whether it made a folder before writing into it.
 - **Beside the proofs:** that each cause is found just once, whether a file is called a host file, a leftover or undeclared, which steps a write into a folder is said to race with or be lucky after, the order of ties, the disagreements, and that chains are as short as possible and nearest first.
 - **After the proofs:** the printed text, including that each finding is printed with its own details and chains, `--all` and the exit codes.
 

@@ -2,6 +2,7 @@
 // can't see inside a step, so whatever a step takes in may affect all that it writes.
 import bitset { BitSet }
 import ./builds { Build }
+import ./file_names { covers }
 import ./ordering { Order, waits_for }
 import ./plans { StepId }
 import ./reachability { Hops }
@@ -57,7 +58,9 @@ pub spec fn is_downstream_of(build: Build, steps: [StepId], id: Int) -> Bool {
 
 pub spec fn is_shipped(build: Build, id: Int) -> Bool {
   resource = build.trace.resources.get(id) else return false
-  resource.is_shipped_by(build.plan)
+  resource.kind is :file
+    and covers(build.plan.shipped, resource.name)
+    and (resource.readers.size > 0 or resource.path_writers().size > 0)
 }
 
 pub spec fn shipped_files(build: Build) -> [Int] {
