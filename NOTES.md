@@ -1,8 +1,9 @@
 # Notes
 
 ## Open questions
-- Should a step be flagged if it writes into a folder that only a step that waits for it makes? Taken as no: the two are ordered, so it's no race, and a trace that records every `mkdir` can't show it.
-- If a step is sure of a folder, and so only races with another's `write` of it, does that other's earlier `mkdir` make the order lucky? Taken as yes, since it "made or removed it before". The alternative is to count only the `write`.
+- Should an open with ENOENT be a `read` if an unordered step only removes that path? Taken as no: in the rules for failed calls, a `write` is that very event, and not a `remove` or a `mkdir`. So that race only shows in a run where the open comes first.
+- Should a log be refused if its first process exits with 0, but another never ends? Taken as yes, since a log that's cut short can look just like that (rule 14).
+- Should a rename that leaves its old name in place give a `remove`? Taken as no, by rule 13. Renaming a path to itself gives nothing. RENAME_EXCHANGE reads the files on both sides, removes the entries that get no replacement, and then makes each in its new place.
 
 ## Rules that must always hold
 1. Two steps are ordered only if declared dependencies connect them, whatever order the trace shows.
@@ -11,11 +12,14 @@
 4. A cause is followed through any number of intermediate files, to every shipped file that it can reach.
 5. An input that can't reach a shipped file is never ranked above one that can.
 6. Every link of a chain is something that the trace shows.
-7. A build file or a trace that can't be understood is refused, and never gets a clean report.
+7. A build file, a trace or a log that can't be understood is refused, and never gets a clean report.
 8. Nothing written to /dev/null or /dev/zero reaches another step: adding reads and writes of them to a trace changes no cause, rank or chain.
 9. A step that writes into a folder that only unordered steps make is always flagged.
 10. Steps that each make sure of a folder before writing into it never race for making it.
 11. Broad `inputs` never hide that a step adds to an old file that its `outputs` name more closely.
+12. Logs give the same report and exit code as the trace that `--events` prints for them.
+13. A file that some allowed order of the steps leaves in place is never gone.
+14. A log that's cut short never gets a clean report.
 
 ## Other rules
 - "Connect" means a chain of dependencies in one direction. Two steps that only share a dependency are unordered.
@@ -31,13 +35,24 @@
 - Reach needn't be exact across two or more races. If `check` needs `link`, and `stamp` and `lint` are unordered, a clock request in `stamp` is counted through `stamp -> check -> lint -> link`, which no single run allows, so it may outrank a real cause. A cause that several steps see may also be shown with such a chain.
 - A write to a folder or below it may change its list of names, so variation also passes to steps that list it.
 - A step that races by writing into a folder sees that race, so it reaches all that the step writes. Nothing else passes to a step because it writes into a folder.
+- A step isn't flagged for writing into a folder that only a step that waits for it makes.
 - A read is called lucky if the step's first read came after an unordered step's write in the trace, unless the reader had already written the file itself.
-- A write into a folder is called lucky for each step that it races with and that has a `mkdir` or a `write` of the folder earlier in the trace than the first such write. Only what's called lucky depends on how the steps' events interleave.
+- A write into a folder is called lucky for each step that it races with and that has a `mkdir` or a `write` of the folder earlier in the trace than the first such write, even if it only races with that step's `write`. Only what's called lucky depends on how the steps' events interleave.
 - There's one race for each file or folder, however many steps take part, and one clock request for each step.
 - If one step adds to its own old output and another reads that file undeclared, those are two causes.
-- The shipped files are those under a `ship` path that the trace reads or writes. A path that has a `mkdir` as well is one of them, and the `mkdir` then counts as a write to it.
+- The shipped files are those under a `ship` path that the trace reads or writes, and that aren't gone. A path that has a `mkdir` as well is one of them, and the `mkdir` then counts as a write to it.
+- A removed file that has no `write` is gone. A `mkdir` of its path doesn't bring a file back.
+- A step that removes a file and then appends to it hasn't added to an old output. Nor does that make an earlier step's read a leftover.
 - All shipped files count equally in the ranking. In a tie, races come first, then clock requests, and then other inputs by name, with a file before a listing of the same name.
 - A cause has a chain for each shipped file that it reaches. Each has as few steps as possible, and the nearest shipped files come first.
-- The check fails if a declared output or a `ship` path is never written, or a step that declares files has no events. To ship a file that isn't built, pin that very path.
+- The check fails if a declared output or a `ship` path is never written, or a step that declares files has no events. To ship a file that isn't built, pin that very path. That doesn't help if the path itself is gone.
 - An undeclared output is noted if it's shipped or another step reads it, but doesn't fail the check.
 - A dependency cycle, an unknown or repeated step, a build that ships nothing, an empty trace and a NUL byte in either input are refused.
+- In the folder of logs, names that don't end in .strace are ignored. A step named a/b has its log in the subfolder a, and other subfolders are ignored.
+- Logs that give no events are refused, as an empty trace is, but `--events` prints nothing and exits 0. The warning about clocks only comes with a report. `--events` needs `--strace`.
+- If a log's time goes back, its lines are merged at the latest time that it has shown.
+- A call that never returns gives nothing. A fault in a split call is reported at the line where it resumes.
+- `creat` uses the path in its result, as an open does, but a failed one gives nothing. O_TRUNC counts as writing, even with O_RDONLY.
+- The realtime clocks are CLOCK_REALTIME, its variants and CLOCK_TAI. A program's name is the last part of its path.
+- A folder that a rename gives a `mkdir` counts as one that the logs make. Renaming a folder that they didn't make is like renaming a file.
+- A relative path that needs the working folder is refused if the log doesn't show what started its process. `unshare` ends the sharing that CLONE_FS began.
