@@ -27,8 +27,8 @@ pub spec fn is_input_of(build: Build, resource: Resource, reader: Int) -> Bool {
 
   is_declared_source = covers(step.inputs, resource.name)
     and not resource.name.starts_with("/")
-    and not resource.is_made()
-    and not (resource.writers.has(reader)
+    and not resource.is_made_as_output()
+    and not (resource.is_output_of(reader)
       and covers_more_closely(step.outputs, step.inputs, resource.name))
   not (covers(build.plan.pinned, resource.name) or is_built or is_declared_source)
 }
@@ -80,7 +80,7 @@ fn source_of(build: Build, resource: Resource, reader: StepId) -> Source? {
 
   // No `inputs` hide that a step adds to an old file that its `outputs` name more closely.
   spec declared = build.plan.steps[reader]
-  claim if resource.writers.has(reader)
+  claim if resource.is_output_of(reader)
       and (every writer, _ in resource.writers { writer == reader })
       and not resource.is_made_by(reader)
       and covers_more_closely(declared.outputs, declared.inputs, resource.name) {
@@ -91,11 +91,11 @@ fn source_of(build: Build, resource: Resource, reader: StepId) -> Source? {
   if covers(build.plan.pinned, resource.name) { return none }
   if is_built_for(resource, build.order, reader) { return none }
   if is_outside_root(resource.name) { return :host_file }
-  if resource.is_made() { return :leftover }
+  if resource.is_made_as_output() { return :leftover }
 
   // No step made the file, so one that writes it is adding to what was there.
   step = build.plan.steps[reader]
-  if resource.writers.has(reader)
+  if resource.is_output_of(reader)
       and covers_more_closely(step.outputs, step.inputs, resource.name) {
     return :leftover
   }

@@ -84,3 +84,16 @@ test "a step's own output is still a host file outside the root, and no input on
   expect found("outputs /x", "read a /x; write a /x") == "host_file /x: a"
   expect found("needs c; outputs x", "write c x; read a x; write a x") == ""
 }
+
+test "a removal never makes an earlier read a leftover, but a write after it does" {
+  step = each("a", "b")
+  expect found("inputs .; outputs x", "read a x; remove {step} x") == ""
+  expect found("outputs x", "read a x; remove {step} x") == "undeclared x: a"
+  expect found("inputs .; outputs x", "read a x; remove {step} x; write {step} x")
+    == "leftover x: a"
+}
+
+test "a file that's removed before it's appended to is no old output" {
+  expect found("outputs x", "remove a x; read a x; write a x") == ""
+  expect found("needs c; outputs x", "remove c x; read a x; write a x") == ""
+}

@@ -30,8 +30,10 @@ pub fn find(build: Build) -> List<Mismatch> {
   var written_by = List.filled(build.plan.steps.size, Written {})
   for resource in build.trace.resources {
     if resource.kind is :folder { continue }
-    if not resource.path_writers().is_empty() { written.files.push(resource) }
-    for writer, _ in resource.writers { written_by[writer].files.push(resource) }
+    if not resource.authors().is_empty() { written.files.push(resource) }
+    for writer, _ in resource.writers {
+      if resource.is_output_of(writer) { written_by[writer].files.push(resource) }
+    }
   }
 
   for write in build.trace.device_writes {
@@ -55,7 +57,7 @@ fn of_step(build: Build, id: StepId, written: Written) -> List<Mismatch> {
   outputs = build.plan.steps[id].outputs
   missing = unwritten(outputs, written)
   extra = written.files.filter(file => {
-    file.path_writers().has(id)
+    file.authors().has(id)
       and not covers(outputs, file.name)
       and not is_scratch(build.plan, file, id)
   })

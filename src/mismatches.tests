@@ -85,6 +85,15 @@ test "a mkdir satisfies an output but no `ship` line, and is never an undeclared
     }
 }
 
+test "a removal is never an output, declared or undeclared" {
+  path = each("x", "/dev/null")
+  events = "write a app; read a {path}; remove b {path}"
+  steps = "ship app; pin .; step a; outputs app; step b; needs a"
+  expect compared(steps, events) == Outcome { passes: true, text: "" }
+  expect compared("{steps}; outputs {path}", events)
+    == Outcome { passes: false, text: "[b] never wrote its declared outputs: {path}" }
+}
+
 // The rest compares the list with a slow model, on generated builds that have no causes.
 type Job = a | b | c
 
@@ -95,14 +104,14 @@ table Name | path: Str | is_file: Bool {
   object   | "x"       | true
 }
 
-type Deed = reads | writes | makes_folder | declares_input | declares_output
+type Deed = reads | writes | removes | makes_folder | declares_input | declares_output
 
 data Fact { job: Job, deed: Deed, name: Name }
 
 data World { shipped: (Name, Name), facts: [Fact; 10] }
 
 fn World.has(self, job: Job, deed: Deed, name: Name) -> Bool {
-  @facts.has(Fact { job, deed, name }) and (name.is_file or deed is not :reads | :writes)
+  @facts.has(Fact { job, deed, name }) and (name.is_file or deed is not :reads | :writes | :removes)
 }
 
 fn World.names(self, job: Job, deed: Deed) -> List<Name> {
@@ -121,6 +130,7 @@ fn World.outcome(self) -> Outcome {
     for name in @names(job, :declares_output) { declarations.add("; outputs {name.path}") }
     for name in @names(job, :reads) { events.add("; read {job} {name.path}") }
     for name in @names(job, :writes) { events.add("; write {job} {name.path}") }
+    for name in @names(job, :removes) { events.add("; remove {job} {name.path}") }
     for name in @names(job, :makes_folder) { events.add("; mkdir {job} {name.path}") }
   }
 
@@ -150,7 +160,7 @@ fn World.expected_lines(self) -> Map<Text, Bool> {
     written = @names(job, :writes)
     outputs = @names(job, :declares_output)
     made = written + @names(job, :makes_folder)
-    if made.is_empty() and @names(job, :reads).is_empty() {
+    if made.is_empty() and @names(job, :reads).is_empty() and @names(job, :removes).is_empty() {
       declared = outputs + @names(job, :declares_input)
       lines["[{job}] has no events in the trace"] = not declared.is_empty()
       continue

@@ -36,7 +36,7 @@ table Place | path: Str       | spelling: Str       | nature: Nature {
   zero      | "/dev/zero"     | "/dev//./zero"      | :device
 }
 
-type Action = read | write | mkdir
+type Action = read | write | mkdir | remove
 
 // Whatever the action, a folder is only ever listed, and none is the clock.
 data Event { job: Job, place: Place?, action: Action }
@@ -123,12 +123,21 @@ fn World.makes(self, job: Job, place: Place) -> Bool {
   first.action is not :read
 }
 
+// Returns what a step does to a place, apart from removing it.
+fn World.actions_on(self, job: Job, place: Place) -> List<Action> {
+  @events
+    .filter(event => event.job == job and event.place == place and event.action is not :remove)
+    .map(event => event.action)
+}
+
 // Whether two steps' writes clash, which two `mkdir` lines never do.
 fn World.clash(self, a: Job, b: Job, place: Place) -> Bool {
   place.nature is :file
     and @are_apart(a, b)
     and [a, b].all(job => @writes(job, place))
-    and [a, b].any(job => @events.has(Event { job, place, action: :write }))
+    and @events.any(event => {
+      [a, b].has(event.job) and event.place == place and event.action is :write | :remove
+    })
 }
 
 // Returns the events that come before a step first writes into a folder, if it ever does.
@@ -147,7 +156,7 @@ fn World.folder_rivals(self, job: Job, folder: Place) -> List<Job> {
   })
 
   racing = own_path.filter(
-    event => @are_apart(job, event.job) and (event.action is :write or not is_excused)
+    event => @are_apart(job, event.job) and (event.action is :write | :remove or not is_excused)
   )
   Job.all.filter(rival => racing.any(event => event.job == rival))
 }
@@ -218,11 +227,14 @@ fn World.input_title(self, job: Job, place: Place) -> Text? {
   makers = Job.all.filter(other => @makes(other, place))
   if not makers.all(maker => @waits_for(maker, job)) { return none }
   if place is :host | :shm_null | :dev_entry { return "host file" }
-  if not makers.is_empty() { return "leftover file" }
+  if Job.all.any(other => @actions_on(other, place) is [:write | :mkdir, ..]) {
+    return "leftover file"
+  }
 
   // Only b's outputs name the source no more closely than its inputs do.
   is_own_output = (job, place) is (:a | :c, :source) | (:b | :c, :app | :manual)
-  if is_own_output and @writes(job, place) { return "leftover file" }
+  is_added_to = @actions_on(job, place).any(action => action is not :read)
+  if is_own_output and is_added_to { return "leftover file" }
   if place is :source and job is :a | :b { none } else { "undeclared input" }
 }
 

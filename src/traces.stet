@@ -16,6 +16,7 @@ pub data Resource {
   writers: Map<StepId, Int> = Map(),
   // It's none for a file that no `mkdir` names. Most are such, and there may be millions.
   breakdown: Box<Breakdown>? = none,
+  removal: Box<Removal>? = none,  // Likewise, it's none unless a `remove` names this file.
 }
 
 // A resource's writers again, by how they wrote it.
@@ -25,11 +26,19 @@ pub data Breakdown {
   fillers: Map<StepId, Int> = Map(),
 }
 
+// Tells a file's `write` lines from its `remove` lines, which count as writes everywhere else.
+pub data Removal { authors: Map<StepId, Int> }
+
 const nobody: Map<StepId, Int> = Map()
 
-// The steps that have a `write` of this very path.
+// The steps that have a `write` or a `remove` of this very path.
 pub fn Resource.path_writers(self) -> read Map<StepId, Int> {
   if @breakdown is some(parts) { parts.path_writers } else { @writers }
+}
+
+// The steps that have a `write` of this file.
+pub fn Resource.authors(self) -> read Map<StepId, Int> {
+  if @removal is some(removal) { removal.authors } else { @path_writers() }
 }
 
 // The steps that have a `mkdir` of this very path.
@@ -44,12 +53,26 @@ pub fn Resource.fillers(self) -> read Map<StepId, Int> {
 
 // Whether a step wrote this without first reading what was there.
 pub fn Resource.is_made_by(self, step: StepId) -> Bool {
-  written_at = @writers.get(step) else return false
+  @writers.get(step) is some(line) and @is_unread_at(step, line)
+}
+
+fn Resource.is_unread_at(self, step: StepId, line: Int) -> Bool {
   read_at = @readers.get(step) else return true
-  written_at < read_at
+  line < read_at
 }
 
 pub fn Resource.is_made(self) -> Bool { @writers.any((writer, _) => @is_made_by(writer)) }
+
+// Whether a step would still have made this file if the trace had no `remove` lines.
+pub fn Resource.is_made_as_output(self) -> Bool {
+  @authors().any((step, line) => @is_unread_at(step, line))
+    or @path_makers().any((step, line) => @is_unread_at(step, line))
+}
+
+// A `remove` is never an output.
+pub fn Resource.is_output_of(self, step: StepId) -> Bool {
+  @authors().has(step) or @path_makers().has(step)
+}
 
 // A path that only `mkdir` lines name is no shipped file, even under a `ship` path.
 pub fn Resource.is_shipped_by(self, plan: Plan) -> Bool {
@@ -126,8 +149,16 @@ pub fn Reader.add_line(edit self, plan: Plan, bytes: [u8]) {
         file.add_write(id, line.number, is_mkdir)
       }
     }
+    ("remove", [step, path]) => {
+      id = @enter(plan, line, step)
+      name = plan.root.name_of(path)
+      if not plan.inert_devices.has(name) {
+        edit file = @files.get_or_insert(name, Resource { kind: :file, name })
+        file.add_remove(id, line.number)
+      }
+    }
     ("clock", [step]) => @clock_users.add(@enter(plan, line, step))
-    else => fail line.error("expected `read|write|list|mkdir STEP PATH` or `clock STEP`")
+    else => fail line.error("expected `read|write|list|mkdir|remove STEP PATH` or `clock STEP`")
   }
 }
 
@@ -145,6 +176,16 @@ fn Resource.add_write(edit self, step: StepId, line: Int, is_mkdir: Bool) {
     edit lines = if is_mkdir { parts.path_makers } else { parts.path_writers }
     keep_first(edit lines, step, line)
   }
+
+  if not is_mkdir and edit @removal is some(removal) {
+    keep_first(edit removal.authors, step, line)
+  }
+}
+
+fn Resource.add_remove(edit self, step: StepId, line: Int) {
+  if @removal is none { @removal = Box.of(Removal { authors: @path_writers() }) }
+  keep_first(edit @writers, step, line)
+  if edit @breakdown is some(parts) { keep_first(edit parts.path_writers, step, line) }
 }
 
 fn keep_first(edit lines: Map<StepId, Int>, step: StepId, line: Int) {

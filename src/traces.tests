@@ -26,7 +26,7 @@ test "however far above it they are" {
 }
 
 test "using an inert device is an event, but touches no resource" {
-  action = each("read", "write", "mkdir")
+  action = each("read", "write", "mkdir", "remove")
   device = each("/dev/null", "/dev/zero")
   recorded = trace_of("{action} ld {device}")
   expect recorded.resources.is_empty()
@@ -48,6 +48,7 @@ test "an event that isn't understood is refused, and not skipped" {
   event = each("open cc a", "read cc", "read cc a b", "clock", "clock cc now", "write cc #a#")
   expect trace_of("clock cc\n{event}") fails BadInput { line: 2, .. }
   expect trace_of(each("mkdir cc", "mkdir cc a b", "mkdir as a")) fails BadInput { line: 1, .. }
+  expect trace_of(each("remove cc", "remove cc a b", "remove as a")) fails BadInput { line: 1, .. }
   expect trace_of("read as a") fails BadInput {
     line: 1,
     message: "step as isn't in the build file",
