@@ -1,7 +1,8 @@
 import bitset { BitSet }
+import ./file_names { covers }
 import ./ordering { Order, waits_for }
 import ./plans { Plan, StepId }
-import ./traces { Trace }
+import ./traces { Resource, Trace }
 
 // What was declared, beside what happened.
 pub type Build { pub readonly plan: Plan, pub readonly order: Order, pub readonly trace: Trace }
@@ -61,4 +62,28 @@ pub fn Build.unfinished_at(self, step: StepId, others: BitSet) -> BitSet {
   }
 
   unfinished
+}
+
+// Whether a file is removed, and each `write` of it is followed by a `remove`, in that step or one
+// that waits for it.
+pub spec fn Build.always_removes(self, file: Resource) -> Bool {
+  removal = file.removal else return false
+  every leaver in removal.leavers {
+    any remover in removal.removers { waits_for(@plan.steps, remover, leaver) }
+  }
+}
+
+pub fn Build.is_gone(self, file: Resource) -> Bool {
+  claim if file.has_only_steps_of(@plan) { result == @always_removes(file) }
+
+  removal = file.removal else return false
+  removal.leavers.all(leaver => removal.removers.any(remover => @order.is_before(leaver, remover)))
+}
+
+// A path that only `mkdir` lines name is no shipped file, even under a `ship` path.
+pub fn Build.ships(self, resource: Resource) -> Bool {
+  resource.kind is :file
+    and not (resource.readers.is_empty() and resource.path_writers().is_empty())
+    and covers(@plan.shipped, resource.name)
+    and not @is_gone(resource)
 }

@@ -61,6 +61,7 @@ pub spec fn is_shipped(build: Build, id: Int) -> Bool {
   resource.kind is :file
     and covers(build.plan.shipped, resource.name)
     and (resource.readers.size > 0 or resource.path_writers().size > 0)
+    and not build.always_removes(resource)
 }
 
 pub spec fn shipped_files(build: Build) -> [Int] {
@@ -192,7 +193,7 @@ fn find_shipped(build: Build) -> List<ResourceId> {
 
   var shipped = List<ResourceId>()
   for id, resource in build.trace.resources {
-    if resource.is_shipped_by(build.plan) { shipped.push(id) }
+    if build.ships(resource) { shipped.push(id) }
   }
 
   shipped
@@ -289,7 +290,7 @@ pub fn Flow.ships_only_directly(self, build: Build, origin: Origin) -> Bool {
       and not is_downstream_of(build, origin.steps, id))
 
   file = build.trace.resources[origin.file else return false]
-  if not file.is_shipped_by(build.plan) { return false }
+  if not build.ships(file) { return false }
 
   affected = @affected_by(origin.steps)
   not file.writers.any((writer, _) => affected.has(writer))

@@ -94,6 +94,18 @@ test "a removal is never an output, declared or undeclared" {
     == Outcome { passes: false, text: "[b] never wrote its declared outputs: {path}" }
 }
 
+test "a pin doesn't ship a file that's gone, but still ships a folder that loses one" {
+  expect compared("ship LICENSE; pin LICENSE; step a", "remove a LICENSE")
+    == Outcome { passes: false, text: "LICENSE is shipped, but the build removes it" }
+  expect compared("ship doc; pin doc; step a", "write a doc/tmp; remove a doc/tmp")
+    == Outcome { passes: true, text: "" }
+}
+
+test "a folder that's removed and made again is no shipped file" {
+  events = "clock a; remove a out/old; remove a out; mkdir a out; write a out/app"
+  expect checked("ship out; step a; outputs out", events).text.contains("1 of 1 shipped file")
+}
+
 // The rest compares the list with a slow model, on generated builds that have no causes.
 type Job = a | b | c
 
@@ -139,9 +151,14 @@ fn World.outcome(self) -> Outcome {
 
 fn Name.stands_for(self, file: Name) -> Bool { file.path.starts_with(@path) }
 
+// The steps run one after another, and each one's removals come after its writes.
+fn World.is_gone(self, file: Name) -> Bool {
+  last = Job.all.last_where(job => @has(job, :writes, file) or @has(job, :removes, file))
+  last is some(job) and @has(job, :removes, file)
+}
+
 fn World.is_of_concern(self, file: Name, writer: Job) -> Bool {
-  @shipped.0.stands_for(file)
-    or @shipped.1.stands_for(file)
+  ((@shipped.0.stands_for(file) or @shipped.1.stands_for(file)) and not @is_gone(file))
     or Job.all.any(job => job != writer and @has(job, :reads, file))
 }
 
@@ -151,8 +168,13 @@ fn paths(names: [Name]) -> Text { names.map(name => name.path).join(", ") }
 fn World.expected_lines(self) -> Map<Text, Bool> {
   var lines = Map<Text, Bool>()
   for name in [@shipped.0, @shipped.1] {
-    if not Job.all.any(job => @names(job, :writes).any(file => name.stands_for(file))) {
+    files = Name.all.filter(file => name.stands_for(file))
+    kept = files.filter(file => not @is_gone(file))
+    if kept.any(file => Job.all.any(job => @has(job, :writes, file))) { continue }
+    if kept == files {
       lines["{name.path} is shipped, but no step wrote it and no pin names it"] = true
+    } else {
+      lines["{name.path} is shipped, but the build removes it"] = true
     }
   }
 

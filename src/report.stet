@@ -171,6 +171,7 @@ fn Report.mismatch_text(self, mismatch: Mismatch) -> Text {
   match mismatch {
     :unwritten_shipment(name) =>
       "{quote(name)} is shipped, but no step wrote it and no pin names it"
+    :removed_shipment(name) => "{quote(name)} is shipped, but the build removes it"
     :silent_step(step) => "{@step_name(step)} has no events in the trace"
     :unwritten_outputs(step, names) =>
       "{@step_name(step)} never wrote its declared outputs: {@listed(names, name => quote(name))}"

@@ -175,11 +175,25 @@ fn World.affected_by(self, start: Job) -> List<Job> {
   jobs
 }
 
+fn World.is_gone(self, place: Place) -> Bool {
+  events = @events.filter(event => event.place == place)
+  for at, event in events {
+    if event.action is not :write { continue }
+    is_followed = events[at..].has(Event { ..event, action: :remove })
+      or events.any(other => other.action is :remove and @waits_for(other.job, event.job))
+    if not is_followed { return false }
+  }
+
+  events.any(event => event.action is :remove)
+}
+
 // Spreads variation from some steps, by one step in each round.
 fn World.shipped_from(self, take jobs: List<Job>, itself: Place?) -> Reach {
-  shipped = [Place.app, Place.manual].filter(
-    place => @events.any(event => event.place == place and event.action is not :mkdir)
-  )
+  shipped = [Place.app, Place.manual].filter(place => {
+    @events.any(event => event.place == place and event.action is not :mkdir)
+      and not @is_gone(place)
+  })
+
   affected = jobs.flat_map(job => @affected_by(job))
   var reach = Reach()
   if itself is some(place) and shipped.has(place) { reach[place.path] = 0 }

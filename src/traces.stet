@@ -27,7 +27,11 @@ pub data Breakdown {
 }
 
 // Tells a file's `write` lines from its `remove` lines, which count as writes everywhere else.
-pub data Removal { authors: Map<StepId, Int> }
+pub data Removal {
+  authors: Map<StepId, Int>,
+  leavers: Set<StepId>,  // The authors that don't follow their last `write` with a `remove`.
+  removers: Set<StepId> = Set(),
+}
 
 const nobody: Map<StepId, Int> = Map()
 
@@ -74,13 +78,6 @@ pub fn Resource.is_output_of(self, step: StepId) -> Bool {
   @authors().has(step) or @path_makers().has(step)
 }
 
-// A path that only `mkdir` lines name is no shipped file, even under a `ship` path.
-pub fn Resource.is_shipped_by(self, plan: Plan) -> Bool {
-  @kind is :file
-    and not (@readers.is_empty() and @path_writers().is_empty())
-    and file_names.covers(plan.shipped, @name)
-}
-
 // Whether a step has a `mkdir` of this folder before it first writes into it.
 pub fn Resource.is_made_before_filling(self, step: StepId) -> Bool {
   made_at = @path_makers().get(step) else return false
@@ -93,6 +90,12 @@ pub fn Resource.has_only_steps_of(self, plan: Plan) -> Bool {
     and @path_writers().all((writer, _) => writer < plan.steps.size)
     and @path_makers().all((maker, _) => maker < plan.steps.size)
     and @fillers().all((filler, _) => filler < plan.steps.size)
+    and (@removal?.has_only_steps_of(plan) else true)
+}
+
+fn Removal.has_only_steps_of(self, plan: Plan) -> Bool {
+  @leavers.all(leaver => leaver < plan.steps.size)
+    and @removers.all(remover => remover < plan.steps.size)
 }
 
 // A position in `Trace.resources`.
@@ -179,11 +182,20 @@ fn Resource.add_write(edit self, step: StepId, line: Int, is_mkdir: Bool) {
 
   if not is_mkdir and edit @removal is some(removal) {
     keep_first(edit removal.authors, step, line)
+    removal.leavers.add(step)
   }
 }
 
 fn Resource.add_remove(edit self, step: StepId, line: Int) {
-  if @removal is none { @removal = Box.of(Removal { authors: @path_writers() }) }
+  if @removal is none {
+    @removal = Box.of(Removal { authors: @authors(), leavers: Set.of(@authors().keys()) })
+  }
+
+  if edit @removal is some(removal) {
+    removal.removers.add(step)
+    removal.leavers.swap_remove(step)
+  }
+
   keep_first(edit @writers, step, line)
   if edit @breakdown is some(parts) { keep_first(edit parts.path_writers, step, line) }
 }
