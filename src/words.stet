@@ -15,6 +15,17 @@ pub fn split(line: [u8]) -> List<List<u8>> {
   }
 }
 
+// Decodes the escapes that $'…' allows, which include all of C's.
+pub fn unescape(text: [u8]) -> List<u8> {
+  var word = List<u8>(), scanner = Scanner { line: text }
+  while scanner.peek() is some(byte) {
+    scanner.at += 1
+    if byte == '\\' { scanner.read_escape(edit word) } else { word.push(byte) }
+  }
+
+  word
+}
+
 data Scanner { line: [u8], at: Size = 0 }
 
 fn Scanner.peek(self) -> u8? { @line.get(@at) }
