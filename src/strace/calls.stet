@@ -1,0 +1,157 @@
+// What each system call does to files and to its process.
+import ./lines { Call, Fault, descriptor_path }
+
+pub type Touch =
+  | read
+  | write
+  | remove
+  | mkdir
+  | list
+  | open_to_read  // It's only a read if the path isn't a folder, which another log may show.
+  | use_as_folder
+
+// A relative path starts at the process's working folder.
+pub type Action = touch(Touch, Text) | clock | rename(from: Text, to: Text)
+
+pub data Child { pid: Int, shares_folder: Bool, is_thread: Bool }
+
+pub type Effect =
+  | act(Action)
+  | enter(Text)
+  | start(Child)
+  | unshare_folder
+  | replace_by(thread: Int)
+  | end
+
+type Family =
+  | open
+  | creat
+  | symlink
+  | execve
+  | link
+  | rename
+  | unlink
+  | mkdir
+  | getdents
+  | time
+  | clock_gettime
+  | chdir
+  | fchdir
+  | clone
+  | unshare
+
+table family_of(name: Str) -> Family? {
+  "open" or "openat" or "openat2"          => :open
+  "creat"                                  => :creat
+  "symlink" or "symlinkat"                 => :symlink
+  "execve" or "execveat"                   => :execve
+  "link" or "linkat"                       => :link
+  "rename" or "renameat" or "renameat2"    => :rename
+  "unlink" or "unlinkat" or "rmdir"        => :unlink
+  "mkdir" or "mkdirat"                     => :mkdir
+  "getdents" or "getdents64"               => :getdents
+  "time" or "gettimeofday"                 => :time
+  "clock_gettime" or "clock_gettime64"     => :clock_gettime
+  "chdir"                                  => :chdir
+  "fchdir"                                 => :fchdir
+  "fork" or "vfork" or "clone" or "clone3" => :clone
+  "unshare"                                => :unshare
+  else                                     => none
+}
+
+pub fn effects_of(call: Call) -> List<Effect> {
+  family = family_of(call.name) else return []
+  match call.outcome {
+    :returned(answer) => of_success(family, call, answer)
+    :failed(_) | :interrupted => []
+  }
+}
+
+fn touch(kind: Touch, take path: Text) -> Effect { :act(:touch(kind, path)) }
+
+fn of_success(family: Family, call: Call, answer: [u8]) -> List<Effect> {
+  match family {
+    :open => of_open(flags_of(call), descriptor_path(answer) else return [])
+    :creat => [touch(:write, descriptor_path(answer) else return [])]
+    :symlink => [touch(:write, path_from(call, 1))]
+    :execve => {
+      program = path_from(call, 0)
+      var effects: List<Effect> = [touch(:read, program)]
+      if program == "date" or program.ends_with("/date") { effects.push(:act(:clock)) }
+      effects
+    }
+    :link => [touch(:read, path_from(call, 0)), touch(:write, second_path(call))]
+    :rename => [:act(:rename(path_from(call, 0), second_path(call)))]
+    :unlink => [touch(:remove, path_from(call, 0))]
+    :mkdir => [touch(:mkdir, path_from(call, 0))]
+    :getdents => [touch(:list, folder_at(call, 0))]
+    :time => [:act(:clock)]
+    :clock_gettime => if is_realtime(call.arg(0)) { [:act(:clock)] } else { [] }
+    :chdir => [:enter(path_from(call, 0))]
+    :fchdir => [:enter(folder_at(call, 0))]
+    :clone => {
+      flags = flags_of(call)
+      (shares_folder, is_thread) = (flags.has("CLONE_FS"), flags.has("CLONE_THREAD"))
+      [:start(Child { pid: lines.number(answer), shares_folder, is_thread })]
+    }
+    :unshare => {
+      // The two namespaces imply CLONE_FS.
+      is_unshared = flags_of(call).any(flag => flag is "CLONE_FS" | "CLONE_NEWNS" | "CLONE_NEWUSER")
+      if is_unshared { [:unshare_folder] } else { [] }
+    }
+  }
+}
+
+fn is_realtime(clock: [u8]) -> Bool { clock.starts_with("CLOCK_REALTIME") or clock == "CLOCK_TAI" }
+
+fn of_open(flags: [Str], path: Str) -> List<Effect> {
+  if flags.has("O_TMPFILE") { return [] }
+  if flags.has("O_DIRECTORY") { return [touch(:use_as_folder, path)] }
+  if flags.has("O_PATH") { return [] }
+
+  var effects = List<Effect>()
+  if not flags.any(flag => flag is "O_TRUNC" | "O_EXCL") {
+    effects.push(touch(:open_to_read, path))
+  }
+
+  if flags.any(flag => flag is "O_WRONLY" | "O_RDWR" | "O_CREAT" | "O_TRUNC") {
+    effects.push(touch(:write, path))
+  }
+
+  effects
+}
+
+const flag_separators = ascii_set(`|={} `)
+
+// A file may be named like a flag, so strings and descriptors are left out.
+fn flags_of(call: Call) -> List<Str> {
+  var flags = List<Str>()
+  for arg in call.args {
+    if arg.has('"') or arg.has('<') { continue }
+    flags.append((arg.utf8() else fail Fault.bad_argument).split_in(flag_separators))
+  }
+
+  flags
+}
+
+// Whether each of a call's paths takes two arguments, a folder and a name.
+fn shows_folders(call: Call) -> Bool {
+  call.name != "creat" and call.name.trim_suffix("2").ends_with("at")
+}
+
+fn path_from(call: Call, at: Size) -> Text {
+  if not shows_folders(call) { return lines.quoted_name(call.arg(at)) }
+
+  // Older versions of strace show no path for AT_FDCWD, even with -y.
+  name = lines.quoted_name(call.arg(at + 1))
+  if name.starts_with("/") or call.arg(at) == "AT_FDCWD" { return name }
+  if name.is_empty() { folder_at(call, at) } else { "{folder_at(call, at)}/{name}" }
+}
+
+fn second_path(call: Call) -> Text {
+  path_from(call, if shows_folders(call) { 2 } else { 1 })
+}
+
+fn folder_at(call: Call, at: Size) -> Text {
+  descriptor_path(call.arg(at)) else fail Fault.bad_argument
+}
