@@ -1,0 +1,147 @@
+fn log_of(bytes: [u8]) -> Log {
+  var reader = Reader.new()
+  for line in bytes.lines() { reader.add_line(line) }
+  reader.finish(Root.of("/b") else panic("the root is absolute"))
+}
+
+// Puts a time into lines that have just a process id and a body.
+fn timed(untimed: [Text]) -> Text {
+  untimed.map(line => line.replace_first(" ", " 1.000000 ") + "\n").join("")
+}
+
+fn exit(pid: Int) -> Text { "{pid} +++ exited with 0 +++" }
+
+// Returns the paths that a log reads or removes.
+fn touched(untimed: List<Text>) -> List<Text> {
+  log_of(timed(untimed)).filter_map(entry => {
+    if entry.action is :touch(:read | :remove, name) { some(copy name) } else { none }
+  })
+}
+
+test "a split call happens where it resumes, and one that never does gives nothing" {
+  expect touched([
+    "1 fork() = 2",
+    `1 unlink("a" <unfinished ...>`,
+    `2 unlink("b") = 0`,
+    "1 <... unlink resumed>) = 0",
+    `2 unlink("c" <unfinished ...>`,
+    "2 +++ killed by SIGKILL +++",
+    exit(1),
+  ]) == ["b", "a"]
+}
+
+test "half of a split call is refused" {
+  begun = `1 unlink("a" <unfinished ...>`
+  expect touched(["1 <... unlink resumed>) = 0", exit(1)]) fails BadInput { line: 1, .. }
+  next = each("1 <... rmdir resumed>) = 0", "1 getpid() = 1", "1 pause( <unfinished ...>")
+  expect touched([begun, next, exit(1)]) fails BadInput { line: 2, .. }
+}
+
+test "a thread's execve resumes under its process's id, in the thread's own folder" {
+  expect touched([
+    "1 clone(flags=CLONE_FS|CLONE_THREAD) = 2",
+    "2 unshare(CLONE_FS) = 0",
+    `2 chdir("d") = 0`,
+    `1 unlink("a") = 0`,
+    "1 pause( <unfinished ...>",
+    `2 execve("x", [], NULL <unfinished ...>`,
+    "1 +++ superseded by execve in pid 2 +++",
+    "1 <... execve resumed>) = 0",
+    exit(1),
+  ]) == ["a", "d/x"]
+}
+
+test "a process that nothing started is refused once its working folder matters" {
+  expect touched(["1 getpid() = 1", `2 unlink("/b/a") = 0`, exit(2), exit(1)]) == ["a"]
+  expect touched(["1 getpid() = 1", `2 unlink("a") = 0`, exit(2), exit(1)]) fails BadInput {
+    line: 2,
+    ..,
+  }
+}
+
+test "only the first process has to exit with 0" {
+  failure = each("+++ exited with 1 +++", "+++ killed by SIGKILL +++")
+  expect touched(["1 fork() = 2", exit(2), "1 {failure}"]) fails BadInput { line: 3, .. }
+  expect touched(["1 fork() = 2", "2 {failure}", exit(1)]).is_empty()
+
+  // A later process may get the first one's id.
+  expect touched(["1 fork() = 2", exit(1), "2 fork() = 1", "1 {failure}", exit(2)]).is_empty()
+}
+
+test "a child that has no lines means that the log is cut short, unless it's a thread" {
+  expect touched(["1 fork() = 2", exit(1)]) fails BadInput { line: none, .. }
+  expect touched(["1 clone(flags=CLONE_THREAD) = 2", exit(1)]).is_empty()
+}
+
+// The rest runs generated processes on a pretend kernel, which logs them as strace would.
+type Pid = Int where 1 <= it <= 3
+type Move = fork(child: Pid, shares_folder: Bool, is_split: Bool) | descend | ascend | unlink | exit
+
+data Process { folder: Size, awaited_child: Int? = none }
+
+data Kernel {
+  processes: Map<Int, Process> = Map.of_pairs([(1, Process { folder: 0 })]),
+  folders: List<Text> = [""],
+  log: List<Text> = ["1 getpid() = 1"],
+  removed: List<Text> = [],
+}
+
+fn Kernel.run(edit self, pid: Int, move: Move) {
+  at = @processes.get(pid)?.folder else return
+  if @processes[pid].awaited_child.take() is some(child) {
+    @log.push("{pid} <... clone resumed>) = {child}")
+  }
+
+  match move {
+    :fork(child, shares_folder, is_split) => {
+      if @processes.any((other, process) => other == child or process.awaited_child == child) {
+        return
+      }
+
+      @processes[child] = Process { folder: if shares_folder { at } else { @folders.size } }
+      @folders.push(@folders[at])
+      call = "{pid} clone(flags={if shares_folder { "CLONE_FS" } else { "SIGCHLD" }}"
+      @log.push(if is_split { "{call} <unfinished ...>" } else { "{call}) = {child}" })
+      if is_split { @processes[pid].awaited_child = child }
+    }
+    :descend => {
+      @folders[at].add("{pid}/")
+      @log.push("{pid} chdir(\"{pid}\") = 0")
+    }
+    :ascend => if not @folders[at].is_empty() {
+      @folders[at].truncate(@folders[at].size - 2)
+      @log.push("{pid} chdir(\"..\") = 0")
+    }
+    :unlink => {
+      @removed.push("{@folders[at]}x")
+      @log.push("{pid} unlink(\"x\") = 0")
+    }
+    :exit => {
+      @processes.swap_remove(pid)
+      @log.push(exit(pid))
+    }
+  }
+}
+
+fn Kernel.after(moves: [(Pid, Move)]) -> Kernel {
+  var kernel = Kernel {}
+  for (pid, move) in moves { kernel.run(pid, move) }
+  for pid in 1..=3 {
+    kernel.run(pid, :unlink)
+    kernel.run(pid, :exit)
+  }
+
+  kernel
+}
+
+test "relative paths start where the kernel has them start" (moves: [(Pid, Move); 30]) {
+  kernel = Kernel.after(moves)
+  expect touched(kernel.log) == kernel.removed
+}
+
+test "a log that's cut at any byte before its last line break is refused" (
+  moves: [(Pid, Move); 8],
+) {
+  whole = timed(Kernel.after(moves).log)
+  for size in 0..whole.size - 1 { expect log_of(whole.bytes[..size]) fails BadInput { .. } }
+}
