@@ -15,7 +15,8 @@ pub data Plan {
   root: Root,
   steps: List<Step>,  // Each comes after those that it needs.
   ids: Map<Text, StepId>,
-  pinned: Set<Text>,  // What's promised to be the same on every machine.
+  as_declared: List<StepId>,  // The steps in the order of the build file.
+  pinned: Set<Text>,          // What's promised to be the same on every machine.
   shipped: Set<Text>,
   inert_devices: List<Text>,  // Their names, which are relative if the root holds them.
 }
@@ -89,8 +90,9 @@ fn Draft.finish(self) -> Plan {
     steps.push(Step { name, needs, inputs: step.inputs, outputs: step.outputs })
   }
 
+  as_declared = @steps.map((name, _) => ids[name])
   inert_devices = inert_device_paths.map(path => @root.name_of(path))
-  Plan { root: @root, steps, ids, pinned: @pinned, shipped: @shipped, inert_devices }
+  Plan { root: @root, steps, ids, as_declared, pinned: @pinned, shipped: @shipped, inert_devices }
 }
 
 fn Draft.names_in_order(self) -> List<Text> {

@@ -1,0 +1,4 @@
+root /b
+ship app
+step cc
+outputs app

@@ -1,0 +1,3 @@
+root /b
+ship out
+step a

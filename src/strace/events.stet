@@ -1,0 +1,73 @@
+// Merges the steps' logs into one ordinary trace.
+import ../plans { Plan, StepId }
+import ../syntax { quote }
+import ./calls { Touch }
+import ./logs { Entry, Log }
+
+type Event = touch(StepId, Touch, Text) | clock(StepId)
+
+// Gives `print` each line of the trace. Reports are made from these very lines, so that they can't
+// differ from a report on what --events prints.
+pub fn write_trace<E>(plan: Plan, take by_step: Map<StepId, Log>, print: fn(Str) fails E) {
+  events = expand(merge(plan, by_step))
+  survey = Survey.of(events)
+  step_names = plan.steps.map(step => quote(step.name))
+  for event in events {
+    match event {
+      :clock(step) => print("clock {step_names[step]}")
+      :touch(step, kind, name) => if survey.keyword_for(kind, name) is some(keyword) {
+        print("{keyword} {step_names[step]} {quote(name)}")
+      }
+    }
+  }
+}
+
+// The sort is stable, so each log keeps its order and ties go to the step that's declared first.
+fn merge(plan: Plan, take by_step: Map<StepId, Log>) -> List<(StepId, Entry)> {
+  var merged = List<(StepId, Entry)>()
+  for step in plan.as_declared {
+    log = by_step.swap_remove(step) else continue
+    for entry in take log { merged.push((step, entry)) }
+  }
+
+  merged.sort_by(((_, entry)) => entry.time)
+  merged
+}
+
+fn expand(take merged: List<(StepId, Entry)>) -> List<Event> {
+  var events = List<Event>()
+  for (step, entry) in take merged {
+    match entry.action {
+      :clock => events.push(:clock(step))
+      :touch(kind, name) => events.push(:touch(step, kind, name))
+      :rename(from, to) => {
+        events.push(:touch(step, :read, from))
+        events.push(:touch(step, :write, to))
+        events.push(:touch(step, :remove, from))
+      }
+    }
+  }
+
+  events
+}
+
+// What any log shows at any time, which settles what some calls count as.
+data Survey { folders: Set<Text> = Set.of(["."]) }
+
+fn Survey.of(events: [Event]) -> Survey {
+  var survey = Survey {}
+  for event in events {
+    :touch(_, kind, name) = event else continue
+    if kind is :mkdir | :list | :use_as_folder { survey.folders.add(name) }
+  }
+
+  survey
+}
+
+fn Survey.keyword_for(self, kind: Touch, name: Str) -> Str? {
+  match kind {
+    :read | :write | :remove | :mkdir | :list => kind.name
+    :open_to_read => if @folders.has(name) { none } else { "read" }
+    :use_as_folder => none
+  }
+}
