@@ -586,8 +586,17 @@ test "logs get a report, with a warning about clocks" with scenarios {
   })
 }
 
+test "logs show a race and a run of date, and that both steps made sure of a folder"
+    with scenarios {
+  with_case("stamp", () => {
+    expect run_command("--strace build logs")
+      == CommandResult { exit_code: 1, stdout: case_output(), stderr: clock_warning }
+    expect_same_report_as_events()
+  })
+}
+
 test "--events prints the logs as a trace" with scenarios {
-  with_case("working_folders", () => {
+  with_case(each("working_folders", "failed_calls"), () => {
     expect run_command("--strace --events build logs") == CommandResult { stdout: case_output() }
     expect_same_report_as_events()
   })

@@ -9,6 +9,10 @@ pub type Touch =
   | list
   | open_to_read  // It's only a read if the path isn't a folder, which another log may show.
   | use_as_folder
+  // These calls failed, but might have worked had the steps run in another order.
+  | open_missing
+  | remove_missing
+  | mkdir_existing
 
 // A relative path starts at the process's working folder.
 pub type Action = touch(Touch, Text) | clock | rename(from: Text, to: Text)
@@ -63,7 +67,8 @@ pub fn effects_of(call: Call) -> List<Effect> {
   family = family_of(call.name) else return []
   match call.outcome {
     :returned(answer) => of_success(family, call, answer)
-    :failed(_) | :interrupted => []
+    :failed(error) => of_failure(family, call, error)
+    :interrupted => []
   }
 }
 
@@ -102,12 +107,27 @@ fn of_success(family: Family, call: Call, answer: [u8]) -> List<Effect> {
   }
 }
 
+fn of_failure(family: Family, call: Call, error: [u8]) -> List<Effect> {
+  kind: Touch = match family {
+    :open if error == "ENOENT" and opens_contents(flags_of(call)) => :open_missing
+    :unlink if error == "ENOENT" => :remove_missing
+    :mkdir if error == "EEXIST" => :mkdir_existing
+    else => return []
+  }
+
+  // An empty name is always missing, and doesn't stand for the folder that it starts from.
+  if call.args.has(`""`) { [] } else { [touch(kind, path_from(call, 0))] }
+}
+
 fn is_realtime(clock: [u8]) -> Bool { clock.starts_with("CLOCK_REALTIME") or clock == "CLOCK_TAI" }
 
+fn opens_contents(flags: [Str]) -> Bool {
+  not flags.any(flag => flag is "O_DIRECTORY" | "O_PATH" | "O_TMPFILE")
+}
+
 fn of_open(flags: [Str], path: Str) -> List<Effect> {
-  if flags.has("O_TMPFILE") { return [] }
   if flags.has("O_DIRECTORY") { return [touch(:use_as_folder, path)] }
-  if flags.has("O_PATH") { return [] }
+  if not opens_contents(flags) { return [] }
 
   var effects = List<Effect>()
   if not flags.any(flag => flag is "O_TRUNC" | "O_EXCL") {

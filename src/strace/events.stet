@@ -1,4 +1,5 @@
 // Merges the steps' logs into one ordinary trace.
+import ../ordering { Order }
 import ../plans { Plan, StepId }
 import ../syntax { quote }
 import ./calls { Touch }
@@ -10,12 +11,12 @@ type Event = touch(StepId, Touch, Text) | clock(StepId)
 // differ from a report on what --events prints.
 pub fn write_trace<E>(plan: Plan, take by_step: Map<StepId, Log>, print: fn(Str) fails E) {
   events = expand(merge(plan, by_step))
-  survey = Survey.of(events)
+  survey = Survey.of(plan, events)
   step_names = plan.steps.map(step => quote(step.name))
   for event in events {
     match event {
       :clock(step) => print("clock {step_names[step]}")
-      :touch(step, kind, name) => if survey.keyword_for(kind, name) is some(keyword) {
+      :touch(step, kind, name) => if survey.keyword_for(step, kind, name) is some(keyword) {
         print("{keyword} {step_names[step]} {quote(name)}")
       }
     }
@@ -52,22 +53,36 @@ fn expand(take merged: List<(StepId, Entry)>) -> List<Event> {
 }
 
 // What any log shows at any time, which settles what some calls count as.
-data Survey { folders: Set<Text> = Set.of(["."]) }
+data Survey {
+  order: Order,
+  folders: Set<Text> = Set.of(["."]),
+  made_folders: Set<Text> = Set(),
+  writers: Map<Text, Set<StepId>> = Map(),
+}
 
-fn Survey.of(events: [Event]) -> Survey {
-  var survey = Survey {}
+fn Survey.of(plan: Plan, events: [Event]) -> Survey {
+  var survey = Survey { order: Order.of(plan.steps) }
   for event in events {
-    :touch(_, kind, name) = event else continue
+    :touch(step, kind, name) = event else continue
     if kind is :mkdir | :list | :use_as_folder { survey.folders.add(name) }
+    if kind is :mkdir { survey.made_folders.add(name) }
+    if kind is :write { survey.writers.get_or_insert(name, Set()).add(step) }
   }
 
   survey
 }
 
-fn Survey.keyword_for(self, kind: Touch, name: Str) -> Str? {
+fn Survey.keyword_for(self, step: StepId, kind: Touch, name: Str) -> Str? {
   match kind {
     :read | :write | :remove | :mkdir | :list => kind.name
     :open_to_read => if @folders.has(name) { none } else { "read" }
     :use_as_folder => none
+    :open_missing => if @has_rival(step, name) and not @folders.has(name) { "read" } else { none }
+    :remove_missing => if @writers.has(name) { "remove" } else { none }
+    :mkdir_existing => if @made_folders.has(name) { "mkdir" } else { none }
   }
+}
+
+fn Survey.has_rival(self, step: StepId, name: Str) -> Bool {
+  @writers.get(name) is some(writers) and writers.any(writer => @order.are_unordered(step, writer))
 }

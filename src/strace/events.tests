@@ -58,3 +58,40 @@ test "opening what any log shows to be a folder is no read" {
   expect events_of([open, (:b, `open("d", O_PATH|O_DIRECTORY) = -1 ENOTDIR`)]) == "read a d"
   expect events_of([(:a, `open(".", O_RDONLY) = 3</b>`)]) == ""
 }
+
+const creation: Text = `creat("x", 0666) = 3</b/x>`
+
+test "an open of a missing file is a read if an unordered step writes it" {
+  (opener, writer) = (each(Job.all), each(Job.all))
+  is_unordered = (opener is :a) != (writer is :a)
+  expect events_of([(opener, `open("x", O_RDWR) = -1 ENOENT`), (writer, creation)])
+    == if is_unordered { "read {opener} x; write {writer} x" } else { "write {writer} x" }
+}
+
+test "a removal of a missing file counts if any step writes it" {
+  removal = each(`unlink("x")`, `rmdir("x")`, `unlinkat(3</b>, "x", 0)`) + " = -1 ENOENT"
+  writer = each(Job.all)
+  expect events_of([(:b, removal), (writer, creation)]) == "remove b x; write {writer} x"
+  expect events_of([(:b, removal), (writer, `mkdir("x", 0777) = 0`)]) == "mkdir {writer} x"
+  expect events_of([(writer, `unlink("x") = 0`), (:b, removal)]) == "remove {writer} x"
+}
+
+test "a mkdir of a folder that's there counts if any step makes it" {
+  failed: Text = `mkdirat(AT_FDCWD</b>, "d/", 0777) = -1 EEXIST`
+  expect events_of([(:a, failed), (:b, `mkdir("d", 0777) = 0`)]) == "mkdir a d; mkdir b d"
+  expect events_of([(:a, failed), (:b, failed), (:b, `chdir("d") = 0`)]) == ""
+}
+
+test "no other failed call counts" {
+  failed = each(
+    `open("x", O_RDONLY) = -1 EACCES`,
+    `open("x", O_WRONLY|O_CREAT|O_EXCL, 0666) = -1 EEXIST`,
+    `open("x", O_RDONLY|O_PATH) = -1 ENOENT`,
+    `open("x", O_RDONLY|O_DIRECTORY) = -1 ENOENT`,
+    `unlinkat(3</b/x>, "", 0) = -1 ENOENT`,
+    `rmdir("x") = -1 ENOTDIR`,
+    `execve("x", [], NULL) = -1 ENOENT`,
+    `rename("x", "y") = -1 ENOENT`,
+  )
+  expect events_of([(:a, failed), (:b, creation)]) == "write b x"
+}

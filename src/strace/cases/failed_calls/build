@@ -1,0 +1,4 @@
+root /b
+ship app
+step gen
+step cc
