@@ -15,7 +15,7 @@ pub type Touch =
   | mkdir_existing
 
 // A relative path starts at the process's working folder.
-pub type Action = touch(Touch, Text) | clock | rename(from: Text, to: Text)
+pub type Action = touch(Touch, Text) | clock | rename(from: Text, to: Text) | exchange(Text, Text)
 
 pub data Child { pid: Int, shares_folder: Bool, is_thread: Bool }
 
@@ -86,7 +86,11 @@ fn of_success(family: Family, call: Call, answer: [u8]) -> List<Effect> {
       effects
     }
     :link => [touch(:read, path_from(call, 0)), touch(:write, second_path(call))]
-    :rename => [:act(:rename(path_from(call, 0), second_path(call)))]
+    :rename => {
+      (from, to) = (path_from(call, 0), second_path(call))
+      is_exchange = flags_of(call).has("RENAME_EXCHANGE")
+      [:act(if is_exchange { :exchange(from, to) } else { :rename(from, to) })]
+    }
     :unlink => [touch(:remove, path_from(call, 0))]
     :mkdir => [touch(:mkdir, path_from(call, 0))]
     :getdents => [touch(:list, folder_at(call, 0))]

@@ -4,6 +4,7 @@ import ../plans { Plan, StepId }
 import ../syntax { quote }
 import ./calls { Touch }
 import ./logs { Entry, Log }
+import ./renames { Change, Tree }
 
 type Event = touch(StepId, Touch, Text) | clock(StepId)
 
@@ -36,16 +37,21 @@ fn merge(plan: Plan, take by_step: Map<StepId, Log>) -> List<(StepId, Entry)> {
 }
 
 fn expand(take merged: List<(StepId, Entry)>) -> List<Event> {
-  var events = List<Event>()
+  var events = List<Event>(), tree = Tree.new()
   for (step, entry) in take merged {
-    match entry.action {
-      :clock => events.push(:clock(step))
-      :touch(kind, name) => events.push(:touch(step, kind, name))
-      :rename(from, to) => {
-        events.push(:touch(step, :read, from))
-        events.push(:touch(step, :write, to))
-        events.push(:touch(step, :remove, from))
+    changes: List<Change> = match entry.action {
+      :clock => {
+        events.push(:clock(step))
+        continue
       }
+      :touch(kind, name) => [Change { kind, name }]
+      :rename(from, to) => tree.rename(from, to)
+      :exchange(first, second) => tree.exchange(first, second)
+    }
+
+    for change in take changes {
+      tree.note(change.kind, change.name)
+      events.push(:touch(step, change.kind, change.name))
     }
   }
 

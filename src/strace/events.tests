@@ -95,3 +95,118 @@ test "no other failed call counts" {
   )
   expect events_of([(:a, failed), (:b, creation)]) == "write b x"
 }
+
+fn by_one_step(made: List<Text>) -> Text { events_of(made.map(call => (Job.a, copy call))) }
+
+test "a folder that the logs didn't make is renamed as a file is" {
+  expect by_one_step([`symlink("x", "d/x") = 0`, `rename("d", "e") = 0`])
+    == "write a d/x; read a d; write a e; remove a d"
+
+  // A new folder of that name doesn't hold the old one's files.
+  expect by_one_step([
+    `symlink("x", "d/x") = 0`,
+    `rename("d", "e") = 0`,
+    `mkdir("d", 0777) = 0`,
+    `rename("d", "f") = 0`,
+  ]).ends_with("mkdir a d; mkdir a f; remove a d")
+}
+
+test "what a rename makes counts for other calls" {
+  expect events_of([
+    (:a, `open("e/x", O_RDONLY) = -1 ENOENT`),
+    (:b, `mkdir("d", 0777) = 0`),
+    (:b, `symlink("x", "d/x") = 0`),
+    (:b, `rename("d/", "e/") = 0`),
+    (:a, `open("e", O_RDONLY) = 3</b/e>`),
+    (:a, `mkdir("e", 0777) = -1 EEXIST`),
+  ])
+      .split_text("; ")
+      .filter(line => line.contains(" a "))
+    == ["read a e/x", "mkdir a e"]
+}
+
+test "a rename that leaves its old name in place removes nothing" {
+  expect by_one_step([`rename("x", "./x") = 0`]) == ""
+  expect by_one_step([`renameat2(3</b>, "x", 3</b>, "y", RENAME_EXCHANGE) = 0`])
+    == "read a x; read a y; write a y; write a x"
+}
+
+// The rest makes generated calls on a pretend disk, and logs those that work. The names are also
+// prefixes of each other, as text.
+table Spot | path: Str | parent: Str {
+  d        | "d"       | "."
+  dd       | "dd"      | "."
+  d_d      | "d/d"     | "d"
+  d_e      | "d/e"     | "d"
+  dd_d     | "dd/d"    | "dd"
+  d_d_d    | "d/d/d"   | "d/d"
+}
+
+type Deed = make(Spot) | create(Spot) | delete(Spot) | move(Spot, Spot, is_exchange: Bool)
+
+// Each path, and whether it's a folder.
+type Files = Map<Text, Bool>
+
+fn holds(folder: Str, path: Str) -> Bool { "{path}/".starts_with("{folder}/") }
+
+fn is_filled(files: Files, folder: Str) -> Bool {
+  files.any((path, _) => path.starts_with("{folder}/"))
+}
+
+fn swapped(path: Str, first: Str, second: Str) -> Text {
+  if holds(first, path) { return second + path[first.size..] }
+  if holds(second, path) { first + path[second.size..] } else { path }
+}
+
+// Returns the call, or none if it would fail.
+fn Deed.run(self, edit files: Files) -> Text? {
+  match self {
+    :make(spot) | :create(spot) => {
+      if files.has(spot.path) or files.get(spot.parent) != true { return none }
+      files[spot.path] = self is :make(_)
+      if self is :make(_) {
+        "mkdir(\"{spot.path}\", 0777)"
+      } else {
+        "symlink(\"x\", \"{spot.path}\")"
+      }
+    }
+    :delete(spot) => {
+      if is_filled(files, spot.path) { return none }
+      is_folder = try files.swap_remove(spot.path)
+      "{if is_folder { "rmdir" } else { "unlink" }}(\"{spot.path}\")"
+    }
+    :move(from, to, is_exchange) => {
+      if not files.has(from.path) or files.get(to.parent) != true { return none }
+      if holds(from.path, to.path) != holds(to.path, from.path) { return none }
+      if is_exchange and not files.has(to.path) { return none }
+      if not is_exchange and from != to and files.has(to.path) {
+        if files[to.path] != files[from.path] or is_filled(files, to.path) { return none }
+        files.swap_remove(to.path)
+      }
+
+      files =
+        Map.of_pairs(files.map((path, is_folder) => (swapped(path, from.path, to.path), is_folder)))
+      flags = if is_exchange { "RENAME_EXCHANGE" } else { "0" }
+      "renameat2(AT_FDCWD, \"{from.path}\", AT_FDCWD, \"{to.path}\", {flags})"
+    }
+  }
+}
+
+test "replaying the events leaves just what the calls left" (deeds: [Deed; 30]) {
+  var files = Files.of_pairs([(".", true)]), made = List<Text>()
+  var replayed = copy files
+  for deed in [Deed.make(:d), Deed.make(:d_d)][..] + deeds[..] {
+    if deed.run(edit files) is some(call) { made.push("{call} = 0") }
+  }
+
+  for line in by_one_step(made).split_text("; ") {
+    [keyword, _, path] = line.words().list() else panic("each event here has a path")
+    match keyword {
+      "read" => expect replayed.get(path) == false
+      "remove" => expect not is_filled(replayed, path) and replayed.swap_remove(path) is not none
+      else => replayed[path] = keyword == "mkdir"
+    }
+  }
+
+  expect replayed == files
+}

@@ -50,6 +50,7 @@ fn WorkingFolders.named(self, pid: Int, action: Action) -> Action {
     :touch(kind, path) => :touch(kind, @name_of(pid, path))
     :clock => :clock
     :rename(from, to) => :rename(@name_of(pid, from), @name_of(pid, to))
+    :exchange(first, second) => :exchange(@name_of(pid, first), @name_of(pid, second))
   }
 }
 

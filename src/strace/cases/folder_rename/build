@@ -1,0 +1,5 @@
+root /b
+ship out
+step stage
+step publish
+needs stage
