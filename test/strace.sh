@@ -1,0 +1,55 @@
+#!/bin/sh
+# Records a small build with the real strace, as README.md shows, and checks its logs.
+set -eu
+
+if ! strace -o /dev/null true 2> /dev/null; then
+  echo "strace is missing, or may not trace here" > "$SKIP_FILE"
+  exit 0
+fi
+
+expect_line() {
+  grep -qxF -- "$2" "$1" || { echo "expected '$2' in $1, but got: $(cat "$1")"; exit 1; }
+}
+
+mkdir package logs
+cat > build << END
+root '$(pwd -P)/package'
+ship out
+pin /
+step stamp
+outputs date.h
+step stage
+outputs tmp
+step publish
+needs stage
+outputs out
+END
+
+record() { (cd package && strace -f -y -ttt -o "../logs/$1.strace" sh -c "$2"); }
+
+record stamp 'date > date.h'
+record stage 'mkdir -p tmp/doc && cd tmp && cp ../date.h new && mv new "doc/café <1>"; : > x; rm x'
+record publish 'mv tmp out; (sleep 0.2; ln -s doc out/late) &'
+
+"$PROGRAM" --strace --events build logs > trace
+expect_line trace 'clock stamp'
+expect_line trace 'remove stage tmp/x'
+expect_line trace "write publish 'out/doc/café <1>'"
+expect_line trace 'write publish out/late'
+
+"$PROGRAM" --strace build logs > from_logs 2> err || echo "exit $?" >> from_logs
+"$PROGRAM" build trace > from_trace || echo "exit $?" >> from_trace
+cmp from_logs from_trace
+expect_line from_logs '1. race on date.h: reaches 2 of 2 shipped files'
+expect_line from_logs '2. clock request in [stamp]: reaches 2 of 2 shipped files'
+expect_line from_logs 'exit 1'
+
+# This log's first process exits with 0 well before its last one does.
+mv logs/publish.strace whole
+rm logs/*
+for count in $(seq 0 $(($(wc -l < whole) - 1))); do
+  head -n "$count" whole > logs/publish.strace
+  outcome=$("$PROGRAM" --strace build logs 2> err || echo "exit $?")
+  [ "$outcome" = 'exit 2' ] || { echo "a log cut to $count lines gave: $outcome"; exit 1; }
+  grep -qF publish.strace err
+done
