@@ -80,6 +80,28 @@ pub fn Build.is_gone(self, file: Resource) -> Bool {
   removal.leavers.all(leaver => removal.removers.any(remover => @order.is_before(leaver, remover)))
 }
 
+// A file that some allowed order of the steps leaves in place is never gone. Here each step has its
+// turn, and one that ends with the file written has a later turn than any other that removes it.
+pub proof fn file_left_in_place_is_not_gone(
+  build: Build,
+  file: Resource,
+  turns: [Int],
+  last: StepId,
+) {
+  require file.has_only_steps_of(build.plan), turns.size == build.plan.steps.size, last < turns.size
+  require every earlier in 0..turns.size, later in 0..turns.size {
+    if waits_for(build.plan.steps, later, earlier) { turns[earlier] < turns[later] }
+  }
+
+  require if file.removal is some(removal) {
+    removal.leavers.has(last) and every step in 0..turns.size {
+      if removal.removers.has(step) { turns[step] <= turns[last] }
+    }
+  }
+
+  claim not build.is_gone(file)
+}
+
 // A path that only `mkdir` lines name is no shipped file, even under a `ship` path.
 pub fn Build.ships(self, resource: Resource) -> Bool {
   resource.kind is :file
