@@ -55,17 +55,19 @@ pub fn find(build: Build) -> List<Mismatch> {
     found.push(if removed.has(name) { :removed_shipment(name) } else { :unwritten_shipment(name) })
   }
 
-  for id, by_step in written_by { found.append(of_step(build, id, by_step)) }
+  for id, by_step in written_by { found.append(of_step(build, id, by_step, gone)) }
   found
 }
 
-fn of_step(build: Build, id: StepId, written: Written) -> List<Mismatch> {
+fn of_step(build: Build, id: StepId, written: Written, gone: Set<Text>) -> List<Mismatch> {
   if not build.trace.active_steps.has(id) { return [:silent_step(id)] }
 
   outputs = build.plan.steps[id].outputs
   missing = unwritten(outputs, written)
   extra = written.files.filter(file => {
-    file.authors().has(id) and not covers(outputs, file.name) and not is_scratch(build, file, id)
+    file.authors().has(id)
+      and not covers(outputs, file.name)
+      and not is_scratch(build.plan, gone, file, id)
   })
 
   var found = List<Mismatch>()
@@ -94,6 +96,7 @@ fn names_covering(names: [Str]) -> Set<Text> {
 }
 
 // A compiler's temporary files, for example, concern nobody else and needn't be declared.
-fn is_scratch(build: Build, file: Resource, writer: StepId) -> Bool {
-  not build.ships(file) and file.readers.all((reader, _) => reader == writer)
+fn is_scratch(plan: Plan, gone: Set<Text>, file: Resource, writer: StepId) -> Bool {
+  is_shipped = covers(plan.shipped, file.name) and not gone.has(file.name)
+  not is_shipped and file.readers.all((reader, _) => reader == writer)
 }

@@ -89,3 +89,15 @@ echo 'mkdir dirs obj' | cat - compiled > trace
 check
 expect_lines 1 'race on obj/: reaches 1,000 of 1,000 shipped files'
 expect_lines 20000 'writes into it, unordered with its making or removal by [dirs]'
+
+# A chain of steps take turns to write and to remove one undeclared file under a `ship` path.
+awk 'BEGIN {
+  print "root /b\nship out\nstep s0" > "build"
+  print "clock s0" > "trace"
+  for (i = 1; i <= 10000; i++) {
+    print "step s" i "\nneeds s" (i - 1) > "build"
+    print (i % 2 ? "write" : "remove") " s" i " out/tmp" > "trace"
+  }
+}'
+check
+expect_lines 1 'out is shipped, but the build removes it'
