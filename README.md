@@ -54,15 +54,49 @@ Both are lines of words, quoted as in a shell, with `#` comments. Paths are abso
 | `inputs PATH...` | The package's files that it reads. |
 | `outputs PATH...` | The files that it writes. |
 
-**The trace** has an event on each line. Each step's own events have to be in order. Recording it is up to you.
+**The trace** has an event on each line. Each step's own events have to be in order. Write it yourself, or [use strace](#recording-a-build-with-strace).
 
 | Line | Meaning |
 |-|-|
 | `read STEP PATH` | Read a file. |
-| `write STEP PATH` | Made, changed or removed a file. Record an append as a read and then a write. |
+| `write STEP PATH` | Made or changed a file. Record an append as a read and then a write. |
+| `remove STEP PATH` | Removed a file or a folder. |
 | `mkdir STEP PATH` | Made that one folder, or made sure of it as `mkdir -p` does. Record it only for folders that weren't there before the build, with a line for each, outermost first. |
 | `list STEP PATH` | Listed a folder. |
 | `clock STEP` | Asked for the time. |
+
+## Recording a build with strace
+
+Begin with a clean tree. Start each step in the root, and give it a log that's named after it:
+
+    cd /build/hello && mkdir ../logs
+    strace -f -y -ttt -o ../logs/configure.strace ./configure
+    strace -f -y -ttt -o ../logs/compile.strace make obj/hello.o
+    buildcheck --strace ../hello.build ../logs
+
+The `root` line has to be the real path, as `pwd -P` prints it. Add `--events` to print every event as an ordinary trace in place of the report, and exit with 0. That trace gets the same report as the logs do.
+
+**What goes unseen:** most clock requests, since programs usually get the time without a system call, and so each report comes with a warning. So do file times, permissions, existence tests and links followed, calls that aren't below, such as `truncate` and `mknod`, and the contents of a renamed folder that the logs didn't make.
+
+| Call, or its variants | Events |
+|-|-|
+| open | `read` unless O_TRUNC or O_EXCL, then `write` if it may write or create |
+| creat, symlink | `write` |
+| execve | `read`, then `clock` if the program is named date |
+| link | `read` old, `write` new |
+| rename | the same, then `remove` old |
+| unlink, rmdir | `remove` |
+| mkdir | `mkdir` |
+| getdents | `list` |
+| time, gettimeofday, clock_gettime of a realtime clock | `clock` |
+
+- The logs are merged by time, and each keeps its order. Ties go to the step that's declared first, and a split call happens where it resumes. A step with no log has no events.
+- An open uses the path in its result. Pipes, sockets, O_DIRECTORY, O_PATH and O_TMPFILE give nothing. Opening the root, or a path that any log makes as a folder, lists, enters or opens with O_DIRECTORY, is no `read`.
+- Other relative paths start from the folder that the call shows, or else from the process's working folder, which is followed through chdir, fchdir, new processes and CLONE_FS.
+- Renaming a folder that the logs made gives `mkdir` new, a rename of each entry that they've left in it, in name order, and `remove` old. Renaming a path to itself, or exchanging two, removes neither.
+- Failed calls give nothing, with three exceptions. A mkdir with EEXIST counts if any log makes that folder. A removal with ENOENT counts if any log has a `write` of that path. An open with ENOENT is a `read` if an unordered step has a `write` of it.
+
+A log is refused, with exit code 2 and no output, if its step isn't declared, if a line can't be understood or lacks what those strace options add, or if it doesn't show its first process exiting with 0 and all the others ending. A million lines take about 2 seconds, and up to 400 MB with 250,000 files.
 
 ## What it reports
 
@@ -79,6 +113,8 @@ These are possible causes, and not certain ones: a trace can't see inside a step
 
 **Folders.** A step writes into a folder if it has a `write` or a `mkdir` anywhere below it. It then races with each unordered step that has a `mkdir` of the folder, unless a step that it waits for has one too, or it has one itself before it first writes into the folder. It always races with an unordered `write` of the folder's own path, such as a removal. Otherwise a `mkdir` counts as a `write`, for listings and `outputs` too. But two of one path never race with each other, and a `mkdir` doesn't make its path a shipped file, isn't an undeclared output and doesn't satisfy a `ship` line.
 
+**Removals.** A `remove` counts as a `write`, above and below. But it's never an output, declared or undeclared, and never makes an earlier read a leftover. A removed file is gone if each `write` line of it is followed by a `remove`, in that step or one that waits for it. A gone file isn't shipped, and satisfies no `ship` line.
+
 **Old outputs.** If a step reads an unpinned file in the root that wasn't built for it, and then writes it, the deepest of its `inputs` and `outputs` paths that cover the file decides. If that's only in `outputs`, as with `inputs .` and `outputs lib.a`, it's a leftover file. To patch a source in place, give an `inputs` path that's at least as deep, such as `inputs src` with `outputs src`, or `inputs src/x.c` with `outputs src/x.c`.
 
 **/dev/null and /dev/zero** keep nothing and read the same on every machine, so they don't count as files, pinned or not and however they're spelled. Reading or writing one is never a cause, a link in a chain or an undeclared output, and neither is a shipped file. Writing one doesn't affect a listing of /dev or /. The line is still an event: its step has to be declared, and a write satisfies an `outputs` line that names the device. Every other path is an ordinary file, including /dev/urandom, those under /dev/shm and a package's own dev/null.
@@ -92,8 +128,9 @@ The proofs start from the two inputs once they've been read, and end at the find
 - Two steps are ordered exactly when a chain of declared dependencies leads from one to the other, whatever the trace shows.
 - Unordered steps that touch one file are among the findings if either writes it, unless both only have a `mkdir` of it. No step is said to race unless it's unordered with a writer.
 - A step is among the findings for writing into a folder exactly when **Folders** above says that it races. So it always is if only unordered steps have a `mkdir` of the folder, and never if it has one first itself and no step has a `write` of the folder's path.
-- Every clock request and listing is among the findings. So is every read of an unpinned file, unless the file is built for the step, or is one of its `inputs` in the root that no step makes. Its `inputs` don't excuse a file that it then writes and that its `outputs` name more closely. There are no other findings.
-- A finding's count is the number of shipped files that its own cause can reach. Those are the files under a `ship` path, read or written in the trace, that the cause is in, or that a step writes after taking it in through any number of files. It never passes through a step that has to finish before the one that saw it starts.
+- Every clock request and listing is among the findings. So is every read of an unpinned file, unless the file is built for the step, or is one of its `inputs` in the root that no step makes. Its `inputs` don't excuse a file that it then writes and that its `outputs` name more closely. A `remove` never takes that excuse away. There are no other findings.
+- A finding's count is the number of shipped files that its own cause can reach. Those are the files under a `ship` path, read or written in the trace and not gone, that the cause is in, or that a step writes after taking it in through any number of files. It never passes through a step that has to finish before the one that saw it starts.
+- A removed file is gone exactly when each step that ends with it written is waited for by a step that removes it. So one that some allowed order of the steps leaves in place is never gone. Finding which steps remove it, and which end with it written, is only tested.
 - Findings that reach more shipped files come first. One that can't reach a shipped file, in that sense, is never above one that can. Across two or more races, a cause may still be counted by a chain that no single run allows (see NOTES.md).
 - A chain runs from a step that sees the cause to a shipped file, unless the cause is in that file itself. The trace shows each link, and the declared order allows that link.
 - The writers that make a read lucky are exactly the unordered ones that wrote before it, and none if the reader had already written the file.
@@ -101,11 +138,13 @@ The proofs start from the two inputs once they've been read, and end at the find
 
 These are only tested:
 
-- **Before the proofs:** reading the inputs, giving each path one name, telling a `mkdir` from a `write`, finding the folders that each one changes or writes into, and leaving out /dev/null and /dev/zero and nothing else.
-- **Helpers that the claims share with the code:** whether a `ship`, `pin` or `inputs` path covers a file, whether `outputs` name it more closely, whether a step made a file or read it first, and whether it made a folder before writing into it.
+- **Before the proofs:** reading the inputs, all that's done with strace logs, giving each path one name, telling a `mkdir`, a `write` and a `remove` apart, finding the folders that each one changes or writes into, and leaving out /dev/null and /dev/zero and nothing else.
+- **Helpers that the claims share with the code:** whether a `ship`, `pin` or `inputs` path covers a file, whether `outputs` name it more closely, whether a step made a file, read it first or only removed it, and whether it made a folder before writing into it.
 - **Beside the proofs:** that each cause is found just once, whether a file is called a host file, a leftover or undeclared, which steps a write into a folder is said to race with or be lucky after, the order of ties, the disagreements, and that chains are as short as possible and nearest first.
 - **After the proofs:** the printed text, including that each finding is printed with its own details and chains, `--all` and the exit codes.
 
 On generated builds, the printed causes, counts, racing pairs, lucky orders, ranks, chains and disagreements are compared with slow, independent models. Reports are also compared with those of the same trace in another order, and without its reads and writes of the two devices. Builds that make folders are run in every allowed order on a pretend disk, and have to pass exactly when no order lacks a folder. Generated names have to survive any quoting, and read back as they're printed.
+
+A generated file has to be gone exactly when no allowed order leaves it in place. For logs, working folders are compared with a pretend kernel's, renames with a pretend disk and the merge with a slow one, and generated logs have to be refused wherever they're cut. A report on logs is made from the very lines that `--events` prints. One script records a build with the real strace, if that's installed.
 
 Indexes are checked at run time, and so are three rules: only declared steps touch the trace's files, the steps have been sorted by their dependencies, and a cause gets as many chains as it should. It isn't proved that the program never crashes, or that it ends.
