@@ -51,6 +51,22 @@ test "a thread's execve resumes under its process's id, in the thread's own fold
   ]) == ["a", "d/x"]
 }
 
+test "a child copies its parent's folder at its first line or the parent's result, if that's sooner" {
+  (removal, resumption) = (`3 unlink("x") = 0`, "2 <... fork resumed>) = 3")
+  (sooner, later) = each((removal, resumption), (resumption, removal))
+  expect touched([
+    "1 clone(flags=CLONE_FS) = 2",
+    "2 fork( <unfinished ...>",
+    `1 chdir("d") = 0`,
+    sooner,
+    `1 chdir("e") = 0`,
+    later,
+    exit(3),
+    exit(2),
+    exit(1),
+  ]) == ["d/x"]
+}
+
 test "a process that nothing started is refused once its working folder matters" {
   expect touched(["1 getpid() = 1", `2 unlink("/b/a") = 0`, exit(2), exit(1)]) == ["a"]
   expect touched(["1 getpid() = 1", `2 unlink("a") = 0`, exit(2), exit(1)]) fails BadInput {
@@ -77,7 +93,7 @@ test "a child that has no lines means that the log is cut short, unless it's a t
 type Pid = Int where 1 <= it <= 3
 type Move = fork(child: Pid, shares_folder: Bool, is_split: Bool) | descend | ascend | unlink | exit
 
-data Process { folder: Size, awaited_child: Int? = none }
+data Process { folder: Size, awaited_child: Int? = none, needs_copy: Bool = false }
 
 data Kernel {
   processes: Map<Int, Process> = Map.of_pairs([(1, Process { folder: 0 })]),
@@ -86,10 +102,20 @@ data Kernel {
   removed: List<Text> = [],
 }
 
+// A split call happens where it resumes, unless a line of its child shows that it already has.
+fn Kernel.finish_fork(edit self, child: Int) {
+  edit process = @processes.get(child) else return
+  if not process.needs_copy { return }
+  @folders.push(@folders[process.folder])
+  process = Process { folder: @folders.size - 1 }
+}
+
 fn Kernel.run(edit self, pid: Int, move: Move) {
+  @finish_fork(pid)
   at = @processes.get(pid)?.folder else return
   if @processes[pid].awaited_child.take() is some(child) {
     @log.push("{pid} <... clone resumed>) = {child}")
+    @finish_fork(child)
   }
 
   match move {
@@ -98,11 +124,10 @@ fn Kernel.run(edit self, pid: Int, move: Move) {
         return
       }
 
-      @processes[child] = Process { folder: if shares_folder { at } else { @folders.size } }
-      @folders.push(@folders[at])
+      @processes[child] = Process { folder: at, needs_copy: not shares_folder }
       call = "{pid} clone(flags={if shares_folder { "CLONE_FS" } else { "SIGCHLD" }}"
       @log.push(if is_split { "{call} <unfinished ...>" } else { "{call}) = {child}" })
-      if is_split { @processes[pid].awaited_child = child }
+      if is_split { @processes[pid].awaited_child = child } else { @finish_fork(child) }
     }
     :descend => {
       @folders[at].add("{pid}/")
