@@ -121,6 +121,7 @@ fn Kernel.run(edit self, pid: Int, move: Move) {
   match move {
     :fork(child, shares_folder, is_split) => {
       if @processes.any((other, process) => other == child or process.awaited_child == child) {
+        @log.push("{pid} fork() = -1 EAGAIN (Resource temporarily unavailable)")
         return
       }
 
@@ -133,7 +134,9 @@ fn Kernel.run(edit self, pid: Int, move: Move) {
       @folders[at].add("{pid}/")
       @log.push("{pid} chdir(\"{pid}\") = 0")
     }
-    :ascend => if not @folders[at].is_empty() {
+    :ascend => if @folders[at].is_empty() {
+      @log.push("{pid} chdir(\"..\") = -1 EACCES (Permission denied)")
+    } else {
       @folders[at].truncate(@folders[at].size - 2)
       @log.push("{pid} chdir(\"..\") = 0")
     }
