@@ -1,14 +1,13 @@
 # Notes
 
 ## Open questions
-- Should an open with ENOENT be a `read` if an unordered step only removes that path? Taken as no: in the rules for failed calls, a `write` is that very event, and not a `remove` or a `mkdir`. So that race only shows in a run where the open comes first.
-- Should a log be refused if its first process exits with 0, but another never ends? Taken as yes, since a log that's cut short can look just like that (rule 14).
-- Should a rename that leaves its old name in place give a `remove`? Taken as no, by rule 13. Renaming a path to itself gives nothing. RENAME_EXCHANGE reads the files on both sides, removes the entries that get no replacement, and then makes each in its new place.
+- Should `accept` clear a race in which the step reads or lists the path? Taken as no, by rule 2 and SPEC.md. The race keeps all its steps, its reach and its chains, and fails the check.
+- Does a successful rmdir show that a path is a folder, if nothing else does? Taken as yes for an open with ENOENT, so a rmdir never makes that a `read`. An open that succeeds goes by the signs that README.md lists, and rmdir isn't one.
 
 ## Rules that must always hold
 1. Two steps are ordered only if declared dependencies connect them, whatever order the trace shows.
 2. Unordered steps that touch one file are always flagged if either writes it, unless both only `mkdir` it, and ordered steps never are. /dev/null and /dev/zero don't count as files, here or below.
-3. No clock request, folder listing or file that comes from my machine goes unreported.
+3. No clock request, folder listing or file that comes from my machine goes unreported, unless the very step that took it in accepts it.
 4. A cause is followed through any number of intermediate files, to every shipped file that it can reach.
 5. An input that can't reach a shipped file is never ranked above one that can.
 6. Every link of a chain is something that the trace shows.
@@ -20,6 +19,7 @@
 12. Logs give the same report and exit code as the trace that `--events` prints for them.
 13. A file that some allowed order of the steps leaves in place is never gone.
 14. A log that's cut short never gets a clean report.
+15. Only `accept` and `accept-clock` lines leave a cause or a step out. A build file without them gets the whole report on a trace, with no line about accepted causes.
 
 ## Other rules
 - "Connect" means a chain of dependencies in one direction. Two steps that only share a dependency are unordered.
@@ -27,7 +27,7 @@
 - A folder above the root doesn't stand for the files in the root, so `pin /usr` doesn't pin a build in /usr/src, and `ship ..` covers ../pkg.deb but nothing in the root. Nor does a write in the root change a listing of such a folder.
 - /dev/null and /dev/zero are known by their absolute paths, so in a build whose root is /, dev/null is the device.
 - A write to /dev/null or /dev/zero satisfies a `ship` line, so a build that ships only /dev/null passes whatever its inputs are.
-- A file from outside the build folder is machine-specific even when a step declares it. Only `pin` clears it.
+- A file from outside the build folder is machine-specific even when a step declares it. Only `pin` or that step's `accept` clears it.
 - A pin excuses reading a file, but not a race on it or a listing of it.
 - A file that an earlier step wrote needn't be among the reader's `inputs`. One that an unordered step makes is reported as a race, and not also as an input.
 - A write reaches every reader that isn't declared to come before it, even if the file is written again in between, since a write may keep part of a file.
@@ -39,7 +39,9 @@
 - A read is called lucky if the step's first read came after an unordered step's write in the trace, unless the reader had already written the file itself.
 - A write into a folder is called lucky for each step that it races with and that has a `mkdir` or a `write` of the folder earlier in the trace than the first such write, even if it only races with that step's `write`. Only what's called lucky depends on how the steps' events interleave.
 - There's one race for each file or folder, however many steps take part, and one clock request for each step.
-- If one step adds to its own old output and another reads that file undeclared, those are two causes.
+- If one step adds to its own old output and another reads that file undeclared, those are two causes. Each is accepted and counted by itself.
+- What would be no cause anyway, such as reading a pinned file, isn't counted as accepted. An `accept` with no path is allowed.
+- If a step reads the machine's copy of a file and then changes it, the cause is that step's, and not that of a step that waits for it and reads the file. So only the first step can accept it.
 - The shipped files are those under a `ship` path that the trace reads or writes, and that aren't gone. A path that has a `mkdir` as well is one of them, and the `mkdir` then counts as a write to it.
 - A removed file that has no `write` is gone. A `mkdir` of its path doesn't bring a file back.
 - A step that removes a file and then appends to it hasn't added to an old output. Nor does that make an earlier step's read a leftover.
@@ -55,4 +57,5 @@
 - `creat` uses the path in its result, as an open does, but a failed one gives nothing. O_TRUNC counts as writing, even with O_RDONLY.
 - The realtime clocks are CLOCK_REALTIME, its variants and CLOCK_TAI. A program's name is the last part of its path.
 - A folder that a rename gives a `mkdir` counts as one that the logs make. Renaming a folder that they didn't make is like renaming a file.
+- Renaming a path to itself gives nothing. RENAME_EXCHANGE reads the files on both sides, removes the entries that get no replacement, and then makes each in its new place.
 - A relative path that needs the working folder is refused if the log doesn't show what started its process. `unshare` ends the sharing that CLONE_FS began.
