@@ -596,7 +596,7 @@ test "logs show a race and a run of date, and that both steps made sure of a fol
 }
 
 test "--events prints the logs as a trace" with scenarios {
-  with_case(each("working_folders", "failed_calls", "folder_rename"), () => {
+  with_case(each("working_folders", "failed_calls", "removed_first", "folder_rename"), () => {
     expect run_command("--strace --events build logs") == CommandResult { stdout: case_output() }
     expect_same_report_as_events()
   })

@@ -5,6 +5,7 @@ pub type Touch =
   | read
   | write
   | remove
+  | remove_folder
   | mkdir
   | list
   | open_to_read  // It's only a read if the path isn't a folder, which another log may show.
@@ -91,7 +92,10 @@ fn of_success(family: Family, call: Call, answer: [u8]) -> List<Effect> {
       is_exchange = flags_of(call).has("RENAME_EXCHANGE")
       [:act(if is_exchange { :exchange(from, to) } else { :rename(from, to) })]
     }
-    :unlink => [touch(:remove, path_from(call, 0))]
+    :unlink => {
+      is_folder = call.name == "rmdir" or flags_of(call).has("AT_REMOVEDIR")
+      [touch(if is_folder { :remove_folder } else { :remove }, path_from(call, 0))]
+    }
     :mkdir => [touch(:mkdir, path_from(call, 0))]
     :getdents => [touch(:list, folder_at(call, 0))]
     :time => [:act(:clock)]

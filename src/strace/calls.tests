@@ -54,8 +54,8 @@ test described {
   `renameat(AT_FDCWD, "a", -1, "/b") = 0`               => "rename a /b"
   `renameat2(3</d>, "a", 4</e>, "b", 0) = 0`            => "rename /d/a /e/b"
   `unlink("a") = 0`                                     => "remove a"
-  `rmdir("a") = 0`                                      => "remove a"
-  `unlinkat(3</d>, "a", AT_REMOVEDIR) = 0`              => "remove /d/a"
+  `rmdir("a") = 0`                                      => "remove_folder a"
+  `unlinkat(3</d>, "a", AT_REMOVEDIR) = 0`              => "remove_folder /d/a"
   `mkdir("a", 0777) = 0`                                => "mkdir a"
   `mkdirat(3</d>, "/a", 0777) = 0`                      => "mkdir /a"
   "getdents(3</d>, 0x1 /* 0 entries */, 99) = 0"        => "list /d"

@@ -63,7 +63,8 @@ data Survey {
   order: Order,
   folders: Set<Text> = Set.of(["."]),
   made_folders: Set<Text> = Set(),
-  writers: Map<Text, Set<StepId>> = Map(),
+  written: Set<Text> = Set(),
+  changers: Map<Text, Set<StepId>> = Map(),  // The steps that write or remove each file.
 }
 
 fn Survey.of(plan: Plan, events: [Event]) -> Survey {
@@ -72,7 +73,8 @@ fn Survey.of(plan: Plan, events: [Event]) -> Survey {
     :touch(step, kind, name) = event else continue
     if kind is :mkdir | :list | :use_as_folder { survey.folders.add(name) }
     if kind is :mkdir { survey.made_folders.add(name) }
-    if kind is :write { survey.writers.get_or_insert(name, Set()).add(step) }
+    if kind is :write { survey.written.add(name) }
+    if kind is :write | :remove { survey.changers.get_or_insert(name, Set()).add(step) }
   }
 
   survey
@@ -81,14 +83,15 @@ fn Survey.of(plan: Plan, events: [Event]) -> Survey {
 fn Survey.keyword_for(self, step: StepId, kind: Touch, name: Str) -> Str? {
   match kind {
     :read | :write | :remove | :mkdir | :list => kind.name
+    :remove_folder => "remove"
     :open_to_read => if @folders.has(name) { none } else { "read" }
     :use_as_folder => none
     :open_missing => if @has_rival(step, name) and not @folders.has(name) { "read" } else { none }
-    :remove_missing => if @writers.has(name) { "remove" } else { none }
+    :remove_missing => if @written.has(name) { "remove" } else { none }
     :mkdir_existing => if @made_folders.has(name) { "mkdir" } else { none }
   }
 }
 
 fn Survey.has_rival(self, step: StepId, name: Str) -> Bool {
-  @writers.get(name) is some(writers) and writers.any(writer => @order.are_unordered(step, writer))
+  @changers.get(name) is some(others) and others.any(other => @order.are_unordered(step, other))
 }

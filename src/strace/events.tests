@@ -68,6 +68,32 @@ test "an open of a missing file is a read if an unordered step writes it" {
     == if is_unordered { "read {opener} x; write {writer} x" } else { "write {writer} x" }
 }
 
+test "an open of a missing file is a read if an unordered step removes it or renames it away" {
+  (opener, remover) = (each(Job.all), each(Job.all))
+  removal = each(`unlink("x")`, `unlinkat(3</b>, "x", 0)`, `rename("x", "y")`)
+  outcome = each("0", "-1 ENOENT", "-1 EACCES")
+  attempt: (Job, Text) = (remover, "{removal} = {outcome}")
+  is_read = (opener is :a) != (remover is :a) and outcome == "0"
+  expect events_of([attempt, (opener, `open("x", O_RDONLY) = -1 ENOENT`)])
+    == events_of([attempt]) + if is_read { "; read {opener} x" } else { "" }
+}
+
+test "a failed removal makes no open a read, even where it counts as a removal" {
+  expect events_of([
+    (:a, `unlink("x") = -1 ENOENT`),
+    (:b, `open("x", O_RDONLY) = -1 ENOENT`),
+    (:b, creation),
+  ]) == "remove a x; write b x"
+}
+
+test "an open of a folder that an unordered step has taken away is no read" {
+  open: (Job, Text) = (:a, `open("d", O_RDONLY) = -1 ENOENT`)
+  removal = each(`rmdir("d") = 0`, `unlinkat(3</b>, "d", AT_REMOVEDIR) = 0`)
+  expect events_of([(:b, removal), open]) == "remove b d"
+  expect events_of([(:c, `mkdir("d", 0777) = 0`), (:b, `rename("d", "e") = 0`), open])
+    == "mkdir c d; mkdir b e; remove b d"
+}
+
 test "a removal of a missing file counts if any step writes it" {
   removal = each(`unlink("x")`, `rmdir("x")`, `unlinkat(3</b>, "x", 0)`) + " = -1 ENOENT"
   writer = each(Job.all)

@@ -14,10 +14,10 @@ pub type Tree {
 pub fn Tree.new() -> Tree { Tree {} }
 
 pub fn Tree.note(edit self, kind: Touch, name: Str) {
-  if kind is not :write | :mkdir | :remove { return }
+  if kind is not :write | :mkdir | :remove | :remove_folder { return }
   folders = file_names.folders_above(name)
   edit siblings = @entries.get_or_insert(folders.first() else return, Set())
-  if kind is :remove { siblings.swap_remove(name) } else { siblings.add(name) }
+  if kind is :write | :mkdir { siblings.add(name) } else { siblings.swap_remove(name) }
   if kind is :mkdir { @made_folders.add(name) } else { @forget_folder(name) }
 }
 
