@@ -98,8 +98,12 @@ pub spec fn flags_every_input(build: Build, causes: [Cause]) -> Bool {
   every id in 0..build.trace.resources.size { flags_readers_of(build, id, causes) }
 }
 
+spec fn accepts_clock(build: Build, step: Int) -> Bool {
+  build.plan.steps.get(step) is some(declared) and declared.accepted.clock
+}
+
 pub spec fn flags_every_clock_request(build: Build, causes: [Cause]) -> Bool {
-  every step in build.trace.clock_users { causes.has(:clock(step)) }
+  every step in build.trace.clock_users { accepts_clock(build, step) or causes.has(:clock(step)) }
 }
 
 // Whether the plan and the trace bear out all that a cause says.
@@ -109,7 +113,7 @@ pub spec fn Cause.is_real(self, build: Build) -> Bool {
       and (every step in race.readers { is_racing_read(build, id, step) })
       and (every step in race.writers { is_racing_write(build, id, step) })
       and (every step in race.fillers { is_racing_fill(build, id, step) })
-    :clock(step) => build.trace.clock_users.has(step)
+    :clock(step) => build.trace.clock_users.has(step) and not accepts_clock(build, step)
     :input(id, input) => input.readers.size > 0
       and every step in input.readers { is_input(build, id, step) }
   }
@@ -121,12 +125,18 @@ pub fn find(build: Build) -> List<Cause> {
   claim flags_every_race(build, result)
   claim every cause in result { cause.is_real(build) }
 
-  // No clock request, listing or file that comes from the machine goes unreported.
+  // No clock request, listing or file that comes from the machine goes unreported, unless the very
+  // step that took it in accepts it.
   claim flags_every_clock_request(build, result)
   claim flags_every_input(build, result)
 
-  clock_requests = build.trace.clock_users.map(step => Cause.clock(step))
-  find_races(build) + clock_requests + find_inputs(build)
+  askers = build.trace.clock_users.filter(step => not build.plan.steps[step].accepted.clock)
+  find_races(build) + askers.map(step => Cause.clock(step)) + find_inputs(build)
+}
+
+// Counts the causes that `find` leaves out whole, since all their steps accept them.
+pub fn count_accepted(build: Build) -> Size {
+  build.trace.clock_users.count(step => build.plan.steps[step].accepted.clock)
 }
 
 fn find_races(build: Build) -> List<Cause> {

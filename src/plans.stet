@@ -9,7 +9,16 @@ pub type StepId = Size
 // These keep nothing that's written to them, and read the same on every machine.
 const inert_device_paths: List<Text> = ["/dev/null", "/dev/zero"]
 
-pub data Step { name: Text, needs: List<StepId>, inputs: Set<Text>, outputs: Set<Text> }
+// What the build file says is harmless for one step to take in.
+pub data Accepted { clock: Bool = false }
+
+pub data Step {
+  name: Text,
+  needs: List<StepId>,
+  inputs: Set<Text>,
+  outputs: Set<Text>,
+  accepted: Accepted = Accepted {},
+}
 
 pub data Plan {
   root: Root,
@@ -22,7 +31,12 @@ pub data Plan {
 }
 
 // A step as it's written. It may need a step that's only declared further down.
-data DraftStep { needs: List<Line> = [], inputs: Set<Text> = Set(), outputs: Set<Text> = Set() }
+data DraftStep {
+  needs: List<Line> = [],
+  inputs: Set<Text> = Set(),
+  outputs: Set<Text> = Set(),
+  accepted: Accepted = Accepted {},
+}
 
 data Draft {
   root: Root,
@@ -61,7 +75,11 @@ fn Draft.add(edit self, line: Line) {
     "needs" => @steps[@step_of(line)].needs.push(line)
     "inputs" => @steps[@step_of(line)].inputs.extend(names)
     "outputs" => @steps[@step_of(line)].outputs.extend(names)
-    else => fail line.error("expected pin, ship, step, needs, inputs or outputs")
+    "accept-clock" => {
+      if not names.is_empty() { fail line.error("expected nothing after `accept-clock`") }
+      @steps[@step_of(line)].accepted.clock = true
+    }
+    else => fail line.error("expected pin, ship, step, needs, inputs, outputs or accept-clock")
   }
 }
 
@@ -87,7 +105,13 @@ fn Draft.finish(self) -> Plan {
     step = @steps[name]
     needs = step.needs.flat_map(line => line.operands.map(needed => ids[needed]))
     ids[name] = steps.size
-    steps.push(Step { name, needs, inputs: step.inputs, outputs: step.outputs })
+    steps.push(Step {
+      name,
+      needs,
+      inputs: step.inputs,
+      outputs: step.outputs,
+      accepted: step.accepted,
+    })
   }
 
   as_declared = @steps.map((name, _) => ids[name])

@@ -51,10 +51,13 @@ fn refusal(lines: Str) -> Text {
 }
 
 test "a mistake is refused, with its line" {
-  expect refusal("step a\nneed b") == "3: expected pin, ship, step, needs, inputs or outputs"
+  expect refusal("step a\nneed b")
+    == "3: expected pin, ship, step, needs, inputs, outputs or accept-clock"
   expect refusal("step a b") == "2: expected `step NAME`"
   expect refusal("step a\n\nstep a") == "4: step a is declared twice"
   expect refusal("inputs x") == "2: `inputs` has to come after a `step` line"
+  expect refusal("accept-clock") == "2: `accept-clock` has to come after a `step` line"
+  expect refusal("step a\naccept-clock a") == "3: expected nothing after `accept-clock`"
   expect refusal("ship x\nstep a\nneeds b") == "4: step b isn't declared"
 }
 

@@ -33,8 +33,10 @@ pub fn Report.write<E>(self, print: fn(Str) fails E) -> Bool {
   findings = ranking.rank(@build, variation, causes.find(@build))
   mismatched = mismatches.find(@build)
   has_gaps = mismatched.any(mismatch => mismatch.is_gap(@build.plan))
+  accepted = causes.count_accepted(@build)
 
   print(summary(findings))
+  if accepted > 0 { print("Left out {accepted.with_noun("accepted cause")}.") }
   if has_gaps {
     print("The trace doesn't cover all that's declared, so causes may be missing.")
   }
