@@ -137,6 +137,7 @@ pub fn find(build: Build) -> List<Cause> {
 // Counts the causes that `find` leaves out whole, since all their steps accept them.
 pub fn count_accepted(build: Build) -> Size {
   build.trace.clock_users.count(step => build.plan.steps[step].accepted.clock)
+    + build.trace.resources.sum(resource => inputs.count_accepted(build, resource))
 }
 
 fn find_races(build: Build) -> List<Cause> {

@@ -15,7 +15,7 @@ pub table Source | title: Str         | explanation: Str {
 pub data Input { source: Source, readers: List<StepId> }
 
 // Whether a step reads or lists a resource, and what it gets may depend on the machine.
-pub spec fn is_input_of(build: Build, resource: Resource, reader: Int) -> Bool {
+spec fn takes_from_machine(build: Build, resource: Resource, reader: Int) -> Bool {
   step = build.plan.steps.get(reader) else return false
   if not resource.readers.has(reader) { return false }
   if resource.kind is :folder { return true }
@@ -31,6 +31,12 @@ pub spec fn is_input_of(build: Build, resource: Resource, reader: Int) -> Bool {
     and not (resource.is_output_of(reader)
       and covers_more_closely(step.outputs, step.inputs, resource.name))
   not (covers(build.plan.pinned, resource.name) or is_built or is_declared_source)
+}
+
+// Whether a step takes a resource from the machine, and doesn't itself accept that.
+pub spec fn is_input_of(build: Build, resource: Resource, reader: Int) -> Bool {
+  step = build.plan.steps.get(reader) else return false
+  takes_from_machine(build, resource, reader) and not covers(step.accepted.paths, resource.name)
 }
 
 pub fn find(build: Build, resource: Resource) -> List<Input> {
@@ -55,6 +61,7 @@ pub fn find(build: Build, resource: Resource) -> List<Input> {
       steps.size > 0 and every step in steps { is_input_of(build, resource, step) }
     }
 
+    if build.plan.steps[reader].accepted.covers(resource.name) { continue }
     source = source_of(build, resource, reader) else continue
     readers.get_or_insert(source, []).push(reader)
   }
@@ -66,13 +73,27 @@ spec fn is_grouped(readers: Map<Source, List<StepId>>, step: StepId) -> Bool {
   any source: Source { readers.get(source) is some(steps) and steps.has(step) }
 }
 
+// Counts the inputs that `find` leaves out whole, since all their readers accept them.
+pub fn count_accepted(build: Build, resource: Resource) -> Size {
+  proved require resource.has_only_steps_of(build.plan)
+
+  var sources = Set<Source>()
+  for reader, _ in resource.readers {
+    if not build.plan.steps[reader].accepted.covers(resource.name) { continue }
+    if source_of(build, resource, reader) is some(source) { sources.add(source) }
+  }
+
+  if sources.is_empty() { return 0 }
+  for input in find(build, resource) { sources.swap_remove(input.source) }
+  sources.size
+}
+
 // Returns how what a step read depends on the machine, or none if it doesn't.
 fn source_of(build: Build, resource: Resource, reader: StepId) -> Source? {
   proved require resource.has_only_steps_of(build.plan) and resource.readers.has(reader)
-  claim (result is not none) == is_input_of(build, resource, reader)
+  claim (result is not none) == takes_from_machine(build, resource, reader)
 
-  // No step's declaration can excuse a listing, or a file that only the machine could have
-  // supplied.
+  // No `inputs` can excuse a listing, or a file that only the machine could have supplied.
   claim if resource.kind is :folder { result is not none }
   claim if resource.writers.is_empty() and resource.name.starts_with("/") {
     result is not none or covers(build.plan.pinned, resource.name)

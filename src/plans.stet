@@ -10,7 +10,12 @@ pub type StepId = Size
 const inert_device_paths: List<Text> = ["/dev/null", "/dev/zero"]
 
 // What the build file says is harmless for one step to take in.
-pub data Accepted { clock: Bool = false }
+pub data Accepted { paths: Set<Text> = Set(), clock: Bool = false }
+
+pub fn Accepted.covers(self, name: Str) -> Bool {
+  // Most steps accept nothing, and this is asked of every read.
+  not @paths.is_empty() and file_names.covers(@paths, name)
+}
 
 pub data Step {
   name: Text,
@@ -75,11 +80,13 @@ fn Draft.add(edit self, line: Line) {
     "needs" => @steps[@step_of(line)].needs.push(line)
     "inputs" => @steps[@step_of(line)].inputs.extend(names)
     "outputs" => @steps[@step_of(line)].outputs.extend(names)
+    "accept" => @steps[@step_of(line)].accepted.paths.extend(names)
     "accept-clock" => {
       if not names.is_empty() { fail line.error("expected nothing after `accept-clock`") }
       @steps[@step_of(line)].accepted.clock = true
     }
-    else => fail line.error("expected pin, ship, step, needs, inputs, outputs or accept-clock")
+    else =>
+      fail line.error("expected pin, ship, step, needs, inputs, outputs, accept or accept-clock")
   }
 }
 

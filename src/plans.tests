@@ -24,7 +24,7 @@ test "a build file declares steps, pins and shipped files" {
 
 test "a line adds to the earlier ones of its kind" {
   steps = "root /b\nship app\nstep a\nstep b\nstep c\nstep last"
-  keyword = each("ship", "pin", "needs", "inputs", "outputs")
+  keyword = each("ship", "pin", "needs", "inputs", "outputs", "accept")
   lines = each("{keyword} a b c", "{keyword} a\n{keyword} b c")
   plan = parse("{steps}\n{lines}")
   last = plan.steps[plan.ids["last"]]
@@ -33,6 +33,7 @@ test "a line adds to the earlier ones of its kind" {
     "pin" => plan.pinned.keys()
     "needs" => last.needs.map(id => copy plan.steps[id].name)
     "inputs" => last.inputs.keys()
+    "accept" => last.accepted.paths.keys()
     else => last.outputs.keys()
   }
 
@@ -52,7 +53,7 @@ fn refusal(lines: Str) -> Text {
 
 test "a mistake is refused, with its line" {
   expect refusal("step a\nneed b")
-    == "3: expected pin, ship, step, needs, inputs, outputs or accept-clock"
+    == "3: expected pin, ship, step, needs, inputs, outputs, accept or accept-clock"
   expect refusal("step a b") == "2: expected `step NAME`"
   expect refusal("step a\n\nstep a") == "4: step a is declared twice"
   expect refusal("inputs x") == "2: `inputs` has to come after a `step` line"
