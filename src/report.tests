@@ -66,6 +66,18 @@ fn Event.writes_into(self, folder: Place) -> Bool {
   folder.nature is :folder and @writes(folder) and not @makes_or_removes(folder)
 }
 
+// A step accepts a place and all that's below it, or with none, the clock.
+data Waiver { job: Job, place: Place? }
+
+fn Waiver.line(self) -> Text {
+  if @place is some(place) { "accept {place.spelling}" } else { "accept-clock" }
+}
+
+fn Waiver.covers(self, job: Job, place: Place) -> Bool {
+  named = @place else return false
+  @job == job and "{place.path}/".starts_with("{named.path.trim_suffix("/")}/")
+}
+
 data World { dependencies: List<(Job, Job)>, events: [Event; 24] }
 
 fn World.needs(self, later: Job, earlier: Job) -> Bool {
@@ -73,7 +85,7 @@ fn World.needs(self, later: Job, earlier: Job) -> Bool {
     and (@dependencies.has((later, earlier)) or @dependencies.has((earlier, later)))
 }
 
-fn World.declarations(self) -> Text {
+fn World.declarations(self, waivers: [Waiver] = []) -> Text {
   var declarations = "ship out; pin /usr"
   for job in reverse Job.all {
     declarations.add("; step {job.name}")
@@ -82,6 +94,10 @@ fn World.declarations(self) -> Text {
     if job is :b | :c { declarations.add("; outputs src out") }
     for other in Job.all {
       if @needs(job, other) { declarations.add("; needs {other.name}") }
+    }
+
+    for waiver in waivers {
+      if waiver.job == job { declarations.add("; {waiver.line()}") }
     }
   }
 
@@ -98,8 +114,8 @@ fn trace_text(events: [Event]) -> Text {
   lines.join("\n")
 }
 
-fn World.report(self) -> Text {
-  checked(@declarations(), trace_text(@events), shows_all: true).text
+fn World.report(self, waivers: [Waiver] = []) -> Text {
+  checked(@declarations(waivers), trace_text(@events), shows_all: true).text
 }
 
 fn World.waits_for(self, later: Job, earlier: Job) -> Bool {
@@ -213,16 +229,20 @@ fn World.hands_over(self, from: Job, to: Job) -> Bool {
 }
 
 // Returns each cause's title, with the shipped files that it reaches.
-fn World.expected_causes(self) -> Map<Text, Reach> {
+fn World.expected_causes(self, waivers: [Waiver]) -> Map<Text, Reach> {
   var expected = Map<Text, Reach>()
   for event in @events.filter(event => event.place is none) {
+    if waivers.has(Waiver { job: event.job, place: none }) { continue }
     expected["clock request in {event.job.label}"] = @shipped_from([event.job], none)
   }
 
   for place in Place.all {
     if not @race_lines(place).is_empty() { expected["race on {place.path}"] = @race_reach(place) }
 
-    readers = Job.all.filter(job => @reads(job, place))
+    readers = Job.all.filter(job => {
+      @reads(job, place) and not waivers.any(waiver => waiver.covers(job, place))
+    })
+
     itself: Place? = if Job.all.any(job => @makes(job, place)) { none } else { place }
     for title in readers.filter_map(job => @input_title(job, place)) {
       jobs = readers.filter(job => @input_title(job, place) == title)
@@ -320,9 +340,14 @@ fn Entry.reach(self) -> Reach {
   Map.of(@chains(), chain => (chain[chain.size - 1], chain.size / 2))
 }
 
-fn expect_causes(world: World) {
-  entries = entries_of(world.report())
-  expected = world.expected_causes()
+fn expect_causes(world: World, waivers: [Waiver] = []) {
+  text = world.report(waivers)
+  entries = entries_of(text)
+  expected = world.expected_causes(waivers)
+  left_out = if waivers.is_empty() { 0 } else { world.expected_causes([]).size - expected.size }
+  expect text.starts_with("Found {expected.size} ")
+  expect text.contains("Left out") == (left_out > 0)
+  expect left_out == 0 or text.lines()[1].starts_with("Left out {left_out} ")
   expect entries.size == expected.size
   expect Map.of(entries, entry => (entry.title, entry.reach())) == expected
   expect entries.map(entry => -expected[entry.title].size).is_sorted()
@@ -338,6 +363,51 @@ test "the report ranks the model's causes, and has their shortest chains, neares
   world: World,
 ) {
   expect_causes(world)
+}
+
+// Waivers that are drawn freely seldom match, so most of these are made from the events.
+fn World.waivers(self, is_accepted: [Bool; 24], others: [Waiver; 3]) -> List<Waiver> {
+  var waivers = copy others[..]
+  for at, event in @events {
+    if is_accepted[at] { waivers.push(Waiver { job: event.job, place: event.place }) }
+  }
+
+  waivers
+}
+
+test "a cause keeps just the steps that don't accept it, and is counted if it has none" (
+  world: World,
+  is_accepted: [Bool; 24],
+  others: [Waiver; 3],
+) {
+  waivers = world.waivers(is_accepted, others)
+  expect_causes(world, waivers)
+  for entry in entries_of(world.report(waivers)) {
+    (title, some(path)) = entry.title.cut_last(' ') else panic("a title has several words")
+    if title is "race on" | "clock request in" { continue }
+
+    place = place_named(path)
+    for job in Job.all {
+      is_taken_in = world.reads(job, place) and world.input_title(job, place) == title
+      is_waived = waivers.any(waiver => waiver.covers(job, place))
+      expect entry.lines[0].contains(job.label) == (is_taken_in and not is_waived)
+      expect not (is_waived and entry.chains().any(chain => chain.get(1) == job.label))
+    }
+  }
+}
+
+test "accepting changes no race and no disagreement" (
+  world: World,
+  is_accepted: [Bool; 24],
+  others: [Waiver; 3],
+) {
+  accepting = world.report(world.waivers(is_accepted, others))
+  expect races_and_disagreements(accepting) == races_and_disagreements(world.report())
+}
+
+fn races_and_disagreements(text: Str) -> (List<Entry>, Str?) {
+  raced = entries_of(text).filter(entry => entry.title.starts_with("race on"))
+  (raced, text.cut_text("disagree:").1)
 }
 
 // Where each step leaves its work for others to read.

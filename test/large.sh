@@ -77,6 +77,20 @@ check_many_causes 'read link out/N' 'reaches 2 of 100,001'
 check_many_causes 'write make out/N; write other out/N' 'reaches 1 of 100,001'
 check_many_causes 'mkdir other d/N; write make d/N/o; read link d/N/o' 'by [other]'
 
+# Two steps list 100,000 folders. First one of them accepts that, and then both do.
+check_many_causes 'list make src/N; list link src/N' 'listed by [make], [link]:'
+echo 'accept src' >> build
+echo 'clock link' >> trace
+check
+expect_lines 100000 'listed by [make]:'
+expect_lines 0 'Left out'
+
+printf 'root /b\nship out\nstep link\nneeds make\naccept src\nstep make\n' > build
+seq 0 99999 | sed 's|.*|accept src/&|' >> build
+check
+expect_lines 1 'Found 1 possible cause of variation.'
+expect_lines 1 'Left out 100,000 accepted causes.'
+
 # Every compiler makes sure of the folder, and then only one other step does.
 generate 20000 ""
 mv trace compiled
