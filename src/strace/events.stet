@@ -63,8 +63,8 @@ data Survey {
   order: Order,
   folders: Set<Text> = Set.of(["."]),
   made_folders: Set<Text> = Set(),
-  written: Set<Text> = Set(),
-  changers: Map<Text, Set<StepId>> = Map(),  // The steps that write or remove each file.
+  written: Set<Str> = Set(),
+  changers: Map<Str, Set<StepId>> = Map(),  // The steps that write or remove each file.
 }
 
 fn Survey.of(plan: Plan, events: [Event]) -> Survey {
