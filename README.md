@@ -34,8 +34,8 @@ Lists stop at five items, unless you add `--all`. Give `-` as the trace to read 
 
 | Exit code | Meaning |
 |-|-|
-| 0 | There's no race, and no input reaches a shipped file. |
-| 1 | There's a race, an input reaches a shipped file, or the trace lacks part of the declared build. |
+| 0 | There's no race, and no input reaches a shipped file, apart from accepted ones. |
+| 1 | There's a race, an input that isn't accepted reaches a shipped file, or the trace lacks part of the declared build. |
 | 2 | An input can't be read or understood, or the report can't be written. |
 
 ## The two inputs
@@ -49,10 +49,12 @@ Both are lines of words, quoted as in a shell, with `#` comments. Paths are abso
 | `root PATH` | The absolute path of the folder that the traced build ran in. It comes first. |
 | `ship PATH...` | What's shipped. |
 | `pin PATH...` | Files that you promise are the same on every machine, such as a fixed toolchain. |
-| `step NAME` | Begins a step, which the next three describe. |
+| `step NAME` | Begins a step, which the next five describe. |
 | `needs STEP...` | The steps that finish before this one starts. |
 | `inputs PATH...` | The package's files that it reads. |
 | `outputs PATH...` | The files that it writes. |
+| `accept PATH...` | Its reads and listings of these paths are harmless. |
+| `accept-clock` | Its clock requests are harmless. |
 
 **The trace** has an event on each line. Each step's own events have to be in order. Write it yourself, or [use strace](#recording-a-build-with-strace).
 
@@ -96,7 +98,7 @@ The `root` line has to be the real path, as `pwd -P` prints it. Add `--events` t
 - Renaming a folder that the logs made gives `mkdir` new, a rename of each entry that they've left in it, in name order, and `remove` old. Renaming a path to itself, or exchanging two, removes neither.
 - Failed calls give nothing, with three exceptions. A mkdir with EEXIST counts if any log makes that folder. A removal with ENOENT counts if any log has a `write` of that path. An open with ENOENT is a `read` if an unordered step has a `write` of it, or succeeds in unlinking it or renaming it away. Opening a folder is still no `read`, so a rmdir doesn't count.
 
-A log is refused, with exit code 2 and no output, if its step isn't declared, if a line can't be understood or lacks what those strace options add, or if it doesn't show its first process exiting with 0 and all the others ending. A million lines take about 2 seconds, and up to 400 MB with 250,000 files.
+A log is refused, with exit code 2 and no output, if its step isn't declared, if a line can't be understood or lacks what those strace options add, or if it doesn't show its first process exiting with 0 and all the others ending. A million lines take about 2 seconds, and about 400 MB with 250,000 files.
 
 ## What it reports
 
@@ -110,6 +112,16 @@ A log is refused, with exit code 2 and no output, if its step isn't declared, if
 | undeclared input | A step reads any other file in the root that's not pinned, built for it or among its `inputs`. |
 
 These are possible causes, and not certain ones: a trace can't see inside a step, so whatever a step takes in is assumed to affect all that it writes. After them comes a list of where the declarations and the trace disagree.
+
+**Accepting a cause.** Once you've looked into a cause and found it harmless, say so under its step:
+
+    step pack
+      inputs data
+      outputs app.tar
+      accept data     # tar --sort=name
+      accept-clock    # date -d @$SOURCE_DATE_EPOCH
+
+A cause that all its steps accept is left out of the list and the first line's counts, and doesn't fail the check. The report's second line then counts them, as in `Left out 3 accepted causes.` If only some accept it, it stays with the others, and its reach, chains and rank come from those alone. Other causes are still followed through an accepted path. A race can't be accepted, even on a listing: order its steps with `needs`. Shipped files, disagreements and `--events` don't depend on these lines.
 
 **Folders.** A step writes into a folder if it has a `write` or a `mkdir` anywhere below it. It then races with each unordered step that has a `mkdir` of the folder, unless a step that it waits for has one too, or it has one itself before it first writes into the folder. It always races with an unordered `write` of the folder's own path, such as a removal. Otherwise a `mkdir` counts as a `write`, for listings and `outputs` too. But two of one path never race with each other, and a `mkdir` doesn't make its path a shipped file, isn't an undeclared output and doesn't satisfy a `ship` line.
 
@@ -128,7 +140,7 @@ The proofs start from the two inputs once they've been read, and end at the find
 - Two steps are ordered exactly when a chain of declared dependencies leads from one to the other, whatever the trace shows.
 - Unordered steps that touch one file are among the findings if either writes it, unless both only have a `mkdir` of it. No step is said to race unless it's unordered with a writer.
 - A step is among the findings for writing into a folder exactly when **Folders** above says that it races. So it always is if only unordered steps have a `mkdir` of the folder, and never if it has one first itself and no step has a `write` of the folder's path.
-- Every clock request and listing is among the findings. So is every read of an unpinned file, unless the file is built for the step, or is one of its `inputs` in the root that no step makes. Its `inputs` don't excuse a file that it then writes and that its `outputs` name more closely. A `remove` never takes that excuse away. There are no other findings.
+- Apart from races, no finding names a step for what that step accepts. Every other clock request and listing is among the findings, whatever other steps accept. So is every other read of an unpinned file, unless the file is built for the step, or is one of its `inputs` in the root that no step makes. Its `inputs` don't excuse a file that it then writes and that its `outputs` name more closely. A `remove` never takes that excuse away. There are no other findings.
 - A finding's count is the number of shipped files that its own cause can reach. Those are the files under a `ship` path, read or written in the trace and not gone, that the cause is in, or that a step writes after taking it in through any number of files. It never passes through a step that has to finish before the one that saw it starts.
 - A removed file is gone exactly when each step that ends with it written is waited for by a step that removes it. So one that some allowed order of the steps leaves in place is never gone. Finding which steps remove it, and which end with it written, is only tested.
 - Findings that reach more shipped files come first. One that can't reach a shipped file, in that sense, is never above one that can. Across two or more races, a cause may still be counted by a chain that no single run allows (see NOTES.md).
@@ -139,11 +151,11 @@ The proofs start from the two inputs once they've been read, and end at the find
 These are only tested:
 
 - **Before the proofs:** reading the inputs, all that's done with strace logs, giving each path one name, telling a `mkdir`, a `write` and a `remove` apart, finding the folders that each one changes or writes into, and leaving out /dev/null and /dev/zero and nothing else.
-- **Helpers that the claims share with the code:** whether a `ship`, `pin` or `inputs` path covers a file, whether `outputs` name it more closely, whether a step made a file, read it first or only removed it, and whether it made a folder before writing into it.
-- **Beside the proofs:** that each cause is found just once, whether a file is called a host file, a leftover or undeclared, which steps a write into a folder is said to race with or be lucky after, the order of ties, the disagreements, and that chains are as short as possible and nearest first.
+- **Helpers that the claims share with the code:** whether a `ship`, `pin`, `inputs` or `accept` path covers a file, whether `outputs` name it more closely, whether a step made a file, read it first or only removed it, and whether it made a folder before writing into it.
+- **Beside the proofs:** that each cause is found just once, the count of accepted causes, whether a file is called a host file, a leftover or undeclared, which steps a write into a folder is said to race with or be lucky after, the order of ties, the disagreements, and that chains are as short as possible and nearest first.
 - **After the proofs:** the printed text, including that each finding is printed with its own details and chains, `--all` and the exit codes.
 
-On generated builds, the printed causes, counts, racing pairs, lucky orders, ranks, chains and disagreements are compared with slow, independent models. Reports are also compared with those of the same trace in another order, and without its reads and writes of the two devices. Builds that make folders are run in every allowed order on a pretend disk, and have to pass exactly when no order lacks a folder. Generated names have to survive any quoting, and read back as they're printed.
+On generated builds, the printed causes, counts, racing pairs, lucky orders, ranks, chains and disagreements are compared with slow, independent models. So are the causes that are left and the count of those left out when steps accept some, which has to change no race and no disagreement. Reports are also compared with those of the same trace in another order, and without its reads and writes of the two devices. Builds that make folders are run in every allowed order on a pretend disk, and have to pass exactly when no order lacks a folder. Generated names have to survive any quoting, and read back as they're printed.
 
 A generated file has to be gone exactly when no allowed order leaves it in place. For logs, working folders are compared with a pretend kernel's, renames with a pretend disk and the merge with a slow one, and generated logs have to be refused wherever they're cut. A report on logs is made from the very lines that `--events` prints. One script records a build with the real strace, if that's installed.
 
