@@ -135,18 +135,27 @@ A build of 20,000 steps and 2 million events takes about 2 seconds and 320 MB. T
 
 ## What's proved, and what's tested
 
-The proofs start from the two inputs once they've been read, and end at the findings and chains that are about to be put into words. For any build:
+The proofs start from the two inputs once they've been read, so they say nothing of what a trace misses. They end at the findings, which are the report's numbered causes before they're put into words. For any build:
 
 - Two steps are ordered exactly when a chain of declared dependencies leads from one to the other, whatever the trace shows.
 - Unordered steps that touch one file are among the findings if either writes it, unless both only have a `mkdir` of it. No step is said to race unless it's unordered with a writer.
-- A step is among the findings for writing into a folder exactly when **Folders** above says that it races. So it always is if only unordered steps have a `mkdir` of the folder, and never if it has one first itself and no step has a `write` of the folder's path.
-- Apart from races, no finding names a step for what that step accepts. Every other clock request and listing is among the findings, whatever other steps accept. So is every other read of an unpinned file, unless the file is built for the step, or is one of its `inputs` in the root that no step makes. Its `inputs` don't excuse a file that it then writes and that its `outputs` name more closely. A `remove` never takes that excuse away. There are no other findings.
-- A finding's count is the number of shipped files that its own cause can reach. Those are the files under a `ship` path, read or written in the trace and not gone, that the cause is in, or that a step writes after taking it in through any number of files. It never passes through a step that has to finish before the one that saw it starts.
-- A removed file is gone exactly when each step that ends with it written is waited for by a step that removes it. So one that some allowed order of the steps leaves in place is never gone. Finding which steps remove it, and which end with it written, is only tested.
+- A step is among the findings for writing into a folder exactly when **Folders** above says that it races. So it always is if only unordered steps have a `mkdir` of the folder. It never is if it has its own `mkdir` first, unless a step writes or removes the folder's own path.
+- Every clock request and listing is among the findings, unless that very step accepts it.
+- So is every read of an unpinned file, unless that step accepts it, or the file is one of these:
+  - **Built for the step.** A step that it waits for wrote the file, even if only by adding to it. Or the step itself, or an unordered one, wrote it without reading it first.
+  - **A declared source.** It's in the root and among the step's `inputs`, and no step makes it without reading it first. Removing it isn't making it. This doesn't excuse a step that adds to its own old output (see **Old outputs**).
+- There are no other findings, and only a race names a step for something that it accepts.
+- A finding's count is the number of shipped files that it can reach: the file that the cause is in, and those that get it from the steps that see the cause, through any number of files. It never passes through a step that has to finish before the one that saw it starts. A shipped file is one under a `ship` path that the trace reads or writes, and that isn't gone.
+- A removed file is gone exactly when, for each step that leaves it written, a step that waits for that one removes it. So one that some allowed order of the steps leaves in place is never gone. Finding which steps remove it, and which leave it written, is only tested.
 - Findings that reach more shipped files come first. One that can't reach a shipped file, in that sense, is never above one that can. Across two or more races, a cause may still be counted by a chain that no single run allows (see NOTES.md).
 - A chain runs from a step that sees the cause to a shipped file, unless the cause is in that file itself. The trace shows each link, and the declared order allows that link.
-- The writers that make a read lucky are exactly the unordered ones that wrote before it, and none if the reader had already written the file.
-- A build passes exactly when it has no race, no cause reaches a shipped file and no gap was found in its trace. Finding the gaps is only tested.
+- A read is called lucky for exactly the unordered steps that wrote the file before the reader first read it, and for none if the reader had already written it.
+- A build passes exactly when it has no race, no finding reaches a shipped file, and its trace wasn't found to lack part of the declared build. Finding what it lacks is only tested. An accepted cause is no finding, whatever it reaches.
+
+**A file from your machine is followed only from the steps that its finding names,** and not from a reader that's excused above. So these two builds pass, though what they ship can differ (see REVIEWS.md):
+
+- A step reads a cache, updates it and accepts it. A step that waits for it packs the cache into a shipped file.
+- A step with `inputs .` packs an old log that a later step appends to. The log is said to reach no shipped file.
 
 These are only tested:
 
