@@ -90,3 +90,86 @@ These follow README.md, NOTES.md or a ticket, but could hurt. **Each of these bu
 - If a program exits while a thread forks, strace may not show the child starting, and its first relative path gets the log refused. That was 5 of 40 recordings of a program that forks busily.
 
 Not tried: reach across two or more races, and the clock requests that strace misses. The owner has settled both.
+
+## 2027-01-08, a second review, of 73dbc66
+
+This one looks where the first didn't, and repeats none of its findings.
+
+**Tried, and found right.** 6,000 random builds with all six events, each in two interleavings, which changed only what's called lucky. 1,500 real logs with one line damaged, none of which caused a panic. Real logs of Go, cargo, Node, Java, `make -j` with LTO, Python's process pools and an exec from a thread were all understood. No name that isn't UTF-8 is confused with any Unicode character. Also a line of 80 MB, 3 million `inputs`, pipes as inputs, a full disk, and a link to the folder of logs.
+
+**Also tried,** with the results below: 15 more strace options, recording from a terminal, calls that fail, steps named like paths, and large builds of other shapes. Where commands are given, they ran under strace 6.1, with the system's own files pinned.
+
+### Bugs, worst first
+
+**1. A log that's recorded with `-x` or `-T` as well is misread without a word, and the build passes.** `out` is shipped, and [a] has `outputs out`. /tmp/café is an unpinned file outside the root.
+
+    strace -x -f -y -ttt -o ../logs/a.strace sh -c 'cat /tmp/café > out'
+
+- Right: exit 1 with `host file '/tmp/café'`, as without `-x`. Or else exit 2, since a log that can't be understood never gets a clean report (NOTES.md, rules 3 and 7). README.md asks for `-f -y -ttt`, and doesn't rule out other options.
+- Got: `Found 0 possible causes of variation.` and exit 0. An open of a path that isn't ASCII, logged as `= 3<\x2f\x74…>`, gives no event.
+
+With `-T`, `dist` is shipped, and the folders gen and dist exist. [a] has `outputs gen`, and [b] has `needs a`, `inputs gen` and `outputs dist`.
+
+    a: sh -c 'read x < /tmp/host; echo $x > gen/v'
+    b: cp gen/v dist/v
+
+- Right: exit 1 with `/tmp/host -> [a] -> gen/v -> [b] -> dist/v`, as without `-T`, or else exit 2.
+- Got: exit 0, with `host file '/tmp/host> <0.000027': reaches no shipped file`. Each call's duration has become part of the name. A `-T` log whose step started a child was refused.
+
+**2. A good log is refused if a step opens anything whose full path is over 4,096 bytes.** strace shows no path then. From memory, gnulib's `./configure` test of getcwd does just this, in many GNU packages. I had no copy, so I ran the same calls in C, and in Perl:
+
+    perl -MPOSIX -e 'for (1..470) { mkdir "confdir3"; chdir "confdir3" } getcwd'; echo 1 > out
+
+The log has `openat(AT_FDCWD, "..", O_RDONLY) = 3`.
+
+- Right: a report. The step succeeds, and its log is whole and was recorded as README.md says.
+- Got: exit 2 on each try, with `a file descriptor has no path: record it with strace -y`, though it was. Unlike the first review's bug 3, the call really returns, and recording again doesn't help.
+
+**3. It takes minutes if ordered steps reuse a few files, though there's no race and no cause.** Each of 20,000 steps needs the one before. Each writes, reads and removes tmp0 to tmp29, and then writes its own output. That's 1,820,001 events.
+
+- Right: seconds. README.md gives about 2 for this size. It takes 2.7 s if each step has its own names for those files.
+- Got: the right report after 232 s (185 s on another run). With 10 such files it's 57 s. If the steps each list and write into the same 5 folders instead, and accept that, 200,001 events take 28 s.
+
+**4. It takes minutes if one early step has many causes, even with one shipped file.** [conf] reads unpinned files below /usr/include, and writes config.h. 20,000 steps need it, and each reads config.h and its own source, and writes an object. [link] needs them all, reads the objects and writes the shipped file.
+
+| Files that [conf] reads | Events | Time |
+|-|-|-|
+| 3,000 | 83,002 | 4 s |
+| 30,000 | 110,002 | 40 s |
+| 100,000 | 180,002 | 181 s |
+
+- Right: seconds, as there's no race and all the chains take the same three steps. The last row takes 0.4 s with `pin /usr`. The first review's bug 5 needs many shipped files, and this doesn't.
+
+**5. A step's log is ignored if its name begins with `./` or `//` and has a folder in it.** The build has `ship out`, `step ./obj/x.o` and `outputs out`.
+
+    strace -f -y -ttt -o ../logs/./obj/x.o.strace sh -c 'echo 1 > out'
+
+- Right: exit 0, as for `step obj/x.o`, since the log is named after its step. Or else the name or the log should be refused as such.
+- Got: exit 2, with `the trace has no events`. Beside another step, the report says `[./obj/x.o] has no events in the trace`. If it declares no files, the build then passes, though its `date > out` races on the shipped file. The same happens to `step sub/c` if logs/sub is a link to a folder.
+
+**6. If the logs remake the root and then rename it, its files are left behind, so a shipped clock passes.** The root is b, with `ship ../hello-1.0`. Each step needs the one before.
+
+    unpack:  cd ..; rmdir b; mkdir b
+    stamp:   date > v
+    publish: cd ..; mv b hello-1.0
+
+- Right: exit 1, with the clock reaching hello-1.0/v. The logs made that folder (`mkdir unpack .`), so README.md has each of its entries renamed.
+- Got: `read publish .` and a `write` of hello-1.0, as for a file. The report has `clock request in [stamp]: reaches no shipped file`, with exit 0.
+
+### For the owner to decide
+
+These follow README.md, NOTES.md or a ticket, but could hurt. **These good builds are failed or refused:**
+
+- **Any two unordered bash steps race on /dev/tty, if they're recorded from a terminal.** bash opens it with O_RDWR as it starts, even for `bash -c 'echo 1 > dist/a'`. The race is said to reach all that they ship, and neither `pin` nor `accept` clears it. Volunteers are likely to meet this one first.
+- A step that tries a program built with `-fsanitize=address`, and carries on when it fails, has its log refused as "cut short". The log is whole, but the leak checker starts a process that strace can't follow (CLONE_UNTRACED).
+- A log that's a link to a file outside the folder of logs is refused, with advice about package.stet that a user can't act on.
+
+**Each of these builds can differ, and gets exit 0:**
+
+- **Listing a folder that isn't there yet.** [pack] runs `cat gen/*.txt > out; true`, and an unordered [gen] makes gen/a.txt and its folder. If [pack] happens to run first, there are no causes. In the other order it's a race.
+- **Losing a race to make a file.** Unordered steps run `ln -s t out` and `ln -s u out || true`. The loser's EEXIST gives nothing, so there's no race on the shipped file.
+- **A cause that decides which names are shipped.** With `ship dist`, take a step that runs `grep -q x /tmp/host && rm dist/extra; mkdir dist/$(date +%s)`. Both its causes "reach no shipped file", since neither a gone file nor a folder is shipped.
+- **The machine's name and random numbers.** `uname -n > out` and `shuf -i 1-100 > out` give no cause. README.md covers them only as "calls that aren't below", though the log shows them.
+- **A step that wasn't started in the root.** Its log shows the real folder, in `AT_FDCWD</b/sub>`, but a plain `rename("t", "v")` is taken to be in the root, with no warning. So the chain from a clock through sub/v is lost.
+
+Not tried: builds in a sandbox with its own process ids, since I may not make a namespace here.
