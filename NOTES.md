@@ -1,8 +1,7 @@
 # Notes
 
 ## Open questions
-- Should `accept` clear a race in which the step reads or lists the path? Taken as no, by rule 2 and SPEC.md. The race keeps all its steps, its reach and its chains, and fails the check.
-- Does a successful rmdir show that a path is a folder, if nothing else does? Taken as yes for an open with ENOENT, so a rmdir never makes that a `read`. An open that succeeds goes by the signs that README.md lists, and rmdir isn't one.
+None.
 
 ## Rules that must always hold
 1. Two steps are ordered only if declared dependencies connect them, whatever order the trace shows.
@@ -40,6 +39,7 @@
 - A write into a folder is called lucky for each step that it races with and that has a `mkdir` or a `write` of the folder earlier in the trace than the first such write, even if it only races with that step's `write`. Only what's called lucky depends on how the steps' events interleave.
 - There's one race for each file or folder, however many steps take part, and one clock request for each step.
 - If one step adds to its own old output and another reads that file undeclared, those are two causes. Each is accepted and counted by itself.
+- A race keeps all its steps, its reach and its chains, even if a step that reads or lists the path accepts it.
 - What would be no cause anyway, such as reading a pinned file, isn't counted as accepted. An `accept` with no path is allowed.
 - If a step reads the machine's copy of a file and then changes it, the cause is that step's, and not that of a step that waits for it and reads the file. So only the first step can accept it.
 - The shipped files are those under a `ship` path that the trace reads or writes, and that aren't gone. A path that has a `mkdir` as well is one of them, and the `mkdir` then counts as a write to it.
@@ -55,6 +55,7 @@
 - If a log's time goes back, its lines are merged at the latest time that it has shown.
 - A call that never returns gives nothing. A fault in a split call is reported at the line where it resumes.
 - `creat` uses the path in its result, as an open does, but a failed one gives nothing. O_TRUNC counts as writing, even with O_RDONLY.
+- A successful rmdir never makes an open with ENOENT a `read`. But for an open that succeeds, it's no sign that the path is a folder.
 - The realtime clocks are CLOCK_REALTIME, its variants and CLOCK_TAI. A program's name is the last part of its path.
 - A folder that a rename gives a `mkdir` counts as one that the logs make. Renaming a folder that they didn't make is like renaming a file.
 - Renaming a path to itself gives nothing. RENAME_EXCHANGE reads the files on both sides, removes the entries that get no replacement, and then makes each in its new place.
