@@ -687,6 +687,80 @@ test "`accept-clock` is refused with a word after it" with scenarios {
   expect_result(build, "write cc app\n", refused(message))
 }
 
+test "an old log that's packed is a leftover, though a later step adds to it" with scenarios {
+  build = """
+    root /b
+    ship app.tar
+    step pack
+    inputs .
+    outputs app.tar
+    step note
+    needs pack
+    inputs .
+    outputs build.log
+    """
+  events = """
+    read pack build.log
+    write pack app.tar
+    read note build.log
+    write note build.log
+    """
+  stdout = """
+    Found 1 possible cause of variation. 1 can reach a shipped file.
+
+    1. leftover file build.log: reaches 1 of 1 shipped file
+       read by [pack], [note]: this build only makes it later, so it may be from an earlier one
+       chain: build.log -> [pack] -> app.tar
+
+    """
+  expect_result(build, events, CommandResult { exit_code: 1, stdout })
+}
+
+test "an old output is one cause, which each reader accepts only for itself" with scenarios {
+  build = """
+    root /b
+    ship dist
+    step pack
+    inputs build.log
+    outputs dist/a
+    step sum
+    outputs dist/b
+    step peek
+    outputs dist/c
+    accept build.log
+    step note
+    needs pack sum peek
+    inputs .
+    outputs build.log
+    accept build.log
+    step mail
+    needs note
+    outputs dist/d
+    """
+  events = """
+    read pack build.log
+    write pack dist/a
+    read sum build.log
+    write sum dist/b
+    read peek build.log
+    write peek dist/c
+    read note build.log
+    write note build.log
+    read mail build.log
+    write mail dist/d
+    """
+  stdout = """
+    Found 1 possible cause of variation. 1 can reach a shipped file.
+
+    1. leftover file build.log: reaches 2 of 4 shipped files
+       read by [pack], [sum]: this build only makes it later, so it may be from an earlier one
+       chain: build.log -> [pack] -> dist/a
+       chain: build.log -> [sum] -> dist/b
+
+    """
+  expect_result(build, events, CommandResult { exit_code: 1, stdout })
+}
+
 // Each folder here has a build file, its logs and any output that's expected.
 const strace_cases = embed "strace/cases/"
 
