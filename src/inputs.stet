@@ -14,23 +14,35 @@ pub table Source | title: Str         | explanation: Str {
 
 pub data Input { source: Source, readers: List<StepId> }
 
+spec fn is_built(build: Build, file: Resource, reader: Int) -> Bool {
+  any writer, _ in file.writers {
+    waits_for(build.plan.steps, reader, writer)
+      or (file.is_made_by(writer) and not waits_for(build.plan.steps, writer, reader))
+  }
+}
+
+// Whether a step adds to a file that wasn't built for it, and that its `outputs` name more closely
+// than its `inputs` do.
+spec fn adds_to_old_output(build: Build, file: Resource, adder: StepId) -> Bool {
+  step = build.plan.steps.get(adder) else return false
+  file.readers.has(adder)
+    and file.is_output_of(adder)
+    and covers_more_closely(step.outputs, step.inputs, file.name)
+    and not is_built(build, file, adder)
+}
+
 // Whether a step reads or lists a resource, and what it gets may depend on the machine.
 spec fn takes_from_machine(build: Build, resource: Resource, reader: Int) -> Bool {
   step = build.plan.steps.get(reader) else return false
   if not resource.readers.has(reader) { return false }
   if resource.kind is :folder { return true }
 
-  is_built = any writer, _ in resource.writers {
-    waits_for(build.plan.steps, reader, writer)
-      or (resource.is_made_by(writer) and not waits_for(build.plan.steps, writer, reader))
-  }
-
   is_declared_source = covers(step.inputs, resource.name)
     and not resource.name.starts_with("/")
     and not resource.is_made_as_output()
-    and not (resource.is_output_of(reader)
-      and covers_more_closely(step.outputs, step.inputs, resource.name))
-  not (covers(build.plan.pinned, resource.name) or is_built or is_declared_source)
+    and not any adder, _ in resource.readers { adds_to_old_output(build, resource, adder) }
+  is_pinned = covers(build.plan.pinned, resource.name)
+  not (is_pinned or is_built(build, resource, reader) or is_declared_source)
 }
 
 // Whether a step takes a resource from the machine, and doesn't itself accept that.
@@ -105,6 +117,12 @@ fn source_of(build: Build, resource: Resource, reader: StepId) -> Source? {
       and (every writer, _ in resource.writers { writer == reader })
       and not resource.is_made_by(reader)
       and covers_more_closely(declared.outputs, declared.inputs, resource.name) {
+    result is not none or covers(build.plan.pinned, resource.name)
+  }
+
+  // A later step's adding to its own old output never hides an earlier step's read of it.
+  claim if (every writer, _ in resource.writers { waits_for(build.plan.steps, writer, reader) })
+      and (any adder, _ in resource.readers { adds_to_old_output(build, resource, adder) }) {
     result is not none or covers(build.plan.pinned, resource.name)
   }
 

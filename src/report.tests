@@ -253,22 +253,27 @@ fn World.expected_causes(self, waivers: [Waiver]) -> Map<Text, Reach> {
   expected
 }
 
+fn World.is_built_for(self, job: Job, place: Place) -> Bool {
+  Job.all.any(other => @writes(other, place) and @waits_for(job, other))
+    or Job.all.any(other => @makes(other, place) and not @waits_for(other, job))
+}
+
+fn World.adds_to_old_output(self, job: Job, place: Place) -> Bool {
+  // Only b's outputs name the source no more closely than its inputs do.
+  (job, place) is (:a | :c, :source) | (:b | :c, :app | :manual)
+    and @actions_on(job, place).any(action => action is not :read)
+    and not @is_built_for(job, place)
+}
+
 fn World.input_title(self, job: Job, place: Place) -> Text? {
   if place.nature is :folder { return "listing of" }
-  if place is :tool { return none }
-  if Job.all.any(other => @writes(other, place) and @waits_for(job, other)) { return none }
-
-  makers = Job.all.filter(other => @makes(other, place))
-  if not makers.all(maker => @waits_for(maker, job)) { return none }
+  if place is :tool or @is_built_for(job, place) { return none }
   if place is :host | :shm_null | :dev_entry { return "host file" }
   if Job.all.any(other => @actions_on(other, place) is [:write | :mkdir, ..]) {
     return "leftover file"
   }
 
-  // Only b's outputs name the source no more closely than its inputs do.
-  is_own_output = (job, place) is (:a | :c, :source) | (:b | :c, :app | :manual)
-  is_added_to = @actions_on(job, place).any(action => action is not :read)
-  if is_own_output and is_added_to { return "leftover file" }
+  if Job.all.any(other => @adds_to_old_output(other, place)) { return "leftover file" }
   if place is :source and job is :a | :b { none } else { "undeclared input" }
 }
 
@@ -375,13 +380,7 @@ fn World.waivers(self, is_accepted: [Bool; 24], others: [Waiver; 3]) -> List<Wai
   waivers
 }
 
-test "a cause keeps just the steps that don't accept it, and is counted if it has none" (
-  world: World,
-  is_accepted: [Bool; 24],
-  others: [Waiver; 3],
-) {
-  waivers = world.waivers(is_accepted, others)
-  expect_causes(world, waivers)
+fn expect_readers(world: World, waivers: [Waiver]) {
   for entry in entries_of(world.report(waivers)) {
     (title, some(path)) = entry.title.cut_last(' ') else panic("a title has several words")
     if title is "race on" | "clock request in" { continue }
@@ -394,6 +393,34 @@ test "a cause keeps just the steps that don't accept it, and is counted if it ha
       expect not (is_waived and entry.chains().any(chain => chain.get(1) == job.label))
     }
   }
+}
+
+test "a cause keeps just the steps that don't accept it, and is counted if it has none" (
+  world: World,
+  is_accepted: [Bool; 24],
+  others: [Waiver; 3],
+) {
+  waivers = world.waivers(is_accepted, others)
+  expect_causes(world, waivers)
+  expect_readers(world, waivers)
+}
+
+// Events that are drawn freely mostly make a file afresh, so here every write follows a read.
+test "steps that read and add to one old file are named as the model says" (
+  dependencies: List<(Job, Job)>,
+  after_reading: [Action; 5],
+  accepting: [Job?; 2],
+) {
+  place = each(Place.source, Place.manual)
+  var world = World { dependencies, events: [Event { job: :a, place: :app, action: :write }; 24] }
+  for at, job in Job.all {
+    world.events[2 * at] = Event { job, place, action: :read }
+    world.events[2 * at + 1] = Event { job, place, action: after_reading[at] }
+  }
+
+  waivers = accepting.filter_map(job => Waiver { job: try job, place })
+  expect_causes(world, waivers)
+  expect_readers(world, waivers)
 }
 
 test "accepting changes no race and no disagreement" (
