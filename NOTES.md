@@ -19,6 +19,7 @@ None.
 13. A file that some allowed order of the steps leaves in place is never gone.
 14. A log that's cut short never gets a clean report.
 15. Only `accept` and `accept-clock` lines leave a cause or a step out. A build file without them gets the whole report on a trace, with no line about accepted causes.
+16. A later step's adding to its own old output never hides an earlier step's read of it.
 
 ## Other rules
 - "Connect" means a chain of dependencies in one direction. Two steps that only share a dependency are unordered.
@@ -38,7 +39,6 @@ None.
 - A read is called lucky if the step's first read came after an unordered step's write in the trace, unless the reader had already written the file itself.
 - A write into a folder is called lucky for each step that it races with and that has a `mkdir` or a `write` of the folder earlier in the trace than the first such write, even if it only races with that step's `write`. Only what's called lucky depends on how the steps' events interleave.
 - There's one race for each file or folder, however many steps take part, and one clock request for each step.
-- If one step adds to its own old output and another reads that file undeclared, those are two causes. Each is accepted and counted by itself.
 - A race keeps all its steps, its reach and its chains, even if a step that reads or lists the path accepts it.
 - What would be no cause anyway, such as reading a pinned file, isn't counted as accepted. An `accept` with no path is allowed.
 - If a step reads the machine's copy of a file and then changes it, the cause is that step's, and not that of a step that waits for it and reads the file. So only the first step can accept it.

@@ -108,7 +108,7 @@ A log is refused, with exit code 2 and no output, if its step isn't declared, if
 | clock request | A step asks for the time. |
 | listing | A step lists a folder. The order of the names depends on the file system. |
 | host file | A step reads a file outside the root that's neither pinned nor built for it. |
-| leftover file | A step reads an unpinned file in the root that only a later step makes, or adds to its own old output. |
+| leftover file | A step reads an unpinned file in the root that only a later step makes, or one that wasn't built for it and that any step adds to as its own old output. |
 | undeclared input | A step reads any other file in the root that's not pinned, built for it or among its `inputs`. |
 
 These are possible causes, and not certain ones: a trace can't see inside a step, so whatever a step takes in is assumed to affect all that it writes. After them comes a list of where the declarations and the trace disagree.
@@ -127,7 +127,7 @@ A cause that all its steps accept is left out of the list and the first line's c
 
 **Removals.** A `remove` counts as a `write`, above and below. But it's never an output, declared or undeclared, and never makes an earlier read a leftover. A removed file is gone if each `write` line of it is followed by a `remove`, in that step or one that waits for it. A gone file isn't shipped, and satisfies no `ship` line.
 
-**Old outputs.** If a step reads an unpinned file in the root that wasn't built for it, and then writes it, the deepest of its `inputs` and `outputs` paths that cover the file decides. If that's only in `outputs`, as with `inputs .` and `outputs lib.a`, it's a leftover file. To patch a source in place, give an `inputs` path that's at least as deep, such as `inputs src` with `outputs src`, or `inputs src/x.c` with `outputs src/x.c`.
+**Old outputs.** If a step reads an unpinned file in the root that wasn't built for it, and then writes it, the deepest of its `inputs` and `outputs` paths that cover the file decides. If that's only in `outputs`, as with `inputs .` and `outputs lib.a`, it's a leftover file. Every other step that reads it, and for which it wasn't built, then reads that leftover too, whatever its `inputs`. That's one cause, which each step accepts only for itself. To patch a source in place, give an `inputs` path that's at least as deep, such as `inputs src` with `outputs src`, or `inputs src/x.c` with `outputs src/x.c`.
 
 **/dev/null and /dev/zero** keep nothing and read the same on every machine, so they don't count as files, pinned or not and however they're spelled. Reading or writing one is never a cause, a link in a chain or an undeclared output, and neither is a shipped file. Writing one doesn't affect a listing of /dev or /. The line is still an event: its step has to be declared, and a write satisfies an `outputs` line that names the device. Every other path is an ordinary file, including /dev/urandom, those under /dev/shm and a package's own dev/null.
 
@@ -143,7 +143,7 @@ The proofs start from the two inputs once they've been read, so they say nothing
 - Every clock request and listing is among the findings, unless that very step accepts it.
 - So is every read of an unpinned file, unless that step accepts it, or the file is one of these:
   - **Built for the step.** A step that it waits for wrote the file, even if only by adding to it. Or the step itself, or an unordered one, wrote it without reading it first.
-  - **A declared source.** It's in the root and among the step's `inputs`, and no step makes it without reading it first. Removing it isn't making it. This doesn't excuse a step that adds to its own old output (see **Old outputs**).
+  - **A declared source.** It's in the root and among the step's `inputs`, and no step makes it without reading it first. Removing it isn't making it. It's no declared source for any step if one adds to it as its own old output (see **Old outputs**).
 - There are no other findings, and only a race names a step for something that it accepts.
 - A finding's count is the number of shipped files that it can reach: the file that the cause is in, and those that get it from the steps that see the cause, through any number of files. It never passes through a step that has to finish before the one that saw it starts. A shipped file is one under a `ship` path that the trace reads or writes, and that isn't gone.
 - A removed file is gone exactly when, for each step that leaves it written, a step that waits for that one removes it. So one that some allowed order of the steps leaves in place is never gone. Finding which steps remove it, and which leave it written, is only tested.
@@ -152,10 +152,7 @@ The proofs start from the two inputs once they've been read, so they say nothing
 - A read is called lucky for exactly the unordered steps that wrote the file before the reader first read it, and for none if the reader had already written it.
 - A build passes exactly when it has no race, no finding reaches a shipped file, and its trace wasn't found to lack part of the declared build. Finding what it lacks is only tested. An accepted cause is no finding, whatever it reaches.
 
-**A file from your machine is followed only from the steps that its finding names,** and not from a reader that's excused above. So these two builds pass, though what they ship can differ (see REVIEWS.md):
-
-- A step reads a cache, updates it and accepts it. A step that waits for it packs the cache into a shipped file.
-- A step with `inputs .` packs an old log that a later step appends to. The log is said to reach no shipped file.
+**A file from your machine is followed only from the steps that its finding names,** and not from a reader that's excused above. So this build passes, though what it ships can differ: a step reads a cache, updates it and accepts it, and a step that waits for it packs the cache into a shipped file.
 
 These are only tested:
 

@@ -137,7 +137,7 @@ pub fn find(build: Build) -> List<Cause> {
 // Counts the causes that `find` leaves out whole, since all their steps accept them.
 pub fn count_accepted(build: Build) -> Size {
   build.trace.clock_users.count(step => build.plan.steps[step].accepted.clock)
-    + build.trace.resources.sum(resource => inputs.count_accepted(build, resource))
+    + build.trace.resources.count(resource => inputs.is_accepted(build, resource))
 }
 
 fn find_races(build: Build) -> List<Cause> {
@@ -163,7 +163,7 @@ fn find_inputs(build: Build) -> List<Cause> {
   for id, resource in build.trace.resources {
     invariant every done in 0..id { flags_readers_of(build, done, causes) }
 
-    causes.append(inputs.find(build, resource).map(input => Cause.input(id, input)))
+    if inputs.find(build, resource) is some(input) { causes.push(:input(id, input)) }
   }
 
   causes

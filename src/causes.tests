@@ -53,19 +53,20 @@ test "an accepted listing still races with an unordered write below it" {
   ) == Outcome { passes: false, text }
 }
 
-test "two causes in one file are left out and counted apart" {
+test "an old output that another step reads undeclared is left out and counted as one cause" {
   steps = "ship app; step a; outputs x; accept x; step b; outputs app"
   events = "read b x; write b app; read a x; write a x"
   text = checked(steps, events).text
-  expect text.contains("Left out 1 ") and text.contains("undeclared input x")
-  expect not text.contains("leftover")
-  expect checked("{steps}; accept x", events).text.contains("Left out 2 ")
+  expect text.contains("leftover file x") and text.contains("read by [b]:")
+  expect not text.contains("Left out") and not text.contains("undeclared input")
+  expect checked("{steps}; accept x", events).text.contains("Left out 1 ")
 }
 
-test "a step that accepts a cause doesn't decide its place in a tie" {
+test "a step that accepts a cause doesn't decide what it's called" {
   steps = "ship app; step a; accept x; step b; outputs x; step c"
   text = checked(steps, "read a x; read b x; write b x; read c x").text
-  expect text.contains("2. leftover file x") and text.contains("3. undeclared input x")
+  expect text.starts_with("Found 2 ") and text.contains("2. leftover file x")
+  expect text.contains("read by [b], [c]:")
 }
 
 test "accepting what's no cause changes nothing" {

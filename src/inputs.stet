@@ -31,16 +31,21 @@ spec fn adds_to_old_output(build: Build, file: Resource, adder: StepId) -> Bool 
     and not is_built(build, file, adder)
 }
 
+// Whether it may be one of the package's own files, which a step's `inputs` excuse.
+spec fn can_be_declared(build: Build, resource: Resource) -> Bool {
+  resource.kind is :file
+    and not resource.name.starts_with("/")
+    and not resource.is_made_as_output()
+    and not any adder, _ in resource.readers { adds_to_old_output(build, resource, adder) }
+}
+
 // Whether a step reads or lists a resource, and what it gets may depend on the machine.
 spec fn takes_from_machine(build: Build, resource: Resource, reader: Int) -> Bool {
   step = build.plan.steps.get(reader) else return false
   if not resource.readers.has(reader) { return false }
   if resource.kind is :folder { return true }
 
-  is_declared_source = covers(step.inputs, resource.name)
-    and not resource.name.starts_with("/")
-    and not resource.is_made_as_output()
-    and not any adder, _ in resource.readers { adds_to_old_output(build, resource, adder) }
+  is_declared_source = covers(step.inputs, resource.name) and can_be_declared(build, resource)
   is_pinned = covers(build.plan.pinned, resource.name)
   not (is_pinned or is_built(build, resource, reader) or is_declared_source)
 }
@@ -51,64 +56,74 @@ pub spec fn is_input_of(build: Build, resource: Resource, reader: Int) -> Bool {
   takes_from_machine(build, resource, reader) and not covers(step.accepted.paths, resource.name)
 }
 
-pub fn find(build: Build, resource: Resource) -> List<Input> {
+pub fn find(build: Build, resource: Resource) -> Input? {
   proved require resource.has_only_steps_of(build.plan)
   claim every step in 0..build.plan.steps.size {
-    if is_input_of(build, resource, step) {
-      any input in result { input.readers.has(step) }
-    }
+    if is_input_of(build, resource, step) { result is some(input) and input.readers.has(step) }
   }
 
-  claim every input in result {
+  claim if result is some(input) {
     input.readers.size > 0 and every step in input.readers { is_input_of(build, resource, step) }
   }
 
-  var readers = Map<Source, List<StepId>>()
+  source = source_of(build, resource)
+  var readers = List<StepId>()
   for reader, _ in resource.readers {
     invariant every step, _ in resource.readers {
-      if not _rest.has(step) and is_input_of(build, resource, step) { is_grouped(readers, step) }
+      if not _rest.has(step) and is_input_of(build, resource, step) { readers.has(step) }
     }
 
-    invariant every _, steps in readers {
-      steps.size > 0 and every step in steps { is_input_of(build, resource, step) }
-    }
+    invariant every step in readers { is_input_of(build, resource, step) }
 
     if build.plan.steps[reader].accepted.covers(resource.name) { continue }
-    source = source_of(build, resource, reader) else continue
-    readers.get_or_insert(source, []).push(reader)
+    if depends_on_machine(build, resource, source, reader) { readers.push(reader) }
   }
 
-  readers.map((source, steps) => Input { source, readers: steps })
+  if readers.is_empty() { none } else { Input { source, readers } }
 }
 
-spec fn is_grouped(readers: Map<Source, List<StepId>>, step: StepId) -> Bool {
-  any source: Source { readers.get(source) is some(steps) and steps.has(step) }
-}
-
-// Counts the inputs that `find` leaves out whole, since all their readers accept them.
-pub fn count_accepted(build: Build, resource: Resource) -> Size {
+// Whether `find` leaves an input out whole, since all its readers accept it.
+pub fn is_accepted(build: Build, resource: Resource) -> Bool {
   proved require resource.has_only_steps_of(build.plan)
 
-  var sources = Set<Source>()
-  for reader, _ in resource.readers {
-    if not build.plan.steps[reader].accepted.covers(resource.name) { continue }
-    if source_of(build, resource, reader) is some(source) { sources.add(source) }
-  }
+  accepting =
+    resource.readers.keys().filter(step => build.plan.steps[step].accepted.covers(resource.name))
+  if accepting.is_empty() { return false }
 
-  if sources.is_empty() { return 0 }
-  for input in find(build, resource) { sources.swap_remove(input.source) }
-  sources.size
+  source = source_of(build, resource)
+  accepting.any(reader => depends_on_machine(build, resource, source, reader))
+    and find(build, resource) is none
 }
 
-// Returns how what a step read depends on the machine, or none if it doesn't.
-fn source_of(build: Build, resource: Resource, reader: StepId) -> Source? {
+// Returns what a resource is to the steps that take it from the machine, if any do.
+fn source_of(build: Build, resource: Resource) -> Source {
+  proved require resource.has_only_steps_of(build.plan)
+  claim (result is :undeclared) == can_be_declared(build, resource)
+
+  if resource.kind is :folder { return :listing }
+  if is_outside_root(resource.name) { return :host_file }
+
+  is_leftover = resource.is_made_as_output()
+    or resource.readers.any((reader, _) => is_old_output_of(build, resource, reader))
+  if is_leftover { :leftover } else { :undeclared }
+}
+
+fn is_old_output_of(build: Build, file: Resource, reader: StepId) -> Bool {
+  step = build.plan.steps[reader]
+  file.is_output_of(reader)
+    and covers_more_closely(step.outputs, step.inputs, file.name)
+    and not is_built_for(file, build.order, reader)
+}
+
+fn depends_on_machine(build: Build, resource: Resource, source: Source, reader: StepId) -> Bool {
   proved require resource.has_only_steps_of(build.plan) and resource.readers.has(reader)
-  claim (result is not none) == takes_from_machine(build, resource, reader)
+  proved require (source is :undeclared) == can_be_declared(build, resource)
+  claim result == takes_from_machine(build, resource, reader)
 
   // No `inputs` can excuse a listing, or a file that only the machine could have supplied.
-  claim if resource.kind is :folder { result is not none }
+  claim if resource.kind is :folder { result }
   claim if resource.writers.is_empty() and resource.name.starts_with("/") {
-    result is not none or covers(build.plan.pinned, resource.name)
+    result or covers(build.plan.pinned, resource.name)
   }
 
   // No `inputs` hide that a step adds to an old file that its `outputs` name more closely.
@@ -117,29 +132,26 @@ fn source_of(build: Build, resource: Resource, reader: StepId) -> Source? {
       and (every writer, _ in resource.writers { writer == reader })
       and not resource.is_made_by(reader)
       and covers_more_closely(declared.outputs, declared.inputs, resource.name) {
-    result is not none or covers(build.plan.pinned, resource.name)
+    result or covers(build.plan.pinned, resource.name)
   }
 
   // A later step's adding to its own old output never hides an earlier step's read of it.
   claim if (every writer, _ in resource.writers { waits_for(build.plan.steps, writer, reader) })
       and (any adder, _ in resource.readers { adds_to_old_output(build, resource, adder) }) {
-    result is not none or covers(build.plan.pinned, resource.name)
+    result or covers(build.plan.pinned, resource.name)
   }
 
-  if resource.kind is :folder { return :listing }
-  if covers(build.plan.pinned, resource.name) { return none }
-  if is_built_for(resource, build.order, reader) { return none }
-  if is_outside_root(resource.name) { return :host_file }
-  if resource.is_made_as_output() { return :leftover }
-
-  // No step made the file, so one that writes it is adding to what was there.
-  step = build.plan.steps[reader]
-  if resource.is_output_of(reader)
-      and covers_more_closely(step.outputs, step.inputs, resource.name) {
-    return :leftover
+  // No two steps wait for each other.
+  prove every later in 0..build.plan.steps.size, earlier in 0..build.plan.steps.size {
+    if waits_for(build.plan.steps, later, earlier) { earlier < later }
+  } by {
+    ordering.waits_only_for_earlier(build.plan.steps, later)
   }
 
-  if covers(step.inputs, resource.name) { none } else { :undeclared }
+  if resource.kind is :folder { return true }
+  if covers(build.plan.pinned, resource.name) { return false }
+  if is_built_for(resource, build.order, reader) { return false }
+  not (source is :undeclared and covers(build.plan.steps[reader].inputs, resource.name))
 }
 
 // A file that an unordered step makes counts as built, since that's reported as a race. If an

@@ -4,7 +4,7 @@ import ./helpers { build_of, checked }
 fn found(declarations: Str, events: Str) -> Text {
   build = build_of("ship app; step a; {declarations}; step b; needs a; step c", events)
   build.trace.resources
-    .flat_map(resource => find(build, resource).map(input => {
+    .filter_map(resource => find(build, resource).map(input => {
       readers = input.readers.map(id => build.plan.steps[id].name).join(" ")
       "{input.source} {resource.name}: {readers}"
     }))
@@ -96,4 +96,12 @@ test "a removal never makes an earlier read a leftover, but a write after it doe
 test "a file that's removed before it's appended to is no old output" {
   expect found("outputs x", "remove a x; read a x; write a x") == ""
   expect found("needs c; outputs x", "remove c x; read a x; write a x") == ""
+}
+
+test "a later step's append makes an earlier read a leftover only if it's to an old output" {
+  later = "needs c; inputs .; outputs x"
+  expect found(later, "read c x; read a x; write a x; read b x") == "leftover x: c a"
+  expect found(later, "read c x; remove a x; read a x; write a x") == "undeclared x: c"
+  expect found("{later}; inputs x", "read c x; read a x; write a x") == "undeclared x: c"
+  expect found("{later}; pin x", "read c x; read a x; write a x") == ""
 }
