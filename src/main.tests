@@ -786,6 +786,14 @@ fn expect_same_report_as_events() {
   expect (from_logs.exit_code, from_logs.stdout) == (from_trace.exit_code, from_trace.stdout)
 }
 
+fn expect_failing_report(case: Str) {
+  with_case(case, () => {
+    expect run_command("--strace build logs")
+      == CommandResult { exit_code: 1, stdout: case_output(), stderr: clock_warning }
+    expect_same_report_as_events()
+  })
+}
+
 test "logs get a report, with a warning about clocks" with scenarios {
   with_tool(() => {
     write_file("build", "root /b\nship app\nstep cc\noutputs app\n")
@@ -797,11 +805,11 @@ test "logs get a report, with a warning about clocks" with scenarios {
 
 test "logs show a race and a run of date, and that both steps made sure of a folder"
     with scenarios {
-  with_case("stamp", () => {
-    expect run_command("--strace build logs")
-      == CommandResult { exit_code: 1, stdout: case_output(), stderr: clock_warning }
-    expect_same_report_as_events()
-  })
+  expect_failing_report("stamp")
+}
+
+test "steps that are recorded from a terminal don't race on it" with scenarios {
+  expect_failing_report("terminal")
 }
 
 test "--events prints the logs as a trace" with scenarios {
