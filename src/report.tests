@@ -1,6 +1,6 @@
 // Compares the printed report with a slow model, on small generated builds. The model works on the
 // generated values, and shares no code with the checker.
-import ./helpers { checked }
+import ./helpers { Outcome, checked }
 
 table Job | label: Str {
   a       | "[a]"
@@ -621,6 +621,15 @@ test "reading and writing devices changes no cause, rank, chain or undeclared ou
   declarations = world.declarations() + each("", "; pin /dev/null", "; ship /dev")
   others = world.events.filter(event => event.place?.nature != :device)
   expect findings(root, declarations, world.events) == findings(root, declarations, others)
+}
+
+test "a terminal follows every rule of /dev/null" (world: World) {
+  device = each("/dev/tty", "/dev/stdout", "/dev/stderr", "/dev/pts/3")
+  declarations = world.declarations() + "; outputs ../dev/null; ship ../dev/null"
+  events = trace_text(world.events) + "; list a /dev/pts"
+  with_null = checked(declarations, events)
+  expect checked(declarations.replace("../dev/null", device), events.replace("../dev/null", device))
+    == Outcome { ..with_null, text: with_null.text.replace(" /dev/null", " {device}") }
 }
 
 // Returns the report's lines, apart from those about what the trace lacks.

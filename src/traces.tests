@@ -1,5 +1,5 @@
-fn trace_of(text: Str) -> Trace {
-  plan = plans.parse("root /b\nship app\nstep cc\nstep ld\nneeds cc")
+fn trace_of(text: Str, root: Str = "/b") -> Trace {
+  plan = plans.parse("root {root}\nship app\nstep cc\nstep ld\nneeds cc")
   var reader = Reader.new()
   for line in text.lines() { reader.add_line(plan, line) }
   reader.finish()
@@ -38,6 +38,19 @@ test "a path that only looks like an inert device is a file" {
   name = each("/dev/null2", "/dev/null/x", "/dev/NULL", "/dev/full", "/dev", "dev/zero", "null")
   recorded = trace_of("{each("read", "write")} cc {name}")
   expect recorded.resources is [file] and file.name == name
+}
+
+test "the terminal's paths are inert and their neighbors aren't, wherever the root is" {
+  root = each("/b", "/", "/dev", "/dev/pts", "/dev/pts/0", "/dev/tty")
+  inert = ["tty", "stdout", "stderr", "pts/0", "pts/ptmx", "pts/0/x", "./pts//12", "pts/../tty"]
+  for name in inert {
+    expect trace_of("write cc /dev/{name}", root).resources.is_empty()
+  }
+
+  ordinary = ["stdin", "ttyS0", "tty/x", "pts", "pts/0/..", "pts0", "ptmx", "../b/dev/pts/0"]
+  for name in ordinary {
+    expect trace_of("write cc /dev/{name}", root).resources.size == 1
+  }
 }
 
 test "a step that asks for the time counts once" {
