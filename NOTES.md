@@ -5,13 +5,13 @@ None.
 
 ## Rules that must always hold
 1. Two steps are ordered only if declared dependencies connect them, whatever order the trace shows.
-2. Unordered steps that touch one file are always flagged if either writes it, unless both only `mkdir` it, and ordered steps never are. /dev/null and /dev/zero don't count as files, here or below.
+2. Unordered steps that touch one file are always flagged if either writes it, unless both only `mkdir` it, and ordered steps never are. The inert devices don't count as files, here or below: /dev/null, /dev/zero, /dev/tty, /dev/stdout, /dev/stderr and all paths below /dev/pts.
 3. No clock request, folder listing or file that comes from my machine goes unreported, unless the very step that took it in accepts it.
 4. A cause is followed through any number of intermediate files, to every shipped file that it can reach.
 5. An input that can't reach a shipped file is never ranked above one that can.
 6. Every link of a chain is something that the trace shows.
 7. A build file, a trace or a log that can't be understood is refused, and never gets a clean report.
-8. Nothing written to /dev/null or /dev/zero reaches another step: adding reads and writes of them to a trace changes no cause, rank or chain.
+8. Nothing written to the inert devices reaches another step: adding reads and writes of them to a trace changes no cause, rank or chain.
 9. A step that writes into a folder that only unordered steps make is always flagged.
 10. Steps that each make sure of a folder before writing into it never race for making it.
 11. Broad `inputs` never hide that a step adds to an old file that its `outputs` name more closely.
@@ -25,8 +25,9 @@ None.
 - "Connect" means a chain of dependencies in one direction. Two steps that only share a dependency are unordered.
 - Paths are compared as text, after resolving `.`, `..` and the root. Links and case aren't resolved, so the tracer has to record real paths.
 - A folder above the root doesn't stand for the files in the root, so `pin /usr` doesn't pin a build in /usr/src, and `ship ..` covers ../pkg.deb but nothing in the root. Nor does a write in the root change a listing of such a folder.
-- /dev/null and /dev/zero are known by their absolute paths, so in a build whose root is /, dev/null is the device.
-- A write to /dev/null or /dev/zero satisfies a `ship` line, so a build that ships only /dev/null passes whatever its inputs are.
+- The inert devices are known by their absolute paths, so in a build whose root is /, dev/null is the device.
+- An open of /dev/stdin, /dev/stdout or /dev/stderr uses the path in its result, like any other. So it's inert if that's a terminal, and an ordinary file if the stream was redirected to one.
+- A write to an inert device satisfies a `ship` line, so a build that ships only /dev/null passes whatever its inputs are.
 - A file from outside the build folder is machine-specific even when a step declares it. Only `pin` or that step's `accept` clears it.
 - A pin excuses reading a file, but not a race on it or a listing of it.
 - A file that an earlier step wrote needn't be among the reader's `inputs`. One that an unordered step makes is reported as a race, and not also as an input.

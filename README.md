@@ -78,7 +78,7 @@ Begin with a clean tree. Start each step in the root, and give it a log that's n
 
 The `root` line has to be the real path, as `pwd -P` prints it. Add `--events` to print every event as an ordinary trace in place of the report, and exit with 0. That trace gets the same report as the logs do.
 
-**What goes unseen:** most clock requests, since programs usually get the time without a system call, and so each report comes with a warning. So do file times, permissions, existence tests and links followed, calls that aren't below, such as `truncate` and `mknod`, and the contents of a renamed folder that the logs didn't make.
+**What goes unseen:** most clock requests, since programs usually get the time without a system call, and so each report comes with a warning. So do typed input, file times, permissions, existence tests and links followed, calls that aren't below, such as `truncate` and `mknod`, and the contents of a renamed folder that the logs didn't make.
 
 | Call, or its variants | Events |
 |-|-|
@@ -129,7 +129,7 @@ A cause that all its steps accept is left out of the list and the first line's c
 
 **Old outputs.** If a step reads an unpinned file in the root that wasn't built for it, and then writes it, the deepest of its `inputs` and `outputs` paths that cover the file decides. If that's only in `outputs`, as with `inputs .` and `outputs lib.a`, it's a leftover file. Every other step that reads it, and for which it wasn't built, then reads that leftover too, whatever its `inputs`. That's one cause, which each step accepts only for itself. To patch a source in place, give an `inputs` path that's at least as deep, such as `inputs src` with `outputs src`, or `inputs src/x.c` with `outputs src/x.c`.
 
-**/dev/null and /dev/zero** keep nothing and read the same on every machine, so they don't count as files, pinned or not and however they're spelled. Reading or writing one is never a cause, a link in a chain or an undeclared output, and neither is a shipped file. Writing one doesn't affect a listing of /dev or /. The line is still an event: its step has to be declared, and a write satisfies an `outputs` line that names the device. Every other path is an ordinary file, including /dev/urandom, those under /dev/shm and a package's own dev/null.
+**Inert devices.** /dev/null, /dev/zero, /dev/tty, /dev/stdout, /dev/stderr and all paths below /dev/pts are taken to keep nothing and to read the same on every machine, so they don't count as files, pinned or not and however they're spelled. Reading or writing one is never a cause, a link in a chain or an undeclared output, and neither is a shipped file. Writing one doesn't affect a listing of /dev or /. The line is still an event: its step has to be declared, and a write satisfies an `outputs` line that names the device. **Typed input goes unseen:** a step that asks a question on the terminal gets no cause for the answer. Every other path is an ordinary file, including /dev/urandom, /dev/stdin, /dev/ttyS0, those under /dev/shm and a package's own dev/null.
 
 A build of 20,000 steps and 2 million events takes about 2 seconds and 320 MB. The cost grows with the square of the steps, so 100,000 take about 40 seconds and 5 GB. Races among thousands of steps cost more: 20,000 steps that all ask for the time and append to one log take about a minute.
 
@@ -156,12 +156,12 @@ The proofs start from the two inputs once they've been read, so they say nothing
 
 These are only tested:
 
-- **Before the proofs:** reading the inputs, all that's done with strace logs, giving each path one name, telling a `mkdir`, a `write` and a `remove` apart, finding the folders that each one changes or writes into, and leaving out /dev/null and /dev/zero and nothing else.
+- **Before the proofs:** reading the inputs, all that's done with strace logs, giving each path one name, telling a `mkdir`, a `write` and a `remove` apart, finding the folders that each one changes or writes into, and leaving out the inert devices and nothing else.
 - **Helpers that the claims share with the code:** whether a `ship`, `pin`, `inputs` or `accept` path covers a file, whether `outputs` name it more closely, whether a step made a file, read it first or only removed it, and whether it made a folder before writing into it.
 - **Beside the proofs:** that each cause is found just once, the count of accepted causes, whether a file is called a host file, a leftover or undeclared, which steps a write into a folder is said to race with or be lucky after, the order of ties, the disagreements, and that chains are as short as possible and nearest first.
 - **After the proofs:** the printed text, including that each finding is printed with its own details and chains, `--all` and the exit codes.
 
-On generated builds, the printed causes, counts, racing pairs, lucky orders, ranks, chains and disagreements are compared with slow, independent models. So are the causes that are left and the count of those left out when steps accept some, which has to change no race and no disagreement. Reports are also compared with those of the same trace in another order, and without its reads and writes of the two devices. Builds that make folders are run in every allowed order on a pretend disk, and have to pass exactly when no order lacks a folder. Generated names have to survive any quoting, and read back as they're printed.
+On generated builds, the printed causes, counts, racing pairs, lucky orders, ranks, chains and disagreements are compared with slow, independent models. So are the causes that are left and the count of those left out when steps accept some, which has to change no race and no disagreement. Reports are also compared with those of the same trace in another order, without its reads and writes of /dev/null and /dev/zero, and with a terminal in place of /dev/null. Builds that make folders are run in every allowed order on a pretend disk, and have to pass exactly when no order lacks a folder. Generated names have to survive any quoting, and read back as they're printed.
 
 A generated file has to be gone exactly when no allowed order leaves it in place. For logs, working folders are compared with a pretend kernel's, renames with a pretend disk and the merge with a slow one, and generated logs have to be refused wherever they're cut. A report on logs is made from the very lines that `--events` prints. One script records a build with the real strace, if that's installed.
 

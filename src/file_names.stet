@@ -3,12 +3,13 @@
 // Names are only text: they belong to the machine that was traced, and are never opened.
 
 // The folder that the build ran in.
-pub type Root { parts: List<Text> }
+pub type Root { path: Text, parts: List<Text> }
 
 // Returns none unless the path is absolute.
 pub fn Root.of(path: Str) -> Root? {
   if not path.starts_with("/") { return none }
-  Root { parts: walk([], path) }
+  parts = walk([], path)
+  Root { path: "/" + parts.join("/"), parts }
 }
 
 // Returns the one name of the file at a path, which is absolute or starts at the root.
@@ -16,6 +17,12 @@ pub fn Root.name_of(self, path: Str) -> Text {
   parts = if path.starts_with("/") { walk([], path) } else { walk(@parts, path) }
   if parts.first_items(@parts.size) != @parts { return "/" + parts.join("/") }
   if parts.size == @parts.size { "." } else { parts[@parts.size..].join("/") }
+}
+
+// Returns the absolute path of the file that has a name.
+pub fn Root.path_of(self, name: Str) -> Text {
+  if is_outside_root(name) { return name }
+  if name == "." { @path } else { "{@path.trim_suffix("/")}/{name}" }
 }
 
 fn walk(take parts: List<Text>, path: Str) -> List<Text> {

@@ -13,7 +13,8 @@ import ./traces { Trace }
 
 // Finds races and machine-specific inputs that could make two builds differ. BUILD declares the
 // steps, and TRACE records what they did. A TRACE of - is standard input. Reading or writing
-// /dev/null or /dev/zero is never a cause, and passes nothing between steps.
+// /dev/null, /dev/zero, /dev/tty, /dev/stdout, /dev/stderr or a path below /dev/pts is never a
+// cause, and passes nothing between steps.
 data Options {
   build: cli.File,
   trace: cli.FileOrDash,

@@ -43,7 +43,7 @@ pub fn find(build: Build) -> List<Mismatch> {
   }
 
   for write in build.trace.device_writes {
-    if not write.is_mkdir { written.devices.push_unique(write.name) }
+    if not write.is_mkdir { written.devices.push(write.name) }
     written_by[write.step].devices.push(write.name)
   }
 

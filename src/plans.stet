@@ -6,9 +6,6 @@ import ./syntax { BadInput, Line, quote }
 // A step's position in `Plan.steps`.
 pub type StepId = Size
 
-// These keep nothing that's written to them, and read the same on every machine.
-const inert_device_paths: List<Text> = ["/dev/null", "/dev/zero"]
-
 // What the build file says is harmless for one step to take in.
 pub data Accepted { paths: Set<Text> = Set(), clock: Bool = false }
 
@@ -32,7 +29,13 @@ pub data Plan {
   as_declared: List<StepId>,  // The steps in the order of the build file.
   pinned: Set<Text>,          // What's promised to be the same on every machine.
   shipped: Set<Text>,
-  inert_devices: List<Text>,  // Their names, which are relative if the root holds them.
+}
+
+// Such a device keeps nothing that's written to it, and is taken to read the same on every machine.
+pub fn Plan.is_inert_device(self, name: Str) -> Bool {
+  path = @root.path_of(name)
+  device = path.strip_prefix("/dev/") else return false
+  device is "null" | "zero" | "tty" | "stdout" | "stderr" or device.starts_with("pts/")
 }
 
 // A step as it's written. It may need a step that's only declared further down.
@@ -122,8 +125,7 @@ fn Draft.finish(self) -> Plan {
   }
 
   as_declared = @steps.map((name, _) => ids[name])
-  inert_devices = inert_device_paths.map(path => @root.name_of(path))
-  Plan { root: @root, steps, ids, as_declared, pinned: @pinned, shipped: @shipped, inert_devices }
+  Plan { root: @root, steps, ids, as_declared, pinned: @pinned, shipped: @shipped }
 }
 
 fn Draft.names_in_order(self) -> List<Text> {

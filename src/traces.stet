@@ -130,7 +130,7 @@ pub fn Reader.add_line(edit self, plan: Plan, bytes: [u8]) {
     ("read", [step, path]) => {
       id = @enter(plan, line, step)
       name = plan.root.name_of(path)
-      if not plan.inert_devices.has(name) {
+      if not plan.is_inert_device(name) {
         edit file = @files.get_or_insert(name, Resource { kind: :file, name })
         keep_first(edit file.readers, id, line.number)
       }
@@ -145,7 +145,7 @@ pub fn Reader.add_line(edit self, plan: Plan, bytes: [u8]) {
       id = @enter(plan, line, step)
       name = plan.root.name_of(path)
       is_mkdir = line.keyword == "mkdir"
-      if plan.inert_devices.has(name) {
+      if plan.is_inert_device(name) {
         @device_writes.add(DeviceWrite { step: id, name, is_mkdir })
       } else {
         edit file = @files.get_or_insert(name, Resource { kind: :file, name })
@@ -155,7 +155,7 @@ pub fn Reader.add_line(edit self, plan: Plan, bytes: [u8]) {
     ("remove", [step, path]) => {
       id = @enter(plan, line, step)
       name = plan.root.name_of(path)
-      if not plan.inert_devices.has(name) {
+      if not plan.is_inert_device(name) {
         edit file = @files.get_or_insert(name, Resource { kind: :file, name })
         file.add_remove(id, line.number)
       }

@@ -48,6 +48,11 @@ check
 expect_lines 20000 'reaches 1,000 of 1,000 shipped files'
 expect_lines 0 /dev/null
 
+# Each write is to another terminal.
+seq 0 499999 | sed 's|.*|write link /dev/pts/&|' >> trace
+check
+expect_lines 0 /dev/pts
+
 # The tests share a log with a step that's unordered with the link, which also reads it.
 generate 5000 ""
 echo 'step lint' >> build
