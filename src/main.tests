@@ -812,8 +812,14 @@ test "steps that are recorded from a terminal don't race on it" with scenarios {
   expect_failing_report("terminal")
 }
 
+test "a glob races with the making of its folder, even if it runs first" with scenarios {
+  expect_failing_report("glob_first")
+}
+
 test "--events prints the logs as a trace" with scenarios {
-  with_case(each("working_folders", "failed_calls", "removed_first", "folder_rename"), () => {
+  case =
+    each("working_folders", "failed_calls", "removed_first", "folder_rename", "missing_folders")
+  with_case(case, () => {
     expect run_command("--strace --events build logs") == CommandResult { stdout: case_output() }
     expect_same_report_as_events()
   })

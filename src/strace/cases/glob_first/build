@@ -1,0 +1,6 @@
+root /b
+ship out
+step pack
+outputs out
+step gen
+outputs gen
