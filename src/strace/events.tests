@@ -108,6 +108,37 @@ test "a mkdir of a folder that's there counts if any step makes it" {
   expect events_of([(:a, failed), (:b, failed), (:b, `chdir("d") = 0`)]) == ""
 }
 
+table Attempt    | call: Str {
+  make           | `mkdir("x", 0777) = 0`
+  make_again     | `mkdir("x", 0777) = -1 EEXIST`
+  make_below     | `mkdir("x/y", 0777) = 0`
+  make_other     | `mkdir("y", 0777) = 0`
+  link           | `symlink("y", "x") = 0`
+  unlink         | `unlink("x") = 0`
+  unlink_missing | `unlink("x") = -1 ENOENT`
+  rmdir          | `rmdir("x") = 0`
+  move_in        | `rename("y", "x") = 0`
+  move_out       | `rename("x", "y") = 0`
+  read           | `open("x", O_RDONLY) = 3</b/x>`
+  read_missing   | `open("x", O_RDONLY) = -1 ENOENT`
+}
+
+test "a missing folder is listed if an unordered step changes its path, and nothing else differs" (
+  attempts: [(Job, Attempt); 3],
+  opener: Job,
+) {
+  others = attempts.map(((job, attempt)) => (job, copy attempt.call))
+  without = events_of(others)
+  is_raced = without.split_text("; ").any(line => {
+    line.words().list() is ["mkdir" | "write" | "remove", job, "x"]
+      and (job == "a") != (opener is :a)
+  })
+
+  open: List<(Job, Text)> = [(opener, `open("x/", O_RDONLY|O_DIRECTORY) = -1 ENOENT`)]
+  expect events_of(open + others) == if is_raced { "list {opener} x; {without}" } else { without }
+  expect events_of(others + open) == if is_raced { "{without}; list {opener} x" } else { without }
+}
+
 test "no other failed call counts" {
   failed = each(
     `open("x", O_RDONLY) = -1 EACCES`,
