@@ -57,6 +57,7 @@ None.
 - A call that never returns gives nothing. A fault in a split call is reported at the line where it resumes.
 - `creat` uses the path in its result, as an open does, but a failed one gives nothing. O_TRUNC counts as writing, even with O_RDONLY.
 - A successful rmdir never makes an open with ENOENT a `read`. But for an open that succeeds, it's no sign that the path is a folder.
+- A failed open with O_DIRECTORY is no sign of a folder either, even where it's a `list`, so it hides no `read` of that path. A failed mkdir or removal that counts as an event can make it a `list`.
 - The realtime clocks are CLOCK_REALTIME, its variants and CLOCK_TAI. A program's name is the last part of its path.
 - A folder that a rename gives a `mkdir` counts as one that the logs make. Renaming a folder that they didn't make is like renaming a file.
 - Renaming a path to itself gives nothing. RENAME_EXCHANGE reads the files on both sides, removes the entries that get no replacement, and then makes each in its new place.

@@ -96,7 +96,7 @@ The `root` line has to be the real path, as `pwd -P` prints it. Add `--events` t
 - An open uses the path in its result. Pipes, sockets, O_DIRECTORY, O_PATH and O_TMPFILE give nothing. Opening the root, or a path that any log makes as a folder, lists, enters or opens with O_DIRECTORY, is no `read`.
 - Other relative paths start from the folder that the call shows, or else from the process's working folder, which is followed through chdir, fchdir, new processes and CLONE_FS.
 - Renaming a folder that the logs made gives `mkdir` new, a rename of each entry that they've left in it, in name order, and `remove` old. Renaming a path to itself, or exchanging two, removes neither.
-- Failed calls give nothing, with three exceptions. A mkdir with EEXIST counts if any log makes that folder. A removal with ENOENT counts if any log has a `write` of that path. An open with ENOENT is a `read` if an unordered step has a `write` of it, or succeeds in unlinking it or renaming it away. Opening a folder is still no `read`, so a rmdir doesn't count.
+- Failed calls give nothing, with four exceptions. A mkdir with EEXIST counts if any log makes that folder. A removal with ENOENT counts if any log has a `write` of that path. An open with ENOENT is a `read` if an unordered step has a `write` of it, or succeeds in unlinking it or renaming it away. Opening a folder is still no `read`, so a rmdir doesn't count. An open with O_DIRECTORY and ENOENT is a `list` if an unordered step has a `mkdir`, `write` or `remove` of that very path. With O_PATH or O_TMPFILE, a failed open gives nothing.
 
 A log is refused, with exit code 2 and no output, if its step isn't declared, if a line can't be understood or lacks what those strace options add, or if it doesn't show its first process exiting with 0 and all the others ending. A million lines take about 2 seconds, and about 400 MB with 250,000 files.
 

@@ -12,6 +12,7 @@ pub type Touch =
   | use_as_folder
   // These calls failed, but might have worked had the steps run in another order.
   | open_missing
+  | list_missing
   | remove_missing
   | mkdir_existing
 
@@ -117,7 +118,11 @@ fn of_success(family: Family, call: Call, answer: [u8]) -> List<Effect> {
 
 fn of_failure(family: Family, call: Call, error: [u8]) -> List<Effect> {
   kind: Touch = match family {
-    :open if error == "ENOENT" and opens_contents(flags_of(call)) => :open_missing
+    :open if error == "ENOENT" => {
+      flags = flags_of(call)
+      if not opens_contents(flags) { return [] }
+      if flags.has("O_DIRECTORY") { :list_missing } else { :open_missing }
+    }
     :unlink if error == "ENOENT" => :remove_missing
     :mkdir if error == "EEXIST" => :mkdir_existing
     else => return []
@@ -129,9 +134,7 @@ fn of_failure(family: Family, call: Call, error: [u8]) -> List<Effect> {
 
 fn is_realtime(clock: [u8]) -> Bool { clock.starts_with("CLOCK_REALTIME") or clock == "CLOCK_TAI" }
 
-fn opens_contents(flags: [Str]) -> Bool {
-  not flags.any(flag => flag is "O_DIRECTORY" | "O_PATH" | "O_TMPFILE")
-}
+fn opens_contents(flags: [Str]) -> Bool { not flags.any(flag => flag is "O_PATH" | "O_TMPFILE") }
 
 fn of_open(flags: [Str], path: Str) -> List<Effect> {
   if flags.has("O_DIRECTORY") { return [touch(:use_as_folder, path)] }

@@ -65,16 +65,33 @@ data Survey {
   made_folders: Set<Text> = Set(),
   written: Set<Str> = Set(),
   changers: Map<Str, Set<StepId>> = Map(),  // The steps that write or remove each file.
+  // The steps that found a folder missing, though an unordered one makes, writes or removes it.
+  raced_listers: Map<Str, Set<StepId>> = Map(),
 }
 
 fn Survey.of(plan: Plan, events: [Event]) -> Survey {
-  var survey = Survey { order: Order.of(plan.steps) }
+  var survey = Survey { order: Order.of(plan.steps) }, listers = Map<Str, Set<StepId>>()
   for event in events {
     :touch(step, kind, name) = event else continue
     if kind is :mkdir | :list | :use_as_folder { survey.folders.add(name) }
     if kind is :mkdir { survey.made_folders.add(name) }
     if kind is :write { survey.written.add(name) }
     if kind is :write | :remove { survey.changers.get_or_insert(name, Set()).add(step) }
+    if kind is :list_missing { listers.get_or_insert(name, Set()).add(step) }
+  }
+
+  // This needs the rest of the survey, since a failed mkdir or removal may count.
+  var folder_changers = Map<Str, Set<StepId>>()
+  for event in events {
+    :touch(step, kind, name) = event else continue
+    if listers.has(name)
+        and survey.keyword_for(step, kind, name) is some("mkdir" | "write" | "remove") {
+      folder_changers.get_or_insert(name, Set()).add(step)
+    }
+  }
+
+  for name, others in folder_changers {
+    survey.raced_listers[name] = listers[name].filter(step => survey.has_rival(step, others))
   }
 
   survey
@@ -86,12 +103,16 @@ fn Survey.keyword_for(self, step: StepId, kind: Touch, name: Str) -> Str? {
     :remove_folder => "remove"
     :open_to_read => if @folders.has(name) { none } else { "read" }
     :use_as_folder => none
-    :open_missing => if @has_rival(step, name) and not @folders.has(name) { "read" } else { none }
+    :open_missing => {
+      is_raced = @has_rival(step, try @changers.get(name))
+      if is_raced and not @folders.has(name) { "read" } else { none }
+    }
+    :list_missing => if (try @raced_listers.get(name)).has(step) { "list" } else { none }
     :remove_missing => if @written.has(name) { "remove" } else { none }
     :mkdir_existing => if @made_folders.has(name) { "mkdir" } else { none }
   }
 }
 
-fn Survey.has_rival(self, step: StepId, name: Str) -> Bool {
-  @changers.get(name) is some(others) and others.any(other => @order.are_unordered(step, other))
+fn Survey.has_rival(self, step: StepId, others: Set<StepId>) -> Bool {
+  others.any(other => @order.are_unordered(step, other))
 }

@@ -144,7 +144,11 @@ test "no other failed call counts" {
     `open("x", O_RDONLY) = -1 EACCES`,
     `open("x", O_WRONLY|O_CREAT|O_EXCL, 0666) = -1 EEXIST`,
     `open("x", O_RDONLY|O_PATH) = -1 ENOENT`,
-    `open("x", O_RDONLY|O_DIRECTORY) = -1 ENOENT`,
+    `open("x", O_RDONLY|O_PATH|O_DIRECTORY) = -1 ENOENT`,
+    `open("x", O_RDWR|O_TMPFILE, 0600) = -1 ENOENT`,
+    `open("x", O_RDWR|O_DIRECTORY|O_TMPFILE, 0600) = -1 ENOENT`,
+    `open("x", O_RDONLY|O_DIRECTORY) = -1 ENOTDIR`,
+    `openat(3</b/x>, "", O_RDONLY|O_DIRECTORY) = -1 ENOENT`,
     `unlinkat(3</b/x>, "", 0) = -1 ENOENT`,
     `rmdir("x") = -1 ENOTDIR`,
     `execve("x", [], NULL) = -1 ENOENT`,
