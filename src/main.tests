@@ -817,8 +817,14 @@ test "a glob races with the making of its folder, even if it runs first" with sc
 }
 
 test "--events prints the logs as a trace" with scenarios {
-  case =
-    each("working_folders", "failed_calls", "removed_first", "folder_rename", "missing_folders")
+  case = each(
+    "working_folders",
+    "failed_calls",
+    "removed_first",
+    "folder_rename",
+    "missing_folders",
+    "long_paths",
+  )
   with_case(case, () => {
     expect run_command("--strace --events build logs") == CommandResult { stdout: case_output() }
     expect_same_report_as_events()

@@ -53,3 +53,9 @@ for count in $(seq 0 $(($(wc -l < whole) - 1))); do
   [ "$outcome" = 'exit 2' ] || { echo "a log cut to $count lines gave: $outcome"; exit 1; }
   grep -qF publish.strace err
 done
+
+# strace shows no path for a descriptor if it's over 4,096 bytes.
+rm logs/*
+record stamp 'mkdir -p "$(seq -f %0200g 25 | tr "\n" /)" && rm -r 0* && echo 1 > date.h'
+"$PROGRAM" --strace --events build logs > trace
+expect_line trace 'write stamp date.h'

@@ -1,0 +1,5 @@
+root /b
+ship out
+step a
+inputs .
+outputs out
