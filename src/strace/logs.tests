@@ -89,6 +89,71 @@ test "a child that has no lines means that the log is cut short, unless it's a t
   expect touched(["1 clone(flags=CLONE_THREAD) = 2", exit(1)]).is_empty()
 }
 
+// Returns what one process's lines say about files.
+fn actions_of(bodies: List<Text>) -> List<Action> {
+  log_of(timed(bodies.map(body => "1 {body}") + [exit(1)])).map(entry => copy entry.action)
+}
+
+const shown_path: Text = "close(3</b/t>) = 0"
+
+test "once a path has been shown, a call only loses what starts from a descriptor that has none" {
+  call = each(
+    `openat(FD, "NAME", O_RDWR) = 5`,
+    `openat2(FD, "NAME", {flags=O_DIRECTORY}, 24) = 5`,
+    `openat(FD, "NAME", O_RDONLY) = -1 ENOENT`,
+    `openat(FD, "NAME", O_DIRECTORY) = -1 ENOENT`,
+    `symlinkat("a", FD, "NAME") = 0`,
+    `execveat(FD, "NAME", [], NULL, 0) = 0`,
+    `linkat(FD, "NAME", 3</d>, "a", 0) = 0`,
+    `linkat(3</d>, "a", FD, "NAME", 0) = 0`,
+    `renameat(FD, "NAME", 3</d>, "a") = 0`,
+    `renameat2(3</d>, "a", FD, "NAME", RENAME_EXCHANGE) = 0`,
+    `unlinkat(FD, "NAME", 0) = 0`,
+    `unlinkat(FD, "NAME", 0) = -1 ENOENT`,
+    `mkdirat(FD, "NAME", 0777) = 0`,
+    `mkdirat(FD, "NAME", 0777) = -1 EEXIST`,
+  )
+  whole = actions_of([shown_path, call.replace("FD", "4</b>").replace("NAME", "date")])
+  expect not whole.is_empty()
+  expect actions_of([shown_path, call.replace("FD", "4").replace("NAME", "/b/date")]) == whole
+  expect actions_of([shown_path, call.replace("FD", "AT_FDCWD").replace("NAME", "date")]) == whole
+
+  lost = call.replace("FD", "4").replace("NAME", "date")
+  expect actions_of([shown_path, lost]).is_empty()
+  expect actions_of([lost, shown_path]) fails BadInput { line: 1, .. }
+}
+
+test "an open that shows its result's path needs no other, and a creat falls back as an open does" {
+  expect actions_of([shown_path, `openat(4, "a", O_WRONLY|O_TRUNC) = 5</x>`])
+    == [:touch(:write, "/x")]
+  expect actions_of([shown_path, `creat("a", 0666) = 5`]) == [:touch(:write, "a")]
+  expect actions_of([shown_path, `open("a", O_RDWR) = 5<pipe:[7]>`]).is_empty()
+}
+
+test "a descriptor with no path may be listed or run, but not entered" {
+  call = each("getdents64(4, 0x1, 9) = 0", `execveat(4, "", [], NULL, AT_EMPTY_PATH) = 0`)
+  expect actions_of([shown_path, call]).is_empty()
+  expect actions_of([shown_path, "fchdir(4) = 0"]) fails BadInput { line: 2, .. }
+}
+
+test "a missing path excuses no other fault" {
+  call = each(`renameat(4, "a") = 0`, "unlinkat(4, 0x1, 0) = 0", "getdents64(x, 0x1, 9) = 0")
+  expect actions_of([shown_path, call]) fails BadInput { line: 2, .. }
+}
+
+test "any earlier line may show the path, but not a string or the call's own line" {
+  open: Text = `openat(AT_FDCWD</b>, "a", O_WRONLY|O_TRUNC) = 4`
+  written: List<Action> = [:touch(:write, "a")]
+  for sign in ["dup(3) = 5</b/t>", `faccessat(AT_FDCWD</b>, "t", R_OK) = -1 ENOENT`] {
+    expect actions_of([sign, open]) == written
+  }
+
+  begun: Text = `openat(AT_FDCWD</b>, "a", O_WRONLY|O_TRUNC <unfinished ...>`
+  expect actions_of([begun, "<... openat resumed>) = 4"]) == written
+  expect actions_of([open]) fails BadInput { line: 1, .. }
+  expect actions_of([`write(1, "\"3</b/t>", 8) = 8`, open]) fails BadInput { line: 2, .. }
+}
+
 // The rest runs generated processes on a pretend kernel, which logs them as strace would.
 type Pid = Int where 1 <= it <= 3
 type Move = fork(child: Pid, shares_folder: Bool, is_split: Bool) | descend | ascend | unlink | exit
