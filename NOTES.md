@@ -61,4 +61,5 @@ None.
 - The realtime clocks are CLOCK_REALTIME, its variants and CLOCK_TAI. A program's name is the last part of its path.
 - A folder that a rename gives a `mkdir` counts as one that the logs make. Renaming a folder that they didn't make is like renaming a file.
 - Renaming a path to itself gives nothing. RENAME_EXCHANGE reads the files on both sides, removes the entries that get no replacement, and then makes each in its new place.
+- Any call can show that a log has descriptors' paths, even by AT_FDCWD or before it resumes, but a pipe or a socket doesn't. AT_FDCWD with no path stands for the working folder. A link or a rename gives nothing at all if either path starts from a descriptor that has none.
 - A relative path that needs the working folder is refused if the log doesn't show what started its process. `unshare` ends the sharing that CLONE_FS began.

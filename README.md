@@ -98,6 +98,8 @@ The `root` line has to be the real path, as `pwd -P` prints it. Add `--events` t
 - Renaming a folder that the logs made gives `mkdir` new, a rename of each entry that they've left in it, in name order, and `remove` old. Renaming a path to itself, or exchanging two, removes neither.
 - Failed calls give nothing, with four exceptions. A mkdir with EEXIST counts if any log makes that folder. A removal with ENOENT counts if any log has a `write` of that path. An open with ENOENT is a `read` if an unordered step has a `write` of it, or succeeds in unlinking it or renaming it away. Opening a folder is still no `read`, so a rmdir doesn't count. An open with O_DIRECTORY and ENOENT is a `list` if an unordered step has a `mkdir`, `write` or `remove` of that very path. With O_PATH or O_TMPFILE, a failed open gives nothing.
 
+**Paths over 4,096 bytes.** strace shows no path for such a descriptor. That's no fault once an earlier line of the log has shown a descriptor's path. An open whose result has no path then uses the one that it asked for. But a call that lists such a descriptor, or has a relative path that starts from one, goes unseen, unless it's an open whose result shows the path. An fchdir to one is refused.
+
 A log is refused, with exit code 2 and no output, if its step isn't declared, if a line can't be understood or lacks what those strace options add, or if it doesn't show its first process exiting with 0 and all the others ending. A million lines take about 2 seconds, and about 400 MB with 250,000 files.
 
 ## What it reports

@@ -1,5 +1,5 @@
 // What each system call does to files and to its process.
-import ./lines { Call, Fault, descriptor_path }
+import ./lines { Call, Fault, descriptor_path, lacks_path }
 
 pub type Touch =
   | read
@@ -65,44 +65,61 @@ table family_of(name: Str) -> Family? {
   else                                     => none
 }
 
-pub fn effects_of(call: Call) -> List<Effect> {
+// strace shows no path that's over 4,096 bytes. So once a log has shown one, a descriptor that has
+// none doesn't mean that -y was left out.
+pub fn effects_of(call: Call, has_shown_path: Bool) -> List<Effect> {
   family = family_of(call.name) else return []
-  match call.outcome {
-    :returned(answer) => of_success(family, call, answer)
+  known = match call.outcome {
+    :returned(answer) => of_success(family, call, answer, has_shown_path)
     :failed(error) => of_failure(family, call, error)
-    :interrupted => []
+    :interrupted => return []
   }
+
+  // Without its fchdir, a process's later paths would all get the wrong names.
+  if known is none and (not has_shown_path or family is :fchdir) { fail Fault.no_path }
+  known else []
 }
 
 fn touch(kind: Touch, take path: Text) -> Effect { :act(:touch(kind, path)) }
 
-fn of_success(family: Family, call: Call, answer: [u8]) -> List<Effect> {
+// Returns none if the call needs the path of a descriptor that has none, as do those below.
+fn of_success(family: Family, call: Call, answer: [u8], has_shown_path: Bool) -> List<Effect>? {
   match family {
-    :open => of_open(flags_of(call), descriptor_path(answer) else return [])
-    :creat => [touch(:write, descriptor_path(answer) else return [])]
-    :symlink => [touch(:write, path_from(call, 1))]
+    :open | :creat => {
+      path = if has_shown_path and lacks_path(answer) {
+        try path_from(call, 0)
+      } else {
+        descriptor_path(answer) else return []
+      }
+
+      if family is :creat { [touch(:write, path)] } else { of_open(flags_of(call), path) }
+    }
+    :symlink => [touch(:write, try path_from(call, 1))]
     :execve => {
-      program = path_from(call, 0)
+      program = try path_from(call, 0)
       var effects: List<Effect> = [touch(:read, program)]
       if program == "date" or program.ends_with("/date") { effects.push(:act(:clock)) }
       effects
     }
-    :link => [touch(:read, path_from(call, 0)), touch(:write, second_path(call))]
+    :link => {
+      (from, to) = try both_paths(call)
+      [touch(:read, from), touch(:write, to)]
+    }
     :rename => {
-      (from, to) = (path_from(call, 0), second_path(call))
+      (from, to) = try both_paths(call)
       is_exchange = flags_of(call).has("RENAME_EXCHANGE")
       [:act(if is_exchange { :exchange(from, to) } else { :rename(from, to) })]
     }
     :unlink => {
       is_folder = call.name == "rmdir" or flags_of(call).has("AT_REMOVEDIR")
-      [touch(if is_folder { :remove_folder } else { :remove }, path_from(call, 0))]
+      [touch(if is_folder { :remove_folder } else { :remove }, try path_from(call, 0))]
     }
-    :mkdir => [touch(:mkdir, path_from(call, 0))]
-    :getdents => [touch(:list, folder_at(call, 0))]
+    :mkdir => [touch(:mkdir, try path_from(call, 0))]
+    :getdents => [touch(:list, try folder_at(call, 0))]
     :time => [:act(:clock)]
     :clock_gettime => if is_realtime(call.arg(0)) { [:act(:clock)] } else { [] }
-    :chdir => [:enter(path_from(call, 0))]
-    :fchdir => [:enter(folder_at(call, 0))]
+    :chdir => [:enter(try path_from(call, 0))]
+    :fchdir => [:enter(try folder_at(call, 0))]
     :clone => {
       flags = flags_of(call)
       (shares_folder, is_thread) = (flags.has("CLONE_FS"), flags.has("CLONE_THREAD"))
@@ -116,7 +133,7 @@ fn of_success(family: Family, call: Call, answer: [u8]) -> List<Effect> {
   }
 }
 
-fn of_failure(family: Family, call: Call, error: [u8]) -> List<Effect> {
+fn of_failure(family: Family, call: Call, error: [u8]) -> List<Effect>? {
   kind: Touch = match family {
     :open if error == "ENOENT" => {
       flags = flags_of(call)
@@ -129,7 +146,7 @@ fn of_failure(family: Family, call: Call, error: [u8]) -> List<Effect> {
   }
 
   // An empty name is always missing, and doesn't stand for the folder that it starts from.
-  if call.args.has(`""`) { [] } else { [touch(kind, path_from(call, 0))] }
+  if call.args.has(`""`) { [] } else { [touch(kind, try path_from(call, 0))] }
 }
 
 fn is_realtime(clock: [u8]) -> Bool { clock.starts_with("CLOCK_REALTIME") or clock == "CLOCK_TAI" }
@@ -170,19 +187,23 @@ fn shows_folders(call: Call) -> Bool {
   call.name != "creat" and call.name.trim_suffix("2").ends_with("at")
 }
 
-fn path_from(call: Call, at: Size) -> Text {
+fn path_from(call: Call, at: Size) -> Text? {
   if not shows_folders(call) { return lines.quoted_name(call.arg(at)) }
 
   // Older versions of strace show no path for AT_FDCWD, even with -y.
   name = lines.quoted_name(call.arg(at + 1))
   if name.starts_with("/") or call.arg(at) == "AT_FDCWD" { return name }
-  if name.is_empty() { folder_at(call, at) } else { "{folder_at(call, at)}/{name}" }
+  folder = try folder_at(call, at)
+  if name.is_empty() { folder } else { "{folder}/{name}" }
 }
 
-fn second_path(call: Call) -> Text {
-  path_from(call, if shows_folders(call) { 2 } else { 1 })
+fn both_paths(call: Call) -> (Text, Text)? {
+  // Both are read, so that a first that's unknown hides no fault in the second.
+  (first, second) = (path_from(call, 0), path_from(call, if shows_folders(call) { 2 } else { 1 }))
+  (try first, try second)
 }
 
-fn folder_at(call: Call, at: Size) -> Text {
-  descriptor_path(call.arg(at)) else fail Fault.bad_argument
+fn folder_at(call: Call, at: Size) -> Text? {
+  if lacks_path(call.arg(at)) { return none }
+  some(descriptor_path(call.arg(at)) else fail Fault.bad_argument)
 }

@@ -1,5 +1,5 @@
 fn described(text: Str) -> Text {
-  effects_of(Call.parse(text))
+  effects_of(Call.parse(text), has_shown_path: false)
     .map(effect => match effect {
       :act(:touch(kind, path)) => "{kind} {path}"
       :act(:rename(from, to)) => "rename {from} {to}"

@@ -141,6 +141,23 @@ pub fn quoted_name(arg: [u8]) -> Text {
   unescape(between(arg, "\"", "\"") else fail Fault.bad_argument)
 }
 
+// Whether a call, or the start of one, shows any descriptor's path.
+pub fn shows_path(text: [u8]) -> Bool {
+  var at = 0
+  while text.get(at) is some(byte) {
+    if byte == '<' and text[at + 1..].starts_with("/") { return true }
+    if byte == '"' {
+      at = find_closer(text, at + 1, '"') catch :malformed { return false }
+    }
+
+    at += 1
+  }
+
+  false
+}
+
+pub fn lacks_path(descriptor: [u8]) -> Bool { descriptor.parse_digits(10) is not none }
+
 // Reads a descriptor such as 3</b/a.c>. Returns none for one that's no file, such as 4<pipe:[7]>.
 pub fn descriptor_path(text: [u8]) -> Text? {
   (_, some(shown)) = text.cut('<') else fail Fault.no_path

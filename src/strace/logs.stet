@@ -22,6 +22,7 @@ pub type Reader {
   new_threads: Set<Int> = Set(),
   first_pid: Int? = none,
   has_succeeded: Bool = false,
+  has_shown_path: Bool = false,
   time: Time = (0, 0),
   line_number: Int = 0,
 }
@@ -45,7 +46,10 @@ fn Reader.add(edit self, line: Line) {
 
   match line.body {
     :call(text) => @add_call(pid, text)
-    :unfinished(start) => @unfinished[pid] = start
+    :unfinished(start) => {
+      @unfinished[pid] = start
+      @note_paths(start)
+    }
     :resumed(name, rest) => @resume(pid, name, rest)
     :signal => {}
     :exit(is_success) => @end(pid, is_success)
@@ -81,9 +85,15 @@ fn Reader.resume(edit self, pid: Int, name: [u8], rest: [u8]) {
 }
 
 fn Reader.add_call(edit self, pid: Int, text: [u8]) {
-  for effect in calls.effects_of(Call.parse(text)) {
+  for effect in calls.effects_of(Call.parse(text), @has_shown_path) {
     if effect is :start(child) { @start(pid, child) } else { @records.push(@record(pid, effect)) }
   }
+
+  @note_paths(text)
+}
+
+fn Reader.note_paths(edit self, text: [u8]) {
+  if not @has_shown_path { @has_shown_path = lines.shows_path(text) }
 }
 
 fn Reader.start(edit self, parent: Int, child: Child) {
