@@ -824,6 +824,7 @@ test "--events prints the logs as a trace" with scenarios {
     "folder_rename",
     "missing_folders",
     "long_paths",
+    "more_options",
   )
   with_case(case, () => {
     expect run_command("--strace --events build logs") == CommandResult { stdout: case_output() }

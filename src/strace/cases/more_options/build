@@ -1,0 +1,5 @@
+root /b
+ship out
+step x
+step xx
+step t
