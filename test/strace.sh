@@ -59,3 +59,11 @@ rm logs/*
 record stamp 'mkdir -p "$(seq -f %0200g 25 | tr "\n" /)" && rm -r 0* && echo 1 > date.h'
 "$PROGRAM" --strace --events build logs > trace
 expect_line trace 'write stamp date.h'
+
+for option in '' -x -xx -T; do
+  (cd package && strace $option -f -y -ttt -o ../logs/stamp.strace \
+    sh -c 'date > "é <1>"; mkdir é; mv "é <1>" é; rm -r é')
+  "$PROGRAM" --strace --events build logs > "trace$option"
+  cmp trace "trace$option"
+done
+expect_line trace "remove stamp 'é/é <1>'"

@@ -154,6 +154,50 @@ test "any earlier line may show the path, but not a string or the call's own lin
   expect actions_of([`write(1, "\"3</b/t>", 8) = 8`, open]) fails BadInput { line: 2, .. }
 }
 
+// Which strings strace prints in hex, by default, with -x and with -xx.
+type Hex = no_string | non_ascii | every_string
+
+fn Hex.escaped(self, name: Str, is_descriptor: Bool) -> Text {
+  is_hex = self is :every_string or (self is :non_ascii and not name.is_ascii())
+  escapes = name.bytes.map(byte => match byte {
+    _ if is_hex => "\\x{byte.hex(2)}"
+    '"' | '\\' => "\\{Char(byte)}"
+    ' '..='~' if not (is_descriptor and byte is '<' | '>') => "{Char(byte)}"
+    else => "\\{Int(byte).to_radix(8, 3)}"
+  })
+
+  escapes.join("")
+}
+
+// Parts of a name, most of which look like strace's own syntax.
+table Piece | text: Str {
+  letter    | "a"
+  accent    | "é"
+  duration  | " <0.000019>"
+  escape    | `\x2f`
+  ending    | `") = 3, `
+  dots      | " ..."
+}
+
+test "-x, -xx and -T change nothing that a log says" (pieces: List<Piece>) {
+  (hex, duration) = (each(Hex.all), each("", " <0.000019>"))
+  name = "/n" + pieces.map(piece => piece.text).join("")
+  (string, path) = (hex.escaped(name, false), hex.escaped(name, true))
+  pipe = hex.escaped("pipe:[7]", true)
+  made: List<Text> = [
+    "open(\"{string}\", O_RDONLY) = 3<{path}>",
+    "open(\"{string}\", O_RDONLY) = 3<{path}>(deleted)",
+    "open(\"{string}\", O_RDONLY) = 3<{pipe}>",
+    "open(\"{string}\", O_RDONLY) = -1 ENOENT (No such file or directory)",
+    "creat(\"{string}\", 0666) = 3",
+    "getdents64(3<{path}>, 0x1, 9) = 0",
+    "clone(flags=CLONE_THREAD) = 2",
+  ]
+  kinds: List<calls.Touch> = [:open_to_read, :open_to_read, :open_missing, :write, :list]
+  expect actions_of(made.map(call => call + duration))
+    == kinds.map(kind => Action.touch(kind, name))
+}
+
 // The rest runs generated processes on a pretend kernel, which logs them as strace would.
 type Pid = Int where 1 <= it <= 3
 type Move = fork(child: Pid, shares_folder: Bool, is_split: Bool) | descend | ascend | unlink | exit
