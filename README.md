@@ -76,7 +76,7 @@ Begin with a clean tree. Start each step in the root, and give it a log that's n
     strace -f -y -ttt -o ../logs/compile.strace make obj/hello.o
     buildcheck --strace ../hello.build ../logs
 
-The `root` line has to be the real path, as `pwd -P` prints it. Add `--events` to print every event as an ordinary trace in place of the report, and exit with 0. That trace gets the same report as the logs do.
+The `root` line has to be the real path, as `pwd -P` prints it. A log that's recorded with `-x`, `-xx` or `-T` as well gives the same events. Add `--events` to print every event as an ordinary trace in place of the report, and exit with 0. That trace gets the same report as the logs do.
 
 **What goes unseen:** most clock requests, since programs usually get the time without a system call, and so each report comes with a warning. So do typed input, file times, permissions, existence tests and links followed, calls that aren't below, such as `truncate` and `mknod`, and the contents of a renamed folder that the logs didn't make.
 

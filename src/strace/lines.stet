@@ -1,4 +1,5 @@
-// The syntax of what `strace -f -y -ttt` writes. It knows nothing of what any call does.
+// The syntax of what `strace -f -y -ttt` writes, with or without -x, -xx or -T. It knows nothing of
+// what any call does.
 import system
 import ../words
 
@@ -59,8 +60,10 @@ fn parse_body(text: [u8]) -> Body {
     return :resumed(name, rest)
   }
 
-  if text.strip_suffix(" ...>") is some(paused) {
-    (start, some(why)) = paused.cut_last_bytes(" <") else fail Fault.malformed
+  // A result's path may end in the same way, but there's no space before its <.
+  if text.strip_suffix(" ...>") is some(paused)
+      and paused.cut_last('<') is (spaced, some(why))
+      and spaced.strip_suffix(" ") is some(start) {
     if why != "unfinished" and not why.starts_with("pid changed to ") { fail Fault.malformed }
     if call_name(start) is none { fail Fault.malformed }
     return :unfinished(start)
@@ -97,7 +100,7 @@ pub fn Call.parse(text: [u8]) -> Call {
     byte = text.get(at) else fail Fault.malformed
     match byte {
       '"' => at = find_closer(text, at + 1, '"')
-      '<' if text.get(at + 1) == '/' => at = find_closer(text, at + 1, '>')
+      '<' if starts_path(text[at + 1..]) => at = find_closer(text, at + 1, '>')
       '(' => depth += 1
       ')' => depth -= 1
       else => {}
@@ -112,7 +115,14 @@ pub fn Call.parse(text: [u8]) -> Call {
   }
 
   answer = text[at..].trim_start().strip_prefix("= ") else fail Fault.malformed
-  Call { name, args, outcome: parse_outcome(answer) }
+  Call { name, args, outcome: parse_outcome(without_duration(answer)) }
+}
+
+// With -T, an answer ends with the time that the call took, as in `0 <0.000019>`.
+fn without_duration(answer: [u8]) -> [u8] {
+  timed = answer.strip_suffix(">") else return answer
+  (untimed, some(duration)) = timed.cut_last_bytes(" <") else return answer
+  if parse_time(duration) is none { answer } else { untimed }
 }
 
 fn find_closer(text: [u8], from: Int, closer: u8) -> Int {
@@ -145,7 +155,7 @@ pub fn quoted_name(arg: [u8]) -> Text {
 pub fn shows_path(text: [u8]) -> Bool {
   var at = 0
   while text.get(at) is some(byte) {
-    if byte == '<' and text[at + 1..].starts_with("/") { return true }
+    if byte == '<' and starts_path(text[at + 1..]) { return true }
     if byte == '"' {
       at = find_closer(text, at + 1, '"') catch :malformed { return false }
     }
@@ -162,8 +172,10 @@ pub fn lacks_path(descriptor: [u8]) -> Bool { descriptor.parse_digits(10) is not
 pub fn descriptor_path(text: [u8]) -> Text? {
   (_, some(shown)) = text.cut('<') else fail Fault.no_path
   path = shown.strip_suffix(">") else shown.strip_suffix(">(deleted)") else fail Fault.malformed
-  if path.starts_with("/") { unescape(path) } else { none }
+  if starts_path(path) { unescape(path) } else { none }
 }
+
+fn starts_path(text: [u8]) -> Bool { text.starts_with("/") or text.starts_with(`\x2f`) }
 
 fn unescape(text: [u8]) -> Text {
   system.decode_file_name(words.unescape(text) catch _ { fail Fault.bad_argument })

@@ -12,6 +12,7 @@ test parse_body {
   "--- stopped by SIGSTOP ---"                  => :signal
   "wait4(-1,  <unfinished ...>"                 => :unfinished("wait4(-1, ")
   `execve("x", [], 0x1 <pid changed to 10 ...>` => :unfinished(`execve("x", [], 0x1`)
+  `creat("a <b ...") = 3</a \74b ...>`          => :call(`creat("a <b ...") = 3</a \74b ...>`)
   "<... wait4 resumed>NULL, 0, NULL) = 11"      => :resumed("wait4", "NULL, 0, NULL) = 11")
   "<... pause resumed> <unfinished ...>) = ?"   => :resumed("pause", " <unfinished ...>) = ?")
 }
