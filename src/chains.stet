@@ -2,6 +2,7 @@
 import bitset { BitSet }
 import ./builds { Build }
 import ./flow { Flow, Origin }
+import ./ordering { waits_for }
 import ./plans { StepId }
 import ./traces { ResourceId }
 
@@ -33,6 +34,10 @@ spec fn is_trail(build: Build, origin: Origin, chain: [Link]) -> Bool {
   chain.size > 0
     and origin.steps.has(chain[0].step)
     and every at in 1..chain.size { chain[at - 1].leads_to(build, chain[at].step) }
+}
+
+spec fn runs_forward(build: Build, chain: [Link]) -> Bool {
+  every link in chain { not waits_for(build.plan.steps, chain[0].step, link.step) }
 }
 
 pub type Finder {
@@ -94,6 +99,9 @@ fn worth_following(
 pub fn Finder.chains_from(self, origin: Origin, wanted: Size) -> List<Chain> {
   // Every link of a chain is something that the trace shows.
   claim every chain in result { is_chain_from(@build, origin, chain) }
+
+  // No chain passes through a step that its first step waits for.
+  claim every chain in result { runs_forward(@build, chain) }
 
   var chains = Map<ResourceId, Chain>()
   if wanted == 0 { return [] }

@@ -180,17 +180,6 @@ fn World.folder_rivals(self, job: Job, folder: Place) -> List<Job> {
 // The shipped files that a cause reaches, each with the fewest steps that it takes.
 type Reach = Map<Text, Int>
 
-// Returns the steps that what one step takes in can get to. Those that it waits for are over.
-fn World.affected_by(self, start: Job) -> List<Job> {
-  var jobs: List<Job> = [start]
-  open = Job.all.filter(job => not @waits_for(start, job))
-  for _ in open {
-    jobs = open.filter(job => jobs.any(from => from == job or @hands_over(from, job)))
-  }
-
-  jobs
-}
-
 fn World.is_gone(self, place: Place) -> Bool {
   events = @events.filter(event => event.place == place)
   for at, event in events {
@@ -203,22 +192,25 @@ fn World.is_gone(self, place: Place) -> Bool {
   events.any(event => event.action is :remove)
 }
 
-// Spreads variation from some steps, by one step in each round.
-fn World.shipped_from(self, take jobs: List<Job>, itself: Place?) -> Reach {
+// Spreads variation from each of some steps, by one step in each round.
+fn World.shipped_from(self, starts: [Job], itself: Place?) -> Reach {
   shipped = [Place.app, Place.manual].filter(place => {
     @events.any(event => event.place == place and event.action is not :mkdir)
       and not @is_gone(place)
   })
 
-  affected = jobs.flat_map(job => @affected_by(job))
   var reach = Reach()
   if itself is some(place) and shipped.has(place) { reach[place.path] = 0 }
-  for round in 1..=Job.all.size {
-    for place in shipped.filter(place => jobs.any(job => @writes(job, place))) {
-      if not reach.has(place.path) { reach[place.path] = round }
-    }
+  for start in starts {
+    var jobs: List<Job> = [start]
+    open = Job.all.filter(job => not @waits_for(start, job))
+    for round in 1..=Job.all.size {
+      for place in shipped.filter(place => jobs.any(job => @writes(job, place))) {
+        reach[place.path] = min(round, reach.get(place.path) else round)
+      }
 
-    jobs = Job.all.filter(job => affected.has(job) and jobs.any(from => @hands_over(from, job)))
+      jobs = open.filter(job => jobs.any(from => @hands_over(from, job)))
+    }
   }
 
   reach
@@ -506,6 +498,18 @@ test "a cause reaches all that it can in some run, and nothing through a step th
   expect_causes(world)
 }
 
+test "a cause that several steps see has the shortest chains that don't go back in time" (
+  sources: [(Job, Job); 5],
+) {
+  // Step b ships a file, and each of the later steps waits for it in turn.
+  (late, other) = (each(Job.c, Job.d, Job.e), each(Job.all))
+  var world = relay(sources, [(late, :b)])
+  world.events[20] = Event { job: late, place: :host, action: :read }
+  world.events[21] = Event { job: other, place: :host, action: :read }
+  expect_causes(world)
+  expect_traced_links(world)
+}
+
 fn expect_luck(world: World) {
   entries = entries_of(world.report())
   for place in Place.all {
@@ -564,6 +568,7 @@ fn expect_traced_links(world: World) {
             and entry.title.starts_with("race on")
             and not world.folder_rivals(job, place_named(chain[0])).is_empty())
         expect world.writes(job, place_named(chain[at + 1]))
+        expect not world.waits_for(job_named(chain[1]), job)
         expect at == 1 or not world.waits_for(job_named(chain[at - 2]), job)
       }
     }
