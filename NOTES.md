@@ -20,6 +20,7 @@ None.
 14. A log that's cut short never gets a clean report.
 15. Only `accept` and `accept-clock` lines leave a cause or a step out. A build file without them gets the whole report on a trace, with no line about accepted causes.
 16. A later step's adding to its own old output never hides an earlier step's read of it.
+17. No chain passes through a step that its first step waits for.
 
 ## Other rules
 - "Connect" means a chain of dependencies in one direction. Two steps that only share a dependency are unordered.
@@ -33,7 +34,7 @@ None.
 - A file that an earlier step wrote needn't be among the reader's `inputs`. One that an unordered step makes is reported as a race, and not also as an input.
 - A write reaches every reader that isn't declared to come before it, even if the file is written again in between, since a write may keep part of a file.
 - What a step sees never passes to or through a step that it waits for. Beyond that, each link of a chain is checked against the declared order by itself.
-- Reach needn't be exact across two or more races. If `check` needs `link`, and `stamp` and `lint` are unordered, a clock request in `stamp` is counted through `stamp -> check -> lint -> link`, which no single run allows, so it may outrank a real cause. A cause that several steps see may also be shown with such a chain.
+- Reach needn't be exact across two or more races. If `check` needs `link`, and `stamp` and `lint` are unordered, a clock request in `stamp` is counted through `stamp -> check -> lint -> link`, which no single run allows, so it may outrank a real cause.
 - A write to a folder or below it may change its list of names, so variation also passes to steps that list it.
 - A step that races by writing into a folder sees that race, so it reaches all that the step writes. Nothing else passes to a step because it writes into a folder.
 - A step isn't flagged for writing into a folder that only a step that waits for it makes.
@@ -47,7 +48,7 @@ None.
 - A removed file that has no `write` is gone. A `mkdir` of its path doesn't bring a file back.
 - A step that removes a file and then appends to it hasn't added to an old output. Nor does that make an earlier step's read a leftover.
 - All shipped files count equally in the ranking. In a tie, races come first, then clock requests, and then other inputs by name, with a file before a listing of the same name.
-- A cause has a chain for each shipped file that it reaches. Each has as few steps as possible, and the nearest shipped files come first.
+- A cause has a chain for each shipped file that it reaches. Each has as few steps as rule 17 allows, and the nearest shipped files come first.
 - The check fails if a declared output or a `ship` path is never written, or a step that declares files has no events. To ship a file that isn't built, pin that very path. That doesn't help if the path itself is gone.
 - An undeclared output is noted if it's shipped or another step reads it, but doesn't fail the check.
 - A dependency cycle, an unknown or repeated step, a build that ships nothing, an empty trace and a NUL byte in either input are refused.

@@ -103,13 +103,97 @@ pub fn Finder.chains_from(self, origin: Origin, wanted: Size) -> List<Chain> {
   // No chain passes through a step that its first step waits for.
   claim every chain in result { runs_forward(@build, chain) }
 
+  // Thousands of steps may see a cause, and one search from all of them nearly always does. A group
+  // of them is only halved if it has a chain that goes back in time, and that would be a file's
+  // best.
+  var groups: List<List<StepId>> = [origin.steps]
+  var found = List<Found>(), best = Map<ResourceId, Rank>()
+  places = places_of(origin.steps)
+  while groups.pop() is some(starts) {
+    invariant every group in groups {
+      every step in group { origin.steps.has(step) }
+    }
+
+    invariant every each in found {
+      is_chain_from(@build, origin, each.chain) and runs_forward(@build, each.chain)
+    }
+
+    var chains = @search(origin, starts, wanted)
+    chains.retain((file, chain) => not best.has(file) or rank_of(chain, places) < best[file])
+    if step_in_the_past(@build, chains) is some(past) {
+      // The steps that wait for it are kept together, so that one half is rid of this fault.
+      sorted = starts.sorted_by(start => not @build.order.is_before(past, start))
+      if sorted.size < 2 {
+        panic("a search from one step keeps to those that it affects")
+      }
+
+      groups.push(sorted[sorted.size / 2..].sorted_by(start => places[start]))
+      groups.push(sorted[..sorted.size / 2].sorted_by(start => places[start]))
+      continue
+    }
+
+    for file, chain in chains { best[file] = rank_of(chain, places) }
+    found.append(chains.map((file, chain) => Found { file, rank: best[file], chain }))
+  }
+
+  found.retain(each => each.rank == best[each.file])
+  found.sort_by(each => each.rank)
+  found.first_items(wanted).map(each => copy each.chain)
+}
+
+// A chain's length, and its first step's place in the origin. The lowest is best.
+type Rank = (Size, Size)
+
+data Found { file: ResourceId, rank: Rank, chain: Chain }
+
+fn places_of(steps: [StepId]) -> Map<StepId, Size> {
+  var places = Map<StepId, Size>()
+  for at, step in reverse steps { places[step] = at }
+  places
+}
+
+fn rank_of(chain: [Link], places: Map<StepId, Size>) -> Rank {
+  if chain.first() is some(first) { (chain.size, places[first.step]) } else { (0, 0) }
+}
+
+// Returns a step of one of the chains that its first step waits for.
+fn step_in_the_past(build: Build, chains: Map<ResourceId, Chain>) -> StepId? {
+  proved require every _, chain in chains {
+    every link in chain { link.step < build.plan.steps.size }
+  }
+
+  claim if result is none {
+    every _, chain in chains { runs_forward(build, chain) }
+  }
+
+  for _, chain in chains {
+    invariant every file, done in chains { _rest.has(file) or runs_forward(build, done) }
+
+    for at, link in chain {
+      invariant every done in chain[..at] {
+        not waits_for(build.plan.steps, chain[0].step, done.step)
+      }
+
+      if build.order.is_before(link.step, chain[0].step) { return link.step }
+    }
+  }
+
+  none
+}
+
+// Searches from several of an origin's steps at once, so a chain from one of them may pass through
+// a step that only another affects.
+fn Finder.search(self, origin: Origin, starts: [StepId], wanted: Size) -> Map<ResourceId, Chain> {
+  proved require every step in starts { origin.steps.has(step) }
+  claim every _, chain in result { is_chain_from(@build, origin, chain) }
+
   var chains = Map<ResourceId, Chain>()
-  if wanted == 0 { return [] }
+  if wanted == 0 { return chains }
   if origin.file is some(id) and @shipped.has(id) { chains[id] = [] }
 
-  var search = Search { unvisited: @variation.affected_by(origin.steps) }
+  var search = Search { unvisited: @variation.affected_by(starts) }
   search.unvisited.retain_all(@variation.contributors)
-  for step in origin.steps {
+  for step in starts {
     invariant search.is_sound(@build, origin)
 
     search.visit(step)
@@ -123,7 +207,7 @@ pub fn Finder.chains_from(self, origin: Origin, wanted: Size) -> List<Chain> {
       invariant search.is_sound(@build, origin) and search.has_found(origin, step)
       invariant every _, chain in chains { is_chain_from(@build, origin, chain) }
 
-      if chains.size == wanted { return chains.values() }
+      if chains.size == wanted { return chains }
 
       link = Link { step, written }
       if @shipped.has(written) and not chains.has(written) {
@@ -136,7 +220,7 @@ pub fn Finder.chains_from(self, origin: Origin, wanted: Size) -> List<Chain> {
     }
   }
 
-  chains.values()
+  chains
 }
 
 // A breadth-first search over steps.

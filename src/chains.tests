@@ -71,3 +71,16 @@ test "a file that's counted has a chain, even by a step whose own causes can't g
   text = checked(steps, events).text
   expect text.count("reaches 1 of 1") == chains_in(steps, events).size
 }
+
+test "a shorter chain that goes back in time gives way, and the nearest five are still shown" {
+  steps = "ship out; step link; step check; needs link; step lint; step stamp"
+  var events = """
+    read check /h; write check y; read lint y; write lint z; read link z; write link out/app
+    read stamp /h; write stamp x; read check x; write stamp out/s; write check out/c
+    """
+  for n in 0..4 { events.add("; write lint out/{n}") }
+  all = chains_in(steps, events, shows_all: true).filter(chain => chain.starts_with("/h"))
+  expect all[..2] == ["/h -> [check] -> out/c", "/h -> [stamp] -> out/s"]
+  expect all[6..] == ["/h -> [stamp] -> x -> [check] -> y -> [lint] -> z -> [link] -> out/app"]
+  expect chains_in(steps, events).filter(chain => chain.starts_with("/h")) == all[..5]
+}

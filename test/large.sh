@@ -120,3 +120,18 @@ awk 'BEGIN {
 }'
 check
 expect_lines 1 'out is shipped, but the build removes it'
+
+# 10,000 steps read one file. Every other one is nearer to the link, but waits for it.
+awk 'BEGIN {
+  print "root /b\nship out\nstep link\nstep lint\nstep merge" > "build"
+  print "list merge stamps\nwrite merge m\nread lint m\nlist lint checks\nwrite lint z" > "trace"
+  print "list link obj\nwrite link out/app" > "trace"
+  for (i = 0; i < 5000; i++) {
+    print "step check" i "\nneeds link\nstep stamp" i "\nstep cc" i > "build"
+    print "read check" i " /h\nwrite check" i " checks/" i > "trace"
+    print "read stamp" i " /h\nwrite stamp" i " stamps/" i > "trace"
+    print "read cc" i " z\nwrite cc" i " obj/" i > "trace"
+  }
+}'
+check
+expect_lines 1 'chain: /h -> [stamp0] -> stamps/ -> [merge] -> m -> [lint] -> z -> [cc0] -> obj/'
