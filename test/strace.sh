@@ -56,9 +56,16 @@ done
 
 # strace shows no path for a descriptor if it's over 4,096 bytes.
 rm logs/*
-record stamp 'mkdir -p "$(seq -f %0200g 25 | tr "\n" /)" && rm -r 0* && echo 1 > date.h'
+record stamp 'perl -MPOSIX -e "for (1..470) { mkdir q(confdir3); chdir q(confdir3) } getcwd" &&
+  rm -r confdir3 && echo 1 > date.h'
 "$PROGRAM" --strace --events build logs > trace
 expect_line trace 'write stamp date.h'
+
+# mkdir -p enters each folder by fchdir, and the log can't say which that was.
+record stamp 'mkdir -p "$(seq -f %0200g 25 | tr "\n" /)" && rm -r 0*'
+outcome=$("$PROGRAM" --strace build logs 2> err || echo "exit $?")
+[ "$outcome" = 'exit 2' ] || { echo "an fchdir with no path gave: $outcome"; exit 1; }
+sed -n "$(cut -d: -f3 err)p" logs/stamp.strace | grep -qF 'fchdir('
 
 for option in '' -x -xx -T; do
   (cd package && strace $option -f -y -ttt -o ../logs/stamp.strace \
