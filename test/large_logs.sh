@@ -46,6 +46,10 @@ create='1 openat(AT_FDCWD</b>, "tmp/@", O_RDWR|O_CREAT|O_EXCL, 0600) = 3</b/tmp/
 generate 2000 "$search;$header;$create;"'1 unlink("tmp/@") = 0' 'symlink("x", "out/app") = 0'
 expect_lines 2001 'reaches 1 of 1 shipped file'
 
+glob='1 openat(AT_FDCWD</b>, "gen/", O_RDONLY|O_DIRECTORY) = -1 ENOENT (No such file or directory)'
+generate 2000 "$glob;$header" 'mkdir("gen", 0777) = 0'
+expect_lines 2000 'lists it, unordered with'
+
 fill='1 write(3</b/tmp/@>, "x", 1) = 1;1 fsync(3</b/tmp/@>) = 0;1 close(3</b/tmp/@>) = 0'
 generate 1 "$create;$fill" 'rename("tmp", "out") = 0'
 expect_lines 1 'reaches 250,000 of 250,000 shipped files'
