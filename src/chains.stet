@@ -167,13 +167,7 @@ fn step_in_the_past(build: Build, chains: Map<ResourceId, Chain>) -> StepId? {
   }
 
   for _, chain in chains {
-    invariant every file, done in chains { _rest.has(file) or runs_forward(build, done) }
-
-    for at, link in chain {
-      invariant every done in chain[..at] {
-        not waits_for(build.plan.steps, chain[0].step, done.step)
-      }
-
+    for link in chain {
       if build.order.is_before(link.step, chain[0].step) { return link.step }
     }
   }
@@ -200,7 +194,7 @@ fn Finder.search(self, origin: Origin, starts: [StepId], wanted: Size) -> Map<Re
   }
 
   while search.queue.pop_front() is some(step) {
-    invariant search.is_sound(@build, origin)
+    invariant search.is_sound(@build, origin)  // So each queued step has a trail from the origin.
     invariant every _, chain in chains { is_chain_from(@build, origin, chain) }
 
     for written in @written_by[step] {

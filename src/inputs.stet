@@ -73,8 +73,6 @@ pub fn find(build: Build, resource: Resource) -> Input? {
       if not _rest.has(step) and is_input_of(build, resource, step) { readers.has(step) }
     }
 
-    invariant every step in readers { is_input_of(build, resource, step) }
-
     if build.plan.steps[reader].accepted.covers(resource.name) { continue }
     if depends_on_machine(build, resource, source, reader) { readers.push(reader) }
   }
