@@ -1,7 +1,7 @@
 # Notes
 
 ## Open questions
-None.
+- Is a file a step's own old output if a step that it waits for has already patched it? Say the first has `inputs .` and `outputs .`, the second has `inputs .` and `outputs lib.a`, and both append to lib.a. Taken as no, since the file was then built for the second. So that build passes, even if a still earlier step packs lib.a.
 
 ## Rules that must always hold
 1. Two steps are ordered only if declared dependencies connect them, whatever order the trace shows.
