@@ -149,12 +149,10 @@ The proofs start from the two inputs once they've been read, so they say nothing
 - There are no other findings, and only a race names a step for something that it accepts.
 - A finding's count is the number of shipped files that it can reach: the file that the cause is in, and those that get it from the steps that see the cause, through any number of files. It never passes through a step that has to finish before the one that saw it starts. A shipped file is one under a `ship` path that the trace reads or writes, and that isn't gone.
 - A removed file is gone exactly when, for each step that leaves it written, a step that waits for that one removes it. So one that some allowed order of the steps leaves in place is never gone. Finding which steps remove it, and which leave it written, is only tested.
-- Findings that reach more shipped files come first. One that can't reach a shipped file, in that sense, is never above one that can. Across two or more races, a cause may still be counted by a chain that no single run allows (see NOTES.md).
+- Findings that reach more shipped files come first. One that can't reach a shipped file, in that sense, is never above one that can. Across two or more races, a cause may still be counted by a chain that no single run allows (see [Limits](#limits)).
 - A chain runs from a step that sees the cause to a shipped file, unless the cause is in that file itself. The trace shows each link, and the declared order allows that link. No chain passes through a step that its first step waits for. That's checked on every chain, and the search is repeated from fewer steps if it fails.
 - A read is called lucky for exactly the unordered steps that wrote the file before the reader first read it, and for none if the reader had already written it.
 - A build passes exactly when it has no race, no finding reaches a shipped file, and its trace wasn't found to lack part of the declared build. Finding what it lacks is only tested. An accepted cause is no finding, whatever it reaches.
-
-**A file from your machine is followed only from the steps that its finding names,** and not from a reader that's excused above. So this build passes, though what it ships can differ: a step reads a cache, updates it and accepts it, and a step that waits for it packs the cache into a shipped file.
 
 These are only tested:
 
@@ -168,3 +166,10 @@ On generated builds, the printed causes, counts, racing pairs, lucky orders, ran
 A generated file has to be gone exactly when no allowed order leaves it in place. For logs, working folders are compared with a pretend kernel's, renames with a pretend disk and the merge with a slow one, and generated logs have to be refused wherever they're cut. A report on logs is made from the very lines that `--events` prints. One script records a build with the real strace, if that's installed.
 
 Indexes are checked at run time, and so are four rules: only declared steps touch the trace's files, the steps have been sorted by their dependencies, a search from a single step finds no chain that goes back in time, and a cause gets as many chains as it should. It isn't proved that the program never crashes, or that it ends.
+
+## Limits
+
+- A file from your machine is followed only from the steps that its finding names. So a build passes if one step reads a cache, updates it and accepts it, and a step that waits for it packs the cache into a shipped file.
+- A file that an earlier step has patched in place is no old output of a step that waits for it. So if the first has `inputs .` and `outputs .`, the second has `inputs .` and `outputs lib.a`, and both append to lib.a, the build passes, even if a still earlier step packs lib.a.
+- Reach isn't exact across two or more races. If `check` needs `link`, and `stamp` and `lint` are unordered, a clock request in `stamp` is counted through `stamp -> check -> lint -> link`, which no single run allows, so it may outrank a real cause.
+- An open of /dev/stdin, /dev/stdout or /dev/stderr uses the path in its result, so it's an ordinary file if the stream was redirected to one.
