@@ -67,17 +67,18 @@ pub fn Build.unfinished_at(self, step: StepId, others: BitSet) -> BitSet {
 // Whether a file is removed, and each `write` of it is followed by a `remove`, in that step or one
 // that waits for it.
 pub spec fn Build.always_removes(self, file: Resource) -> Bool {
-  removal = file.removal else return false
-  every leaver in removal.leavers {
-    any remover in removal.removers { waits_for(@plan.steps, remover, leaver) }
+  removers = file.writers.by_remove()
+  removers.size > 0 and every leaver, _ in file.writers.by_lasting_write() {
+    any remover, _ in removers { waits_for(@plan.steps, remover, leaver) }
   }
 }
 
 pub fn Build.is_gone(self, file: Resource) -> Bool {
   claim if file.has_only_steps_of(@plan) { result == @always_removes(file) }
 
-  removal = file.removal else return false
-  removal.leavers.all(leaver => removal.removers.any(remover => @order.is_before(leaver, remover)))
+  (leavers, removers) = (file.writers.by_lasting_write(), file.writers.by_remove())
+  not removers.is_empty()
+    and leavers.all((leaver, _) => removers.any((remover, _) => @order.is_before(leaver, remover)))
 }
 
 // A file that some allowed order of the steps leaves in place is never gone. Here each step has its
@@ -93,9 +94,9 @@ pub proof fn file_left_in_place_is_not_gone(
     if waits_for(build.plan.steps, later, earlier) { turns[earlier] < turns[later] }
   }
 
-  require if file.removal is some(removal) {
-    removal.leavers.has(last) and every step in 0..turns.size {
-      if removal.removers.has(step) { turns[step] <= turns[last] }
+  require if file.writers.by_remove().size > 0 {
+    file.writers.by_lasting_write().has(last) and every step in 0..turns.size {
+      if file.writers.by_remove().has(step) { turns[step] <= turns[last] }
     }
   }
 
@@ -105,7 +106,7 @@ pub proof fn file_left_in_place_is_not_gone(
 // A path that only `mkdir` lines name is no shipped file, even under a `ship` path.
 pub fn Build.ships(self, resource: Resource) -> Bool {
   resource.kind is :file
-    and not (resource.readers.is_empty() and resource.path_writers().is_empty())
+    and not (resource.readers.is_empty() and resource.writers.by_write_or_remove().is_empty())
     and covers(@plan.shipped, resource.name)
     and not @is_gone(resource)
 }

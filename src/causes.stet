@@ -6,37 +6,38 @@ import ./ordering { waits_for }
 import ./plans { StepId }
 import ./races { Race }
 import ./traces { ResourceId }
+import ./writers { StepLines }
 
 pub type Cause = race(ResourceId, Race) | clock(StepId) | input(ResourceId, Input)
 
-spec fn has_rival(build: Build, writers: Map<StepId, Int>, step: Int) -> Bool {
+spec fn has_rival(build: Build, writers: StepLines, step: Int) -> Bool {
   any writer, _ in writers { build.are_unordered(step, writer) }
 }
 
 spec fn is_racing_read(build: Build, id: Int, step: Int) -> Bool {
   resource = build.trace.resources.get(id) else return false
-  resource.readers.has(step) and has_rival(build, resource.writers, step)
+  resource.readers.has(step) and has_rival(build, resource.writers.by_any, step)
 }
 
 // At least one of the two steps has a `write` of the file, and not just a `mkdir`.
 spec fn is_racing_write(build: Build, id: Int, step: Int) -> Bool {
   file = build.trace.resources.get(id) else return false
   file.kind is :file
-    and file.writers.has(step)
-    and if file.path_writers().has(step) {
-      has_rival(build, file.writers, step)
+    and file.writers.by_any.has(step)
+    and if file.writers.by_write_or_remove().has(step) {
+      has_rival(build, file.writers.by_any, step)
     } else {
-      has_rival(build, file.path_writers(), step)
+      has_rival(build, file.writers.by_write_or_remove(), step)
     }
 }
 
 spec fn is_racing_fill(build: Build, id: Int, step: Int) -> Bool {
   folder = build.trace.resources.get(id) else return false
-  is_excused = folder.is_made_before_filling(step)
-    or any maker, _ in folder.path_makers() { waits_for(build.plan.steps, step, maker) }
-  folder.fillers().has(step)
-    and (has_rival(build, folder.path_writers(), step)
-      or (has_rival(build, folder.path_makers(), step) and not is_excused))
+  is_excused = folder.has_mkdir_before_filling(step)
+    or any maker, _ in folder.writers.by_mkdir() { waits_for(build.plan.steps, step, maker) }
+  folder.writers.by_any_below().has(step)
+    and (has_rival(build, folder.writers.by_write_or_remove(), step)
+      or (has_rival(build, folder.writers.by_mkdir(), step) and not is_excused))
 }
 
 pub spec fn has_no_race(build: Build) -> Bool {
@@ -190,8 +191,9 @@ spec fn Cause.is_seen_by(self, build: Build, step: Int) -> Bool {
 spec fn Cause.is_in(self, build: Build, id: Int) -> Bool {
   match self {
     :clock(_) => false
-    :input(source, _) =>
-      source == id and build.trace.resources.get(id) is some(resource) and not resource.is_made()
+    :input(source, _) => source == id
+      and build.trace.resources.get(id) is some(resource)
+      and not resource.is_replaced()
     :race(raced, race) => raced == id and race.writers.size > 0
   }
 }
@@ -199,7 +201,7 @@ spec fn Cause.is_in(self, build: Build, id: Int) -> Bool {
 // Whether a resource can differ between two builds because of this cause.
 pub spec fn Cause.reaches(self, build: Build, id: Int) -> Bool {
   resource = build.trace.resources.get(id) else return false
-  @is_in(build, id) or any writer, _ in resource.writers {
+  @is_in(build, id) or any writer, _ in resource.writers.by_any {
     any step: StepId {
       @is_seen_by(build, step) and flow.affects(build, step, writer)
     }
@@ -219,7 +221,7 @@ pub fn Cause.origin(self, build: Build) -> Origin {
     :clock(step) => Origin { steps: [step] }
     :input(id, input) => {
       // The machine's own copy may be what's shipped, unless a step replaces it.
-      is_replaced = build.trace.resources[id].is_made()
+      is_replaced = build.trace.resources[id].is_replaced()
       Origin { steps: input.readers, file: if is_replaced { none } else { id } }
     }
     :race(id, race) => {

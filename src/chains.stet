@@ -15,7 +15,7 @@ pub data Link { step: StepId, written: ResourceId }
 pub type Chain = List<Link>
 
 spec fn Link.is_traced(self, build: Build) -> Bool {
-  build.trace.resources.get(@written) is some(resource) and resource.writers.has(@step)
+  build.trace.resources.get(@written) is some(resource) and resource.writers.by_any.has(@step)
 }
 
 spec fn Link.leads_to(self, build: Build, next: StepId) -> Bool {
@@ -57,7 +57,7 @@ pub fn Finder.new(build: Build, variation: Flow) -> Finder {
 
   var written_by = List.filled(build.plan.steps.size, List<ResourceId>())
   for id, resource in build.trace.resources {
-    for writer, _ in resource.writers { written_by[writer].push(id) }
+    for writer, _ in resource.writers.by_any { written_by[writer].push(id) }
   }
 
   shipped = BitSet.of(variation.shipped)

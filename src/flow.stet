@@ -19,7 +19,7 @@ pub data Origin {
 
 // Whether a step can take in what another writes to a resource, in some order that's allowed.
 pub spec fn hands_over(build: Build, resource: Resource, from: Int, to: Int) -> Bool {
-  resource.writers.has(from)
+  resource.writers.by_any.has(from)
     and resource.readers.has(to)
     and not waits_for(build.plan.steps, from, to)
 }
@@ -51,7 +51,7 @@ pub spec fn can_vary(build: Build, origin: Origin, id: Int) -> Bool {
 // Whether a resource is written by one of these steps, or by one that they affect.
 pub spec fn is_downstream_of(build: Build, steps: [StepId], id: Int) -> Bool {
   file = build.trace.resources.get(id) else return false
-  any writer, _ in file.writers {
+  any writer, _ in file.writers.by_any {
     any step in steps { affects(build, step, writer) }
   }
 }
@@ -60,7 +60,7 @@ pub spec fn is_shipped(build: Build, id: Int) -> Bool {
   resource = build.trace.resources.get(id) else return false
   resource.kind is :file
     and covers(build.plan.shipped, resource.name)
-    and (resource.readers.size > 0 or resource.path_writers().size > 0)
+    and (resource.readers.size > 0 or resource.writers.by_write_or_remove().size > 0)
     and not build.always_removes(resource)
 }
 
@@ -205,7 +205,7 @@ pub fn can_see(order: Order, reader: StepId, writer: StepId) -> Bool {
 }
 
 spec fn passes_through(resource: Resource, order: Order, from: StepId, to: StepId) -> Bool {
-  resource.writers.has(from) and resource.readers.has(to) and not order.precedes(to, from)
+  resource.writers.by_any.has(from) and resource.readers.has(to) and not order.precedes(to, from)
 }
 
 spec fn is_graph_of(build: Build, edges: [BitSet]) -> Bool {
@@ -234,7 +234,7 @@ fn add_handovers(edit edges: [BitSet], resource: Resource, order: Order) {
     edges[from].has(to) == ((old edges)[from].has(to) or passes_through(resource, order, from, to))
   }
 
-  for writer, _ in resource.writers {
+  for writer, _ in resource.writers.by_any {
     invariant every from in 0..edges.size, to in 0..edges.size {
       edges[from].has(to)
         == ((old edges)[from].has(to)
@@ -275,10 +275,12 @@ pub fn Flow.reached_from(self, build: Build, steps: [StepId]) -> List<ResourceId
   prove every id in @shipped {
     id < build.trace.resources.size
       and is_downstream_of(build, steps, id)
-        == any writer, _ in build.trace.resources[id].writers { affected.has(writer) }
+        == any writer, _ in build.trace.resources[id].writers.by_any { affected.has(writer) }
   }
 
-  @shipped.filter(id => build.trace.resources[id].writers.any((writer, _) => affected.has(writer)))
+  @shipped.filter(
+    id => build.trace.resources[id].writers.by_any.any((writer, _) => affected.has(writer))
+  )
 }
 
 // Whether an origin leaves a shipped file varying that its steps don't reach.
@@ -293,12 +295,12 @@ pub fn Flow.ships_only_directly(self, build: Build, origin: Origin) -> Bool {
   if not build.ships(file) { return false }
 
   affected = @affected_by(origin.steps)
-  not file.writers.any((writer, _) => affected.has(writer))
+  not file.writers.by_any.any((writer, _) => affected.has(writer))
 }
 
 // Returns the steps that lead to a writer of one of these files.
 fn leading_to(build: Build, downstream: [BitSet], files: [ResourceId]) -> BitSet {
-  writers = BitSet.of(files.flat_map(id => build.trace.resources[id].writers.keys()))
+  writers = BitSet.of(files.flat_map(id => build.trace.resources[id].writers.by_any.keys()))
   var steps = BitSet.new()
   for step, affected in downstream {
     if affected.has_any(writers) { steps.add(step) }

@@ -15,9 +15,9 @@ pub table Source | title: Str         | explanation: Str {
 pub data Input { source: Source, readers: List<StepId> }
 
 spec fn is_built(build: Build, file: Resource, reader: Int) -> Bool {
-  any writer, _ in file.writers {
+  any writer, _ in file.writers.by_any {
     waits_for(build.plan.steps, reader, writer)
-      or (file.is_made_by(writer) and not waits_for(build.plan.steps, writer, reader))
+      or (file.is_replaced_by(writer) and not waits_for(build.plan.steps, writer, reader))
   }
 }
 
@@ -35,7 +35,7 @@ spec fn adds_to_old_output(build: Build, file: Resource, adder: StepId) -> Bool 
 spec fn can_be_declared(build: Build, resource: Resource) -> Bool {
   resource.kind is :file
     and not resource.name.starts_with("/")
-    and not resource.is_made_as_output()
+    and not resource.is_replaced_by_write_or_mkdir()
     and not any adder, _ in resource.readers { adds_to_old_output(build, resource, adder) }
 }
 
@@ -101,7 +101,7 @@ fn source_of(build: Build, resource: Resource) -> Source {
   if resource.kind is :folder { return :listing }
   if is_outside_root(resource.name) { return :host_file }
 
-  is_leftover = resource.is_made_as_output()
+  is_leftover = resource.is_replaced_by_write_or_mkdir()
     or resource.readers.any((reader, _) => is_old_output_of(build, resource, reader))
   if is_leftover { :leftover } else { :undeclared }
 }
@@ -120,22 +120,23 @@ fn depends_on_machine(build: Build, resource: Resource, source: Source, reader: 
 
   // No `inputs` can excuse a listing, or a file that only the machine could have supplied.
   claim if resource.kind is :folder { result }
-  claim if resource.writers.is_empty() and resource.name.starts_with("/") {
+  claim if resource.writers.by_any.is_empty() and resource.name.starts_with("/") {
     result or covers(build.plan.pinned, resource.name)
   }
 
   // No `inputs` hide that a step adds to an old file that its `outputs` name more closely.
   spec declared = build.plan.steps[reader]
   claim if resource.is_output_of(reader)
-      and (every writer, _ in resource.writers { writer == reader })
-      and not resource.is_made_by(reader)
+      and (every writer, _ in resource.writers.by_any { writer == reader })
+      and not resource.is_replaced_by(reader)
       and covers_more_closely(declared.outputs, declared.inputs, resource.name) {
     result or covers(build.plan.pinned, resource.name)
   }
 
   // A later step's adding to its own old output never hides an earlier step's read of it.
-  claim if (every writer, _ in resource.writers { waits_for(build.plan.steps, writer, reader) })
-      and (any adder, _ in resource.readers { adds_to_old_output(build, resource, adder) }) {
+  claim if (every writer, _ in resource.writers.by_any {
+    waits_for(build.plan.steps, writer, reader)
+  }) and (any adder, _ in resource.readers { adds_to_old_output(build, resource, adder) }) {
     result or covers(build.plan.pinned, resource.name)
   }
 
@@ -155,8 +156,8 @@ fn depends_on_machine(build: Build, resource: Resource, source: Source, reader: 
 // A file that an unordered step makes counts as built, since that's reported as a race. If an
 // earlier step read the machine's copy and then changed it, it's reported as that step's input.
 fn is_built_for(file: Resource, order: Order, reader: StepId) -> Bool {
-  file.writers.any((writer, _) => {
+  file.writers.by_any.any((writer, _) => {
     order.is_before(writer, reader)
-      or (file.is_made_by(writer) and not order.is_before(reader, writer))
+      or (file.is_replaced_by(writer) and not order.is_before(reader, writer))
   })
 }

@@ -33,11 +33,11 @@ pub fn find(build: Build) -> List<Mismatch> {
     if resource.kind is :folder { continue }
     if build.is_gone(resource) {
       gone.add(resource.name)
-    } else if not resource.authors().is_empty() {
+    } else if not resource.writers.by_write().is_empty() {
       written.files.push(resource)
     }
 
-    for writer, _ in resource.writers {
+    for writer, _ in resource.writers.by_any {
       if resource.is_output_of(writer) { written_by[writer].files.push(resource) }
     }
   }
@@ -65,7 +65,7 @@ fn of_step(build: Build, id: StepId, written: Written, gone: Set<Text>) -> List<
   outputs = build.plan.steps[id].outputs
   missing = unwritten(outputs, written)
   extra = written.files.filter(file => {
-    file.authors().has(id)
+    file.writers.by_write().has(id)
       and not covers(outputs, file.name)
       and not is_scratch(build.plan, gone, file, id)
   })

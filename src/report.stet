@@ -107,15 +107,16 @@ fn Report.details(self, cause: Cause) -> List<Text> {
 fn Report.race_details(self, resource: Resource, race: Race) -> List<Text> {
   (reads, writes) = match resource.kind {
     :file => ("reads it", "writes")
-    :folder if resource.path_writers().is_empty() and resource.path_makers().is_empty() =>
-      ("lists it", "writes below it")
+    :folder
+      if resource.writers.by_write_or_remove().is_empty()
+        and resource.writers.by_mkdir().is_empty() => ("lists it", "writes below it")
     :folder => ("lists it", "writes to or below it")
   }
 
   var lines = List<Text>()
   for reader in race.readers {
     name = @step_name(reader)
-    rivals = races.rivals(resource.writers, @build.order, reader)
+    rivals = races.rivals(resource.writers.by_any, @build.order, reader)
     lines.push("{name} {reads}, unordered with {writes} by {@step_names(rivals)}")
     lucky = races.lucky_writers(resource, @build.order, reader)
     if not lucky.is_empty() { lines.push(@lucky_line(reader, lucky)) }

@@ -2,6 +2,7 @@
 import ./file_names
 import ./plans { Plan, StepId }
 import ./syntax { BadInput, Line, quote }
+import ./writers { StepLines, Writers, are_steps_of, keep_each_first, keep_first, sort_by_step }
 
 // A folder stands for its list of names. A listing reads that list, and a write anywhere below the
 // folder may change it, by making the file or a folder on the way to it. So may a write to the
@@ -11,53 +12,13 @@ pub type Kind = file | folder
 pub data Resource {
   kind: Kind,
   name: Text,
-  // Each step has the line of the trace on which it first did so.
-  readers: Map<StepId, Int> = Map(),
-  writers: Map<StepId, Int> = Map(),
-  // It's none for a file that no `mkdir` names. Most are such, and there may be millions.
-  breakdown: Box<Breakdown>? = none,
-  removal: Box<Removal>? = none,  // Likewise, it's none unless a `remove` names this file.
+  readers: StepLines = Map(),
+  writers: Writers = Writers.new(),
 }
 
-// A resource's writers again, by how they wrote it.
-pub data Breakdown {
-  path_writers: Map<StepId, Int> = Map(),
-  path_makers: Map<StepId, Int> = Map(),
-  fillers: Map<StepId, Int> = Map(),
-}
-
-// Tells a file's `write` lines from its `remove` lines, which count as writes everywhere else.
-pub data Removal {
-  authors: Map<StepId, Int>,
-  leavers: Set<StepId>,  // The authors that don't follow their last `write` with a `remove`.
-  removers: Set<StepId> = Set(),
-}
-
-const nobody: Map<StepId, Int> = Map()
-
-// The steps that have a `write` or a `remove` of this very path.
-pub fn Resource.path_writers(self) -> read Map<StepId, Int> {
-  if @breakdown is some(parts) { parts.path_writers } else { @writers }
-}
-
-// The steps that have a `write` of this file.
-pub fn Resource.authors(self) -> read Map<StepId, Int> {
-  if @removal is some(removal) { removal.authors } else { @path_writers() }
-}
-
-// The steps that have a `mkdir` of this very path.
-pub fn Resource.path_makers(self) -> read Map<StepId, Int> {
-  if @breakdown is some(parts) { parts.path_makers } else { nobody }
-}
-
-// The steps that write into this folder, by a `write` or a `mkdir` anywhere below it.
-pub fn Resource.fillers(self) -> read Map<StepId, Int> {
-  if @breakdown is some(parts) { parts.fillers } else { nobody }
-}
-
-// Whether a step wrote this without first reading what was there.
-pub fn Resource.is_made_by(self, step: StepId) -> Bool {
-  @writers.get(step) is some(line) and @is_unread_at(step, line)
+// Whether a step has a `write`, a `mkdir` or a `remove` of this before it reads what was there.
+pub fn Resource.is_replaced_by(self, step: StepId) -> Bool {
+  @writers.by_any.get(step) is some(line) and @is_unread_at(step, line)
 }
 
 fn Resource.is_unread_at(self, step: StepId, line: Int) -> Bool {
@@ -65,37 +26,28 @@ fn Resource.is_unread_at(self, step: StepId, line: Int) -> Bool {
   line < read_at
 }
 
-pub fn Resource.is_made(self) -> Bool { @writers.any((writer, _) => @is_made_by(writer)) }
+pub fn Resource.is_replaced(self) -> Bool {
+  @writers.by_any.any((writer, _) => @is_replaced_by(writer))
+}
 
-// Whether a step would still have made this file if the trace had no `remove` lines.
-pub fn Resource.is_made_as_output(self) -> Bool {
-  @authors().any((step, line) => @is_unread_at(step, line))
-    or @path_makers().any((step, line) => @is_unread_at(step, line))
+pub fn Resource.is_replaced_by_write_or_mkdir(self) -> Bool {
+  @writers.by_write().any((step, line) => @is_unread_at(step, line))
+    or @writers.by_mkdir().any((step, line) => @is_unread_at(step, line))
 }
 
 // A `remove` is never an output.
 pub fn Resource.is_output_of(self, step: StepId) -> Bool {
-  @authors().has(step) or @path_makers().has(step)
+  @writers.by_write().has(step) or @writers.by_mkdir().has(step)
 }
 
 // Whether a step has a `mkdir` of this folder before it first writes into it.
-pub fn Resource.is_made_before_filling(self, step: StepId) -> Bool {
-  made_at = @path_makers().get(step) else return false
-  @fillers().get(step) is some(filled_at) and made_at < filled_at
+pub fn Resource.has_mkdir_before_filling(self, step: StepId) -> Bool {
+  made_at = @writers.by_mkdir().get(step) else return false
+  @writers.by_any_below().get(step) is some(filled_at) and made_at < filled_at
 }
 
 pub fn Resource.has_only_steps_of(self, plan: Plan) -> Bool {
-  @readers.all((reader, _) => reader < plan.steps.size)
-    and @writers.all((writer, _) => writer < plan.steps.size)
-    and @path_writers().all((writer, _) => writer < plan.steps.size)
-    and @path_makers().all((maker, _) => maker < plan.steps.size)
-    and @fillers().all((filler, _) => filler < plan.steps.size)
-    and (@removal?.has_only_steps_of(plan) else true)
-}
-
-fn Removal.has_only_steps_of(self, plan: Plan) -> Bool {
-  @leavers.all(leaver => leaver < plan.steps.size)
-    and @removers.all(remover => remover < plan.steps.size)
+  are_steps_of(plan, @readers) and @writers.has_only_steps_of(plan)
 }
 
 // A position in `Trace.resources`.
@@ -149,7 +101,7 @@ pub fn Reader.add_line(edit self, plan: Plan, bytes: [u8]) {
         @device_writes.add(DeviceWrite { step: id, name, is_mkdir })
       } else {
         edit file = @files.get_or_insert(name, Resource { kind: :file, name })
-        file.add_write(id, line.number, is_mkdir)
+        file.writers.add(if is_mkdir { :mkdir } else { :write }, id, line.number)
       }
     }
     ("remove", [step, path]) => {
@@ -157,7 +109,7 @@ pub fn Reader.add_line(edit self, plan: Plan, bytes: [u8]) {
       name = plan.root.name_of(path)
       if not plan.is_inert_device(name) {
         edit file = @files.get_or_insert(name, Resource { kind: :file, name })
-        file.add_remove(id, line.number)
+        file.writers.add(:remove, id, line.number)
       }
     }
     ("clock", [step]) => @clock_users.add(@enter(plan, line, step))
@@ -172,83 +124,50 @@ fn Reader.enter(edit self, plan: Plan, line: Line, step: Str) -> StepId {
   id
 }
 
-fn Resource.add_write(edit self, step: StepId, line: Int, is_mkdir: Bool) {
-  if is_mkdir and @breakdown is none { @breakdown = Box.of(Breakdown { path_writers: @writers }) }
-  keep_first(edit @writers, step, line)
-  if edit @breakdown is some(parts) {
-    edit lines = if is_mkdir { parts.path_makers } else { parts.path_writers }
-    keep_first(edit lines, step, line)
-  }
-
-  if not is_mkdir and edit @removal is some(removal) {
-    keep_first(edit removal.authors, step, line)
-    removal.leavers.add(step)
-  }
-}
-
-fn Resource.add_remove(edit self, step: StepId, line: Int) {
-  if @removal is none {
-    @removal = Box.of(Removal { authors: @authors(), leavers: Set.of(@authors().keys()) })
-  }
-
-  if edit @removal is some(removal) {
-    removal.removers.add(step)
-    removal.leavers.swap_remove(step)
-  }
-
-  keep_first(edit @writers, step, line)
-  if edit @breakdown is some(parts) { keep_first(edit parts.path_writers, step, line) }
-}
-
-fn keep_first(edit lines: Map<StepId, Int>, step: StepId, line: Int) {
-  edit first = lines.get_or_insert(step, line)
-  first = min(first, line)
-}
-
-// A folder only matters if it's listed, or if its own path is written as well as one below it.
-fn pass_writes_up(file: Resource, files: Map<Text, Resource>, edit folders: Map<Text, Resource>) {
-  if file.writers.is_empty() { return }
-  for name in file_names.folders_above(file.name) {
-    if not folders.has(name) {
-      if not (files.get(name) is some(entry) and not entry.writers.is_empty()) { continue }
-      folders[name] = Resource { kind: :folder, name }
+// Returns the steps that write below each folder that matters. One only does if it's listed, or if
+// its own path is written as well as one below it.
+fn Reader.fillers_by_folder(self) -> Map<Text, StepLines> {
+  var fillers = Map<Text, StepLines>()
+  for _, file in @files {
+    if file.writers.by_any.is_empty() { continue }
+    for folder in file_names.folders_above(file.name) {
+      if fillers.has(folder) or @folders.has(folder) or @is_written(folder) {
+        keep_each_first(edit fillers.get_or_insert(folder, Map()), file.writers.by_any)
+      }
     }
-
-    edit folder = folders[name]
-    for writer, line in file.writers { keep_first(edit folder.writers, writer, line) }
   }
+
+  fillers
 }
 
-// Completes a folder whose writers so far are those that write into it.
-fn add_own_path(edit folder: Resource, files: Map<Text, Resource>) {
-  var parts = Breakdown { fillers: folder.writers }
-  if files.get(folder.name) is some(entry) {
-    parts.path_writers = entry.path_writers()
-    parts.path_makers = entry.path_makers()
-    for writer, line in entry.writers { keep_first(edit folder.writers, writer, line) }
+fn Reader.is_written(self, name: Str) -> Bool {
+  @files.get(name) is some(file) and not file.writers.by_any.is_empty()
+}
+
+fn Reader.add_folder_writers(edit self) {
+  var fillers = @fillers_by_folder()
+  for name, _ in fillers {
+    _ = @folders.get_or_insert(name, Resource { kind: :folder, name })
   }
 
-  folder.breakdown = Box.of(parts)
+  for name, edit folder in @folders {
+    own_path = @files.get(name)?.writers else Writers.new()
+    folder.writers = Writers.of_folder(own_path, fillers.swap_remove(name) else Map())
+  }
 }
 
 // Sorts everything, so that two recordings of one build get the same ranking and the same chains.
 pub fn Reader.finish(take self) -> Trace {
   if @active_steps.is_empty() { fail BadInput { message: "the trace has no events" } }
 
-  for _, file in @files { pass_writes_up(file, @files, edit @folders) }
-  for _, edit folder in @folders { add_own_path(edit folder, @files) }
+  @add_folder_writers()
 
   var resources = List<Resource>()
   for _, file in take @files { resources.push(file) }
   for _, folder in take @folders { resources.push(folder) }
   for edit resource in resources {
-    resource.readers = by_step(resource.readers)
-    resource.writers = by_step(resource.writers)
-    if edit resource.breakdown is some(parts) {
-      parts.path_writers = by_step(parts.path_writers)
-      parts.path_makers = by_step(parts.path_makers)
-      parts.fillers = by_step(parts.fillers)
-    }
+    sort_by_step(edit resource.readers)
+    resource.writers.sort()
   }
 
   resources.sort_by(resource => (resource.name[..], resource.kind is :folder))
@@ -258,8 +177,4 @@ pub fn Reader.finish(take self) -> Trace {
     clock_users: @clock_users.keys().sorted(),
     active_steps: @active_steps,
   }
-}
-
-fn by_step(lines: Map<StepId, Int>) -> Map<StepId, Int> {
-  Map.of(lines.keys().sorted(), step => (step, lines[step]))
 }

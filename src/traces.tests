@@ -8,21 +8,23 @@ fn trace_of(text: Str, root: Str = "/b") -> Trace {
 test "a file keeps each step's first read and first write" {
   recorded = trace_of("read ld a.o\n# a comment\nwrite cc ./a.o\nread cc /b/a.o\nread ld a.o")
   readers = Map<StepId, Int>.of_pairs([(0, 4), (1, 1)])
-  expect recorded.resources
-    == [Resource { kind: :file, name: "a.o", readers, writers: Map.of_pairs([(0, 3)]) }]
+  var written = Writers.new()
+  written.add(:write, step: 0, line: 3)
+  expect recorded.resources == [Resource { kind: :file, name: "a.o", readers, writers: written }]
+  expect written.by_any == Map.of_pairs([(0, 3)])
   expect recorded.resources[0].readers.keys() == [0, 1]
 }
 
 test "a write changes the listed folders above it" {
   recorded = trace_of("write cc obj/x/a.o\nlist ld obj")
   expect recorded.resources.map(
-    resource => "{resource.kind} {resource.name} {resource.writers.keys()}"
+    resource => "{resource.kind} {resource.name} {resource.writers.by_any.keys()}"
   ) == ["folder obj [0]", "file obj/x/a.o [0]"]
 }
 
 test "however far above it they are" {
   recorded = trace_of("write cc a/b/c/d/e\nlist ld {each(".", "a", "a/b", "a/b/c", "a/b/c/d")}")
-  expect recorded.resources.map(resource => resource.writers.keys()) == [[0], [0]]
+  expect recorded.resources.map(resource => resource.writers.by_any.keys()) == [[0], [0]]
 }
 
 test "using an inert device is an event, but touches no resource" {
@@ -95,5 +97,5 @@ test "a listed folder has each step's first write to it or below it" (
   recorded = trace_of("{events}list ld {tree}{listed.path}")
   expect recorded.resources.filter(resource => not resource.readers.is_empty()) is [folder]
     and folder.kind is :folder
-    and folder.writers == expected
+    and folder.writers.by_any == expected
 }

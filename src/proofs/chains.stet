@@ -3,7 +3,7 @@ part of chains
 spec fn lists_only_writes(build: Build, written_by: [List<ResourceId>]) -> Bool {
   every step, ids in written_by {
     every id in ids {
-      build.trace.resources.get(id) is some(resource) and resource.writers.has(step)
+      build.trace.resources.get(id) is some(resource) and resource.writers.by_any.has(step)
     }
   }
 }
