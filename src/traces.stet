@@ -2,7 +2,9 @@
 import ./file_names
 import ./plans { Plan, StepId }
 import ./syntax { BadInput, Line, quote }
-import ./writers { StepLines, Writers, are_steps_of, keep_each_first, keep_first, sort_by_step }
+import ./writers {
+  StepLines, WriteKind, Writers, are_steps_of, keep_each_first, keep_first, sort_by_step,
+}
 
 // A folder stands for its list of names. A listing reads that list, and a write anywhere below the
 // folder may change it, by making the file or a folder on the way to it. So may a write to the
@@ -75,45 +77,44 @@ pub type Reader {
 
 pub fn Reader.new() -> Reader { Reader {} }
 
+// What a line does to its path.
+type Access = read | list | write(WriteKind)
+
+table access_of(keyword: Str) -> Access? {
+  "read"   => :read
+  "list"   => :list
+  "write"  => :write(:write)
+  "mkdir"  => :write(:mkdir)
+  "remove" => :write(:remove)
+  else     => none
+}
+
 pub fn Reader.add_line(edit self, plan: Plan, bytes: [u8]) {
   @line_number += 1
   line = Line.parse(@line_number, bytes) else return
-  match (line.keyword[..], line.operands[..]) {
-    ("read", [step, path]) => {
-      id = @enter(plan, line, step)
-      name = plan.root.name_of(path)
-      if not plan.is_inert_device(name) {
-        edit file = @files.get_or_insert(name, Resource { kind: :file, name })
-        keep_first(edit file.readers, id, line.number)
-      }
-    }
-    ("list", [step, path]) => {
-      id = @enter(plan, line, step)
-      name = plan.root.name_of(path)
-      edit folder = @folders.get_or_insert(name, Resource { kind: :folder, name })
-      keep_first(edit folder.readers, id, line.number)
-    }
-    ("write" | "mkdir", [step, path]) => {
-      id = @enter(plan, line, step)
-      name = plan.root.name_of(path)
-      is_mkdir = line.keyword == "mkdir"
-      if plan.is_inert_device(name) {
-        @device_writes.add(DeviceWrite { step: id, name, is_mkdir })
-      } else {
-        edit file = @files.get_or_insert(name, Resource { kind: :file, name })
-        file.writers.add(if is_mkdir { :mkdir } else { :write }, id, line.number)
-      }
-    }
-    ("remove", [step, path]) => {
-      id = @enter(plan, line, step)
-      name = plan.root.name_of(path)
-      if not plan.is_inert_device(name) {
-        edit file = @files.get_or_insert(name, Resource { kind: :file, name })
-        file.writers.add(:remove, id, line.number)
-      }
-    }
-    ("clock", [step]) => @clock_users.add(@enter(plan, line, step))
+  match line.operands[..] {
+    [step] if line.keyword == "clock" => @clock_users.add(@enter(plan, line, step))
+    [step, path] if access_of(line.keyword) is some(access) =>
+      @add_access(plan, access, @enter(plan, line, step), plan.root.name_of(path))
     else => fail line.error("expected `read|write|list|mkdir|remove STEP PATH` or `clock STEP`")
+  }
+}
+
+fn Reader.add_access(edit self, plan: Plan, access: Access, step: StepId, name: Str) {
+  kind: Kind = if access is :list { :folder } else { :file }
+  if kind is :file and plan.is_inert_device(name) {
+    if access is :write(how) and how is not :remove {
+      @device_writes.add(DeviceWrite { step, name, is_mkdir: how is :mkdir })
+    }
+
+    return
+  }
+
+  edit resources = if kind is :folder { @folders } else { @files }
+  edit resource = resources.get_or_insert_by(name, () => Resource { kind, name })
+  match access {
+    :read | :list => keep_first(edit resource.readers, step, @line_number)
+    :write(how) => resource.writers.add(how, step, @line_number)
   }
 }
 
