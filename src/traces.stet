@@ -2,9 +2,7 @@
 import ./file_names
 import ./plans { Plan, StepId }
 import ./syntax { BadInput, Line, quote }
-import ./writers {
-  StepLines, WriteKind, Writers, are_steps_of, keep_each_first, keep_first, sort_by_step,
-}
+import ./writers { StepLines, WriteKind, Writers, are_steps_of, keep_first, sort_by_step }
 
 // A folder stands for its list of names. A listing reads that list, and a write anywhere below the
 // folder may change it, by making the file or a folder on the way to it. So may a write to the
@@ -125,35 +123,17 @@ fn Reader.enter(edit self, plan: Plan, line: Line, step: Str) -> StepId {
   id
 }
 
-// Returns the steps that write below each folder that matters. One only does if it's listed, or if
-// its own path is written as well as one below it.
-fn Reader.fillers_by_folder(self) -> Map<Text, StepLines> {
-  var fillers = Map<Text, StepLines>()
-  for _, file in @files {
-    if file.writers.by_any.is_empty() { continue }
-    for folder in file_names.folders_above(file.name) {
-      if fillers.has(folder) or @folders.has(folder) or @is_written(folder) {
-        keep_each_first(edit fillers.get_or_insert(folder, Map()), file.writers.by_any)
-      }
-    }
-  }
-
-  fillers
+fn is_written(files: Map<Text, Resource>, name: Str) -> Bool {
+  files.get(name) is some(file) and not file.writers.by_any.is_empty()
 }
 
-fn Reader.is_written(self, name: Str) -> Bool {
-  @files.get(name) is some(file) and not file.writers.by_any.is_empty()
-}
-
-fn Reader.add_folder_writers(edit self) {
-  var fillers = @fillers_by_folder()
-  for name, _ in fillers {
-    _ = @folders.get_or_insert(name, Resource { kind: :folder, name })
-  }
-
-  for name, edit folder in @folders {
-    own_path = @files.get(name)?.writers else Writers.new()
-    folder.writers = Writers.of_folder(own_path, fillers.swap_remove(name) else Map())
+// A folder only matters if it's listed, or if its own path is written as well as one below it.
+fn pass_writes_up(file: Resource, files: Map<Text, Resource>, edit folders: Map<Text, Resource>) {
+  if file.writers.by_any.is_empty() { return }
+  for name in file_names.folders_above(file.name) {
+    if not (folders.has(name) or is_written(files, name)) { continue }
+    edit folder = folders.get_or_insert_by(name, () => Resource { kind: :folder, name })
+    folder.writers.add_below(file.writers)
   }
 }
 
@@ -161,9 +141,13 @@ fn Reader.add_folder_writers(edit self) {
 pub fn Reader.finish(take self) -> Trace {
   if @active_steps.is_empty() { fail BadInput { message: "the trace has no events" } }
 
-  @add_folder_writers()
+  for _, file in @files { pass_writes_up(file, @files, edit @folders) }
+  for name, edit folder in @folders {
+    if @files.get(name) is some(entry) { folder.writers.add_own_path(entry.writers) }
+  }
 
   var resources = List<Resource>()
+  resources.reserve(@files.size + @folders.size)
   for _, file in take @files { resources.push(file) }
   for _, folder in take @folders { resources.push(folder) }
   for edit resource in resources {

@@ -11,7 +11,8 @@ pub type Writers {
   // The steps that have a `write`, a `mkdir` or a `remove` of the path, or below it if it's a
   // folder.
   pub readonly by_any: StepLines = Map(),
-  // It's none for a file that has only `write` lines. Most are such, and there may be millions.
+  // It's none while all the lines are a `write` of this very path. Most files are such, and there
+  // may be millions.
   by_kind: Box<ByKind>? = none,
 }
 
@@ -68,40 +69,42 @@ pub fn are_steps_of(plan: Plan, steps: StepLines) -> Bool {
   steps.all((step, _) => step < plan.steps.size)
 }
 
-// Notes a line that names this file.
+// Notes a line that names this very path.
 pub fn Writers.add(edit self, kind: WriteKind, step: StepId, line: Int) {
-  if kind is not :write and @by_kind is none { @by_kind = Box.of(ByKind.of_writes(@by_any)) }
+  if kind is not :write { @split_by_kind() }
   keep_first(edit @by_any, step, line)
-  if edit @by_kind is some(steps) { steps.add(kind, step, line) }
-}
-
-fn ByKind.of_writes(steps: StepLines) -> ByKind {
-  ByKind { write: steps, write_or_remove: steps, lasting_write: steps }
-}
-
-fn ByKind.add(edit self, kind: WriteKind, step: StepId, line: Int) {
+  edit steps = @by_kind else return
   match kind {
     :write => {
-      keep_first(edit @write, step, line)
-      keep_first(edit @write_or_remove, step, line)
-      keep_first(edit @lasting_write, step, line)
+      keep_first(edit steps.write, step, line)
+      keep_first(edit steps.write_or_remove, step, line)
+      keep_first(edit steps.lasting_write, step, line)
     }
-    :mkdir => keep_first(edit @mkdir, step, line)
+    :mkdir => keep_first(edit steps.mkdir, step, line)
     :remove => {
-      keep_first(edit @remove, step, line)
-      keep_first(edit @write_or_remove, step, line)
-      @lasting_write.swap_remove(step)
+      keep_first(edit steps.remove, step, line)
+      keep_first(edit steps.write_or_remove, step, line)
+      steps.lasting_write.swap_remove(step)
     }
   }
 }
 
-// Returns a folder's writers, given those of its own path and the steps that write below it.
-pub fn Writers.of_folder(take own_path: Writers, take below: StepLines) -> Writers {
-  var steps = own_path.by_kind else Box.of(ByKind.of_writes(own_path.by_any))
-  var by_any = own_path.by_any
-  keep_each_first(edit by_any, below)
-  steps.any_below = below
-  Writers { by_any, by_kind: steps }
+fn Writers.split_by_kind(edit self) {
+  if @by_kind is not none { return }
+  @by_kind = Box.of(ByKind { write: @by_any, write_or_remove: @by_any, lasting_write: @by_any })
+}
+
+// Notes the writers of a path that's below this folder.
+pub fn Writers.add_below(edit self, below: Writers) {
+  @split_by_kind()
+  keep_each_first(edit @by_any, below.by_any)
+  if edit @by_kind is some(steps) { keep_each_first(edit steps.any_below, below.by_any) }
+}
+
+// Completes a folder that so far has only the writers below it.
+pub fn Writers.add_own_path(edit self, own_path: Writers) {
+  below = replace(edit self, own_path)
+  @add_below(below)
 }
 
 // Sorts the sets whose order shows in a report.
@@ -119,7 +122,7 @@ pub fn keep_first(edit steps: StepLines, step: StepId, line: Int) {
   first = min(first, line)
 }
 
-pub fn keep_each_first(edit steps: StepLines, others: StepLines) {
+fn keep_each_first(edit steps: StepLines, others: StepLines) {
   for step, line in others { keep_first(edit steps, step, line) }
 }
 
