@@ -12,16 +12,29 @@ type Event = touch(StepId, Touch, Text) | clock(StepId)
 // differ from a report on what --events prints.
 pub fn write_trace<E>(plan: Plan, take by_step: Map<StepId, Log>, print: fn(Str) fails E) {
   events = expand(merge(plan, by_step))
-  survey = Survey.of(plan, events)
+  survey = Survey.of(events)
+  var rivals = Rivals.of(plan, survey, events)
   step_names = plan.steps.map(step => quote(step.name))
   for event in events {
     match event {
       :clock(step) => print("clock {step_names[step]}")
-      :touch(step, kind, name) => if survey.keyword_for(step, kind, name) is some(keyword) {
+      :touch(step, kind, name) => {
+        keyword = keyword_of(kind) else continue
+        if not survey.allows(kind, name) { continue }
+        if sought_by(kind) is some(sought) and not rivals.has_any(step, sought, name) { continue }
         print("{keyword} {step_names[step]} {quote(name)}")
       }
     }
   }
+}
+
+table keyword_of(kind: Touch) -> Str? {
+  :read or :open_to_read or :open_missing      => "read"
+  :write                                       => "write"
+  :remove or :remove_folder or :remove_missing => "remove"
+  :mkdir or :mkdir_existing                    => "mkdir"
+  :list or :list_missing                       => "list"
+  :use_as_folder                               => none
 }
 
 // The sort is stable, so each log keeps its order and ties go to the step that's declared first.
@@ -58,61 +71,80 @@ fn expand(take merged: List<(StepId, Entry)>) -> List<Event> {
   events
 }
 
-// What any log shows at any time, which settles what some calls count as.
+// What any log shows of a path at any time, whichever step it's in.
 data Survey {
-  order: Order,
-  folders: Set<Text> = Set.of(["."]),
-  made_folders: Set<Text> = Set(),
+  folders: Set<Str> = Set.of(["."]),
+  made_folders: Set<Str> = Set(),
   written: Set<Str> = Set(),
-  changers: Map<Str, Set<StepId>> = Map(),  // The steps that write or remove each file.
-  // The steps that found a folder missing, though an unordered one makes, writes or removes it.
-  raced_listers: Map<Str, Set<StepId>> = Map(),
 }
 
-fn Survey.of(plan: Plan, events: [Event]) -> Survey {
-  var survey = Survey { order: Order.of(plan.steps) }, listers = Map<Str, Set<StepId>>()
+fn Survey.of(events: [Event]) -> Survey {
+  var survey = Survey {}
   for event in events {
-    :touch(step, kind, name) = event else continue
+    :touch(_, kind, name) = event else continue
     if kind is :mkdir | :list | :use_as_folder { survey.folders.add(name) }
     if kind is :mkdir { survey.made_folders.add(name) }
     if kind is :write { survey.written.add(name) }
-    if kind is :write | :remove { survey.changers.get_or_insert(name, Set()).add(step) }
-    if kind is :list_missing { listers.get_or_insert(name, Set()).add(step) }
-  }
-
-  // This needs the rest of the survey, since a failed mkdir or removal may count.
-  var folder_changers = Map<Str, Set<StepId>>()
-  for event in events {
-    :touch(step, kind, name) = event else continue
-    if listers.has(name)
-        and survey.keyword_for(step, kind, name) is some("mkdir" | "write" | "remove") {
-      folder_changers.get_or_insert(name, Set()).add(step)
-    }
-  }
-
-  for name, others in folder_changers {
-    survey.raced_listers[name] = listers[name].filter(step => survey.has_rival(step, others))
   }
 
   survey
 }
 
-fn Survey.keyword_for(self, step: StepId, kind: Touch, name: Str) -> Str? {
+// Whether a call can be an event, given what its path is.
+fn Survey.allows(self, kind: Touch, name: Str) -> Bool {
   match kind {
-    :read | :write | :remove | :mkdir | :list => kind.name
-    :remove_folder => "remove"
-    :open_to_read => if @folders.has(name) { none } else { "read" }
-    :use_as_folder => none
-    :open_missing => {
-      is_raced = @has_rival(step, try @changers.get(name))
-      if is_raced and not @folders.has(name) { "read" } else { none }
-    }
-    :list_missing => if (try @raced_listers.get(name)).has(step) { "list" } else { none }
-    :remove_missing => if @written.has(name) { "remove" } else { none }
-    :mkdir_existing => if @made_folders.has(name) { "mkdir" } else { none }
+    :open_to_read | :open_missing => not @folders.has(name)
+    :remove_missing => @written.has(name)
+    :mkdir_existing => @made_folders.has(name)
+    :read | :write | :remove | :remove_folder | :mkdir | :list | :list_missing | :use_as_folder =>
+      true
   }
 }
 
-fn Survey.has_rival(self, step: StepId, others: Set<StepId>) -> Bool {
-  others.any(other => @order.are_unordered(step, other))
+// What an open looked for and found missing. Such an open is only an event if it has a rival, which
+// is an unordered step that changes the path.
+type Sought = file | folder
+
+table sought_by(kind: Touch) -> Sought? {
+  :open_missing => :file
+  :list_missing => :folder
+  else          => none
+}
+
+// Which changes make a rival. Any event that changes a folder's path does. But a mkdir or a rmdir
+// shows that there was no file to read, and a failed removal took none away.
+table makes_rival(change: Touch, sought: Sought) -> Bool {
+  :write or :remove                 | _       => true
+  :mkdir or :mkdir_existing         | :folder => true
+  :remove_folder or :remove_missing | :folder => true
+  _                                 | _       => false
+}
+
+type Rivals {
+  order: Order,
+  changes: Map<Str, Set<(StepId, Touch)>> = Map(),
+  // A step may look for one path many times, and thousands of others may change it. The path is
+  // given by its position in `changes`.
+  answers: Map<(StepId, Sought, Int), Bool> = Map(),
+}
+
+fn Rivals.of(plan: Plan, survey: Survey, events: [Event]) -> Rivals {
+  var rivals = Rivals { order: Order.of(plan.steps) }
+  for event in events {
+    :touch(step, kind, name) = event else continue
+    if Sought.all.any(sought => makes_rival(kind, sought)) and survey.allows(kind, name) {
+      rivals.changes.get_or_insert(name, Set()).add((step, kind))
+    }
+  }
+
+  rivals
+}
+
+fn Rivals.has_any(edit self, step: StepId, sought: Sought, name: Str) -> Bool {
+  at = @changes.position(name) else return false
+  @answers.get_or_insert_by((step, sought, at), () => {
+    @changes.value_at(at).any(((other, change)) => {
+      makes_rival(change, sought) and @order.are_unordered(step, other)
+    })
+  })
 }
