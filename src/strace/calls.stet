@@ -1,5 +1,5 @@
 // What each system call does to files and to its process.
-import ./lines { Call, Fault, descriptor_path, lacks_path }
+import ./lines { Call, Descriptor, Fault }
 
 pub type Touch =
   | read
@@ -65,34 +65,42 @@ table family_of(name: Str) -> Family? {
   else                                     => none
 }
 
-// strace shows no path that's over 4,096 bytes. So once a log has shown one, a descriptor that has
-// none doesn't mean that -y was left out.
 pub fn effects_of(call: Call, has_shown_path: Bool) -> List<Effect> {
   family = family_of(call.name) else return []
-  known = match call.outcome {
-    :returned(answer) => of_success(family, call, answer, has_shown_path)
+  effects = match call.outcome {
+    :returned(answer) => of_success(family, call, answer)
     :failed(error) => of_failure(family, call, error)
     :interrupted => return []
   }
 
+  effects else without_path(family, call, has_shown_path)
+}
+
+// Settles a call that needs the path of a descriptor that has none. strace shows no path that's
+// over 4,096 bytes, so once a log has shown one, this doesn't mean that -y was left out.
+fn without_path(family: Family, call: Call, has_shown_path: Bool) -> List<Effect> {
   // Without its fchdir, a process's later paths would all get the wrong names.
-  if known is none and (not has_shown_path or family is :fchdir) { fail Fault.no_path }
-  known else []
+  if not has_shown_path or family is :fchdir { fail Fault.no_path }
+
+  // An open falls back on the path that it asked for, and any other call goes unseen.
+  if family is :open | :creat
+      and call.outcome is :returned(_)
+      and path_from(call, 0) is some(path) {
+    return of_open(family, call, path)
+  }
+
+  []
 }
 
 fn touch(kind: Touch, take path: Text) -> Effect { :act(:touch(kind, path)) }
 
-// Returns none if the call needs the path of a descriptor that has none, as do those below.
-fn of_success(family: Family, call: Call, answer: [u8], has_shown_path: Bool) -> List<Effect>? {
+// From here on, none always means that the call needs the path of a descriptor that has none.
+fn of_success(family: Family, call: Call, answer: [u8]) -> List<Effect>? {
   match family {
-    :open | :creat => {
-      path = if has_shown_path and lacks_path(answer) {
-        try path_from(call, 0)
-      } else {
-        descriptor_path(answer) else return []
-      }
-
-      if family is :creat { [touch(:write, path)] } else { of_open(flags_of(call), path) }
+    :open | :creat => match Descriptor.parse(answer) {
+      :file(path) => of_open(family, call, path)
+      :not_a_file => []
+      :no_path => none
     }
     :symlink => [touch(:write, try path_from(call, 1))]
     :execve => {
@@ -153,7 +161,10 @@ fn is_realtime(clock: [u8]) -> Bool { clock.starts_with("CLOCK_REALTIME") or clo
 
 fn opens_contents(flags: [Str]) -> Bool { not flags.any(flag => flag is "O_PATH" | "O_TMPFILE") }
 
-fn of_open(flags: [Str], path: Str) -> List<Effect> {
+fn of_open(family: Family, call: Call, path: Str) -> List<Effect> {
+  if family is :creat { return [touch(:write, path)] }
+
+  flags = flags_of(call)
   if flags.has("O_DIRECTORY") { return [touch(:use_as_folder, path)] }
   if not opens_contents(flags) { return [] }
 
@@ -204,6 +215,9 @@ fn both_paths(call: Call) -> (Text, Text)? {
 }
 
 fn folder_at(call: Call, at: Size) -> Text? {
-  if lacks_path(call.arg(at)) { return none }
-  some(descriptor_path(call.arg(at)) else fail Fault.bad_argument)
+  match Descriptor.parse(call.arg(at)) {
+    :file(path) => path
+    :not_a_file => fail Fault.bad_argument
+    :no_path => none
+  }
 }

@@ -3,13 +3,16 @@
 import system
 import ../words
 
-pub table Fault | message: Str {
-  no_pid        | "the line doesn't begin with a process id: record it with strace -f -o"
-  no_time       | "the line has no time in seconds: record it with strace -ttt"
-  no_path       | "a file descriptor has no path: record it with strace -y"
-  malformed     | "the line isn't a whole call, a signal or an exit"
-  bad_argument  | "an argument of the call is missing or can't be understood"
-  nul_byte      | "the line has a NUL byte"
+const needs_y: Str = "a file descriptor has no path: record it with strace -y"
+
+pub table Fault  | message: Str {
+  no_pid         | "the line doesn't begin with a process id: record it with strace -f -o"
+  no_time        | "the line has no time in seconds: record it with strace -ttt"
+  no_path        | needs_y
+  bad_descriptor | needs_y  // It's not even a number, so nothing excuses it.
+  malformed      | "the line isn't a whole call, a signal or an exit"
+  bad_argument   | "an argument of the call is missing or can't be understood"
+  nul_byte       | "the line has a NUL byte"
 }
 
 // Seconds and nanoseconds.
@@ -166,13 +169,16 @@ pub fn shows_path(text: [u8]) -> Bool {
   false
 }
 
-pub fn lacks_path(descriptor: [u8]) -> Bool { descriptor.parse_digits(10) is not none }
+pub type Descriptor =
+  | file(path: Text)  // As in 3</b/a.c>.
+  | not_a_file        // As in 4<pipe:[7]>.
+  | no_path           // A bare number.
 
-// Reads a descriptor such as 3</b/a.c>. Returns none for one that's no file, such as 4<pipe:[7]>.
-pub fn descriptor_path(text: [u8]) -> Text? {
-  (_, some(shown)) = text.cut('<') else fail Fault.no_path
+pub fn Descriptor.parse(text: [u8]) -> Descriptor {
+  if text.parse_digits(10) is not none { return :no_path }
+  (_, some(shown)) = text.cut('<') else fail Fault.bad_descriptor
   path = shown.strip_suffix(">") else shown.strip_suffix(">(deleted)") else fail Fault.malformed
-  if starts_path(path) { unescape(path) } else { none }
+  if starts_path(path) { :file(unescape(path)) } else { :not_a_file }
 }
 
 fn starts_path(text: [u8]) -> Bool { text.starts_with("/") or text.starts_with(`\x2f`) }

@@ -20,7 +20,11 @@ test parse_body {
 test "a line that lacks what an option adds is refused" {
   expect Line.parse(each("1.5 getpid() = 1", "[pid 10] 1.5 getpid() = 1", "")) fails :no_pid
   expect Line.parse("10 {each("", "12:00:01.5 ", "1800000001 ", "1. ")}getpid() = 1") fails :no_time
-  expect descriptor_path("3") fails :no_path
+}
+
+test "a descriptor with no path is told from what's no descriptor" {
+  expect Descriptor.parse("3") is :no_path
+  expect Descriptor.parse(each("x", "-1", "AT_FDCWD")) fails :bad_descriptor
 }
 
 test "a broken line is refused" {
@@ -33,7 +37,7 @@ test "a broken call is refused" {
   answer = each("", " =", " = ", " = bad", " = -1", " = 1z")
   expect Call.parse("close(3){answer}") fails :malformed
   expect Call.parse(each("hello", "+++ exited with 0", `write(1, ") = 1`)) fails :malformed
-  expect descriptor_path(each("3</b/a", "3</b/a>x")) fails :malformed
+  expect Descriptor.parse(each("3</b/a", "3</b/a>x")) fails :malformed
 }
 
 test "nothing in a string or a path is taken for syntax" {
@@ -57,7 +61,7 @@ test outcome_of {
 test "escapes in names are decoded" {
   expect quoted_name(`"caf\303\251 \"\\\n\t\x41\18"`) == "café \"\\\n\tA\u{1}8"
   expect quoted_name(`"\351"`) == system.decode_file_name([0xe9])
-  expect descriptor_path(`3</b/\74a\0761>` + each("", "(deleted)")) == "/b/<a>1"
-  expect descriptor_path(each("3<pipe:[7]>", "3<anon_inode:[eventfd]>")) is none
+  expect Descriptor.parse(`3</b/\74a\0761>` + each("", "(deleted)")) == :file("/b/<a>1")
+  expect Descriptor.parse(each("3<pipe:[7]>", "3<anon_inode:[eventfd]>")) is :not_a_file
   expect quoted_name(each("NULL", `"abc"...`, `"a\0"`, `"\777"`)) fails :bad_argument
 }
