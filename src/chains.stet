@@ -2,7 +2,7 @@
 import bitset { BitSet }
 import ./builds { Build }
 import ./flow { Flow, Origin }
-import ./ordering { waits_for }
+import ./ordering { Order, waits_for }
 import ./plans { StepId }
 import ./traces { ResourceId }
 
@@ -106,54 +106,91 @@ pub fn Finder.chains_from(self, origin: Origin, wanted: Size) -> List<Chain> {
   // Thousands of steps may see a cause, and one search from all of them nearly always does. A group
   // of them is only halved if it has a chain that goes back in time, and that would be a file's
   // best.
-  var groups: List<List<StepId>> = [origin.steps]
-  var found = List<Found>(), best = Map<ResourceId, Rank>()
+  var groups: List<List<StepId>> = [origin.steps], best = BestChains {}
   places = places_of(origin.steps)
   while groups.pop() is some(starts) {
     invariant every group in groups {
       every step in group { origin.steps.has(step) }
     }
 
-    invariant every each in found {
-      is_chain_from(@build, origin, each.chain) and runs_forward(@build, each.chain)
+    invariant every _, kept in best.by_file {
+      is_chain_from(@build, origin, kept.chain) and runs_forward(@build, kept.chain)
     }
 
     var chains = @search(origin, starts, wanted)
-    chains.retain((file, chain) => not best.has(file) or rank_of(chain, places) < best[file])
+    chains.retain((file, chain) => best.is_beaten(file, cost_of(chain, places)))
     if step_in_the_past(@build, chains) is some(past) {
-      // The steps that wait for it are kept together, so that one half is rid of this fault.
-      sorted = starts.sorted_by(start => not @build.order.is_before(past, start))
-      if sorted.size < 2 {
-        panic("a search from one step keeps to those that it affects")
-      }
-
-      groups.push(sorted[sorted.size / 2..].sorted_by(start => places[start]))
-      groups.push(sorted[..sorted.size / 2].sorted_by(start => places[start]))
-      continue
+      (first, second) = halves(@build.order, starts, past, places)
+      groups.push(second)
+      groups.push(first)
+    } else {
+      for file, chain in take chains { best.put(file, chain, cost_of(chain, places)) }
     }
-
-    for file, chain in chains { best[file] = rank_of(chain, places) }
-    found.append(chains.map((file, chain) => Found { file, rank: best[file], chain }))
   }
 
-  found.retain(each => each.rank == best[each.file])
-  found.sort_by(each => each.rank)
-  found.first_items(wanted).map(each => copy each.chain)
+  best.cheapest(wanted)
 }
 
-// A chain's length, and its first step's place in the origin. The lowest is best.
-type Rank = (Size, Size)
+// Each step's first position in an origin.
+type Places = Map<StepId, Size>
 
-data Found { file: ResourceId, rank: Rank, chain: Chain }
-
-fn places_of(steps: [StepId]) -> Map<StepId, Size> {
-  var places = Map<StepId, Size>()
+fn places_of(steps: [StepId]) -> Places {
+  var places = Places()
   for at, step in reverse steps { places[step] = at }
   places
 }
 
-fn rank_of(chain: [Link], places: Map<StepId, Size>) -> Rank {
+// Splits a group that had a chain through `past`. The steps that wait for that one are kept
+// together, so that one half is rid of this fault. Each half is in the origin's order.
+fn halves(
+  order: Order,
+  starts: [StepId],
+  past: StepId,
+  places: Places,
+) -> (List<StepId>, List<StepId>) {
+  claim every step in result.0 { starts.has(step) }
+  claim every step in result.1 { starts.has(step) }
+
+  if starts.size < 2 {
+    panic("a search from one step keeps to those that it affects")
+  }
+
+  sorted = starts.sorted_by(start => not order.is_before(past, start))
+  (first, second) = (sorted[..sorted.size / 2], sorted[sorted.size / 2..])
+  (first.sorted_by(start => places[start]), second.sorted_by(start => places[start]))
+}
+
+// A chain's length, and then its first step's place in the origin.
+type Cost = (Size, Size)
+
+fn cost_of(chain: [Link], places: Places) -> Cost {
   if chain.first() is some(first) { (chain.size, places[first.step]) } else { (0, 0) }
+}
+
+// The cheapest chain so far to each shipped file.
+data BestChains { by_file: Map<ResourceId, KeptChain> = Map(), turns: Int = 0 }
+
+// Of two that cost the same, the one that was kept at an earlier turn comes first.
+data KeptChain { chain: Chain, cost: Cost, turn: Int }
+
+fn BestChains.is_beaten(self, file: ResourceId, cost: Cost) -> Bool {
+  kept = @by_file.get(file) else return true
+  cost < kept.cost
+}
+
+fn BestChains.put(edit self, file: ResourceId, take chain: Chain, cost: Cost) {
+  @by_file[file] = KeptChain { chain, cost, turn: @turns }
+  @turns += 1
+}
+
+fn BestChains.cheapest(self, wanted: Size) -> List<Chain> {
+  claim every chain in result {
+    any _, kept in @by_file { kept.chain == chain }
+  }
+
+  var all = @by_file.values()
+  all.sort_by(kept => (kept.cost, kept.turn))
+  all.first_items(wanted).map(kept => copy kept.chain)
 }
 
 // Returns a step of one of the chains that its first step waits for.
