@@ -120,25 +120,35 @@ pub spec fn Cause.is_real(self, build: Build) -> Bool {
   }
 }
 
-pub fn find(build: Build) -> List<Cause> {
+pub data Causes {
+  reported: List<Cause>,
+  accepted_count: Int,  // How many are left out whole, since all their steps accept them.
+}
+
+pub fn find(build: Build) -> Causes {
   // Unordered steps that touch one file are flagged if either writes it, and ordered ones never
   // are.
-  claim flags_every_race(build, result)
-  claim every cause in result { cause.is_real(build) }
+  claim flags_every_race(build, result.reported)
+  claim every cause in result.reported { cause.is_real(build) }
 
   // No clock request, listing or file that comes from the machine goes unreported, unless the very
   // step that took it in accepts it.
-  claim flags_every_clock_request(build, result)
-  claim flags_every_input(build, result)
+  claim flags_every_clock_request(build, result.reported)
+  claim flags_every_input(build, result.reported)
 
-  askers = build.trace.clock_users.filter(step => not build.plan.steps[step].accepted.clock)
-  find_races(build) + askers.map(step => Cause.clock(step)) + find_inputs(build)
+  (clocks, taken_in) = (find_clock_requests(build), find_inputs(build))
+  Causes {
+    reported: find_races(build) + clocks.reported + taken_in.reported,
+    accepted_count: clocks.accepted_count + taken_in.accepted_count,
+  }
 }
 
-// Counts the causes that `find` leaves out whole, since all their steps accept them.
-pub fn count_accepted(build: Build) -> Size {
-  build.trace.clock_users.count(step => build.plan.steps[step].accepted.clock)
-    + build.trace.resources.count(resource => inputs.is_accepted(build, resource))
+fn find_clock_requests(build: Build) -> Causes {
+  askers = build.trace.clock_users.filter(step => not build.plan.steps[step].accepted.clock)
+  Causes {
+    reported: askers.map(step => Cause.clock(step)),
+    accepted_count: build.trace.clock_users.size - askers.size,
+  }
 }
 
 fn find_races(build: Build) -> List<Cause> {
@@ -156,18 +166,22 @@ fn find_races(build: Build) -> List<Cause> {
   causes
 }
 
-fn find_inputs(build: Build) -> List<Cause> {
-  claim flags_every_input(build, result)
-  claim every cause in result { cause.is_real(build) }
+fn find_inputs(build: Build) -> Causes {
+  claim flags_every_input(build, result.reported)
+  claim every cause in result.reported { cause.is_real(build) }
 
-  var causes = List<Cause>()
+  var reported = List<Cause>(), accepted_count = 0
   for id, resource in build.trace.resources {
-    invariant every done in 0..id { flags_readers_of(build, done, causes) }
+    invariant every done in 0..id { flags_readers_of(build, done, reported) }
 
-    if inputs.find(build, resource) is some(input) { causes.push(:input(id, input)) }
+    match inputs.judge(build, resource) {
+      :reported(input) => reported.push(:input(id, input))
+      :accepted => accepted_count += 1
+      :no_input => {}
+    }
   }
 
-  causes
+  Causes { reported, accepted_count }
 }
 
 // Whether a step takes in the cause itself, and not just what other steps made of it.

@@ -5,14 +5,14 @@ import ./ordering { Order, waits_for }
 import ./plans { StepId }
 import ./traces { Resource }
 
-pub table Source | title: Str         | explanation: Str {
-  host_file      | "host file"        | "it's outside the build folder and isn't pinned"
-  leftover       | "leftover file"    | "this build only makes it later, so it may be from an earlier one"
-  undeclared     | "undeclared input" | "it isn't among the step's inputs, and no earlier step wrote it"
-  listing        | "listing of"       | "the order of its names depends on the file system"
+pub table InputKind | title: Str         | explanation: Str {
+  host_file         | "host file"        | "it's outside the build folder and isn't pinned"
+  leftover          | "leftover file"    | "this build only makes it later, so it may be from an earlier one"
+  undeclared        | "undeclared input" | "it isn't among the step's inputs, and no earlier step wrote it"
+  listing           | "listing of"       | "the order of its names depends on the file system"
 }
 
-pub data Input { source: Source, readers: List<StepId> }
+pub data Input { kind: InputKind, readers: List<StepId> }
 
 spec fn is_built(build: Build, file: Resource, reader: Int) -> Bool {
   any writer, _ in file.writers.by_any {
@@ -56,54 +56,60 @@ pub spec fn is_input_of(build: Build, resource: Resource, reader: Int) -> Bool {
   takes_from_machine(build, resource, reader) and not covers(step.accepted.paths, resource.name)
 }
 
-pub fn find(build: Build, resource: Resource) -> Input? {
+pub type Verdict =
+  | reported(Input)
+  | accepted  // Some steps take it from the machine, but each of them accepts that.
+  | no_input
+
+pub fn judge(build: Build, resource: Resource) -> Verdict {
   proved require resource.has_only_steps_of(build.plan)
   claim every step in 0..build.plan.steps.size {
-    if is_input_of(build, resource, step) { result is some(input) and input.readers.has(step) }
+    if is_input_of(build, resource, step) { result is :reported(input) and input.readers.has(step) }
   }
 
-  claim if result is some(input) {
+  claim if result is :reported(input) {
     input.readers.size > 0 and every step in input.readers { is_input_of(build, resource, step) }
   }
 
-  source = source_of(build, resource)
-  var readers = List<StepId>()
+  may_be_source = may_be_a_source(build, resource)
+  var readers = List<StepId>(), is_accepted = false
   for reader, _ in resource.readers {
     invariant every step, _ in resource.readers {
       if not _rest.has(step) and is_input_of(build, resource, step) { readers.has(step) }
     }
 
-    if build.plan.steps[reader].accepted.covers(resource.name) { continue }
-    if depends_on_machine(build, resource, source, reader) { readers.push(reader) }
+    if build.plan.steps[reader].accepted.covers(resource.name) {
+      is_accepted = is_accepted or depends_on_machine(build, resource, may_be_source, reader)
+    } else if depends_on_machine(build, resource, may_be_source, reader) {
+      readers.push(reader)
+    }
   }
 
-  if readers.is_empty() { none } else { Input { source, readers } }
+  if readers.is_empty() {
+    return if is_accepted { :accepted } else { :no_input }
+  }
+
+  :reported(Input { kind: kind_of(resource, may_be_source), readers })
 }
 
-// Whether `find` leaves an input out whole, since all its readers accept it.
-pub fn is_accepted(build: Build, resource: Resource) -> Bool {
-  proved require resource.has_only_steps_of(build.plan)
-
-  accepting =
-    resource.readers.keys().filter(step => build.plan.steps[step].accepted.covers(resource.name))
-  if accepting.is_empty() { return false }
-
-  source = source_of(build, resource)
-  accepting.any(reader => depends_on_machine(build, resource, source, reader))
-    and find(build, resource) is none
-}
-
-// Returns what a resource is to the steps that take it from the machine, if any do.
-fn source_of(build: Build, resource: Resource) -> Source {
-  proved require resource.has_only_steps_of(build.plan)
-  claim (result is :undeclared) == can_be_declared(build, resource)
-
+// What the report calls a resource that steps take from the machine.
+fn kind_of(resource: Resource, may_be_source: Bool) -> InputKind {
   if resource.kind is :folder { return :listing }
   if is_outside_root(resource.name) { return :host_file }
+  if may_be_source { :undeclared } else { :leftover }
+}
+
+// Whether it may be one of the package's own files, and so isn't from the machine for a step whose
+// `inputs` cover it.
+fn may_be_a_source(build: Build, resource: Resource) -> Bool {
+  proved require resource.has_only_steps_of(build.plan)
+  claim result == can_be_declared(build, resource)
+
+  if resource.kind is :folder or is_outside_root(resource.name) { return false }
 
   is_leftover = resource.is_replaced_by_write_or_mkdir()
     or resource.readers.any((reader, _) => is_old_output_of(build, resource, reader))
-  if is_leftover { :leftover } else { :undeclared }
+  not is_leftover
 }
 
 fn is_old_output_of(build: Build, file: Resource, reader: StepId) -> Bool {
@@ -113,9 +119,14 @@ fn is_old_output_of(build: Build, file: Resource, reader: StepId) -> Bool {
     and not is_built_for(file, build.order, reader)
 }
 
-fn depends_on_machine(build: Build, resource: Resource, source: Source, reader: StepId) -> Bool {
+fn depends_on_machine(
+  build: Build,
+  resource: Resource,
+  may_be_source: Bool,
+  reader: StepId,
+) -> Bool {
   proved require resource.has_only_steps_of(build.plan) and resource.readers.has(reader)
-  proved require (source is :undeclared) == can_be_declared(build, resource)
+  proved require may_be_source == can_be_declared(build, resource)
   claim result == takes_from_machine(build, resource, reader)
 
   // No `inputs` can excuse a listing, or a file that only the machine could have supplied.
@@ -150,7 +161,9 @@ fn depends_on_machine(build: Build, resource: Resource, source: Source, reader: 
   if resource.kind is :folder { return true }
   if covers(build.plan.pinned, resource.name) { return false }
   if is_built_for(resource, build.order, reader) { return false }
-  not (source is :undeclared and covers(build.plan.steps[reader].inputs, resource.name))
+
+  is_declared_source = may_be_source and covers(build.plan.steps[reader].inputs, resource.name)
+  not is_declared_source
 }
 
 // A file that an unordered step makes counts as built, since that's reported as a race. If an

@@ -4,10 +4,11 @@ import ./helpers { build_of, checked }
 fn found(declarations: Str, events: Str) -> Text {
   build = build_of("ship app; step a; {declarations}; step b; needs a; step c", events)
   build.trace.resources
-    .filter_map(resource => find(build, resource).map(input => {
+    .filter_map(resource => {
+      :reported(input) = judge(build, resource) else return none
       readers = input.readers.map(id => build.plan.steps[id].name).join(" ")
-      "{input.source} {resource.name}: {readers}"
-    }))
+      "{input.kind} {resource.name}: {readers}"
+    })
     .join("; ")
 }
 

@@ -25,15 +25,16 @@ pub fn Report.write<E>(self, print: fn(Str) fails E) -> Bool {
       and causes.find(@build) returns found
       and mismatches.find(@build) returns listed {
     result
-      == not ((any cause in found { cause is :race(_, _) or can_ship(@build, cause) })
+      == not ((any cause in found.reported { cause is :race(_, _) or can_ship(@build, cause) })
         or listed.any(mismatch => mismatch.is_gap(@build.plan)))
   }
 
   variation = Flow.of(@build)
-  findings = ranking.rank(@build, variation, causes.find(@build))
+  gathered = causes.find(@build)
+  findings = ranking.rank(@build, variation, gathered.reported)
   mismatched = mismatches.find(@build)
   has_gaps = mismatched.any(mismatch => mismatch.is_gap(@build.plan))
-  accepted = causes.count_accepted(@build)
+  accepted = gathered.accepted_count
 
   print(summary(findings))
   if accepted > 0 { print("Left out {accepted.with_noun("accepted cause")}.") }
@@ -89,7 +90,7 @@ fn Report.title(self, cause: Cause) -> Text {
   match cause {
     :race(id, _) => "race on {@resource_name(id)}"
     :clock(step) => "clock request in {@step_name(step)}"
-    :input(id, input) => "{input.source.title} {@resource_name(id)}"
+    :input(id, input) => "{input.kind.title} {@resource_name(id)}"
   }
 }
 
@@ -98,8 +99,8 @@ fn Report.details(self, cause: Cause) -> List<Text> {
     :race(id, race) => @race_details(@build.trace.resources[id], race)
     :clock(_) => []
     :input(_, input) => {
-      used = if input.source is :listing { "listed" } else { "read" }
-      ["{used} by {@step_names(input.readers)}: {input.source.explanation}"]
+      used = if input.kind is :listing { "listed" } else { "read" }
+      ["{used} by {@step_names(input.readers)}: {input.kind.explanation}"]
     }
   }
 }
