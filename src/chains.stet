@@ -118,6 +118,12 @@ pub fn Finder.chains_from(self, origin: Origin, wanted: Size) -> List<Chain> {
     }
 
     var chains = @search(origin, starts, wanted)
+    prove every _, chain in chains {
+      every link in chain { link.step < @build.plan.steps.size }
+    } by {
+      has_only_declared_steps(@build, origin, chain)
+    }
+
     chains.retain((file, chain) => best.is_beaten(file, cost_of(chain, places)))
     if step_in_the_past(@build, chains) is some(past) {
       (first, second) = halves(@build.order, starts, past, places)
