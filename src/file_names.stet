@@ -25,6 +25,12 @@ pub fn Root.path_of(self, name: Str) -> Text {
   if name == "." { @path } else { "{@path.trim_suffix("/")}/{name}" }
 }
 
+// Whether a file in the root can be below a folder that's directly in /.
+pub fn Root.overlaps(self, top_folder: Str) -> Bool {
+  first = @parts.first() else return true
+  first == top_folder
+}
+
 fn walk(take parts: List<Text>, path: Str) -> List<Text> {
   for part in path.split('/') {
     match part {

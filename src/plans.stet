@@ -33,6 +33,9 @@ pub data Plan {
 
 // Such a device keeps nothing that's written to it, and is taken to read the same on every machine.
 pub fn Plan.is_inert_device(self, name: Str) -> Bool {
+  // This is asked of every event, so most are spared the making of a path.
+  if not (file_names.is_outside_root(name) or @root.overlaps("dev")) { return false }
+
   path = @root.path_of(name)
   device = path.strip_prefix("/dev/") else return false
   device is "null" | "zero" | "tty" | "stdout" | "stderr" or device.starts_with("pts/")

@@ -109,6 +109,7 @@ pub fn Writers.add_own_path(edit self, own_path: Writers) {
 
 // Sorts the sets whose order shows in a report.
 pub fn Writers.sort(edit self) {
+  if @by_any.size < 2 { return }  // Each of the others is a part of this one.
   sort_by_step(edit @by_any)
   if edit @by_kind is some(steps) {
     sort_by_step(edit steps.mkdir)
