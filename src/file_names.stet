@@ -9,13 +9,14 @@ pub type Root { path: Text, parts: List<Text> }
 pub fn Root.of(path: Str) -> Root? {
   if not path.starts_with("/") { return none }
   parts = walk([], path)
-  Root { path: "/" + parts.join("/"), parts }
+  Root { path: "/" + parts.join("/"), parts: parts.map(part => copy part) }
 }
 
 // Returns the one name of the file at a path, which is absolute or starts at the root.
 pub fn Root.name_of(self, path: Str) -> Text {
-  parts = if path.starts_with("/") { walk([], path) } else { walk(@parts, path) }
-  if parts.first_items(@parts.size) != @parts { return "/" + parts.join("/") }
+  own = @parts.map(part => part[..])
+  parts = if path.starts_with("/") { walk([], path) } else { walk(own, path) }
+  if parts.first_items(own.size) != own { return "/" + parts.join("/") }
   if parts.size == @parts.size { "." } else { parts[@parts.size..].join("/") }
 }
 
@@ -31,7 +32,7 @@ pub fn Root.overlaps(self, top_folder: Str) -> Bool {
   first == top_folder
 }
 
-fn walk(take parts: List<Text>, path: Str) -> List<Text> {
+fn walk(take parts: List<Str>, path: Str) -> List<Str> {
   for part in path.split('/') {
     match part {
       "" | "." => {}
