@@ -76,6 +76,7 @@ data Survey {
   folders: Set<Str> = Set.of(["."]),
   made_folders: Set<Str> = Set(),
   written: Set<Str> = Set(),
+  removed: Set<Str> = Set(),
 }
 
 fn Survey.of(events: [Event]) -> Survey {
@@ -85,9 +86,14 @@ fn Survey.of(events: [Event]) -> Survey {
     if kind is :mkdir | :list | :use_as_folder { survey.folders.add(name) }
     if kind is :mkdir { survey.made_folders.add(name) }
     if kind is :write { survey.written.add(name) }
+    if kind is :remove | :remove_folder { survey.removed.add(name) }
   }
 
   survey
+}
+
+fn Survey.is_changed(self, name: Str) -> Bool {
+  @written.has(name) or @removed.has(name) or @made_folders.has(name)
 }
 
 // Whether a call can be an event, given what its path is.
@@ -122,22 +128,27 @@ table makes_rival(change: Touch, sought: Sought) -> Bool {
 
 type Rivals {
   order: Order,
-  changes: Map<Str, Set<(StepId, Touch)>> = Map(),
+  changes: Map<Str, Set<(StepId, Touch)>>,  // Only of the paths that an open found missing.
   // A step may look for one path many times, and thousands of others may change it. The path is
   // given by its position in `changes`.
   answers: Map<(StepId, Sought, Int), Bool> = Map(),
 }
 
 fn Rivals.of(plan: Plan, survey: Survey, events: [Event]) -> Rivals {
-  var rivals = Rivals { order: Order.of(plan.steps) }
+  var changes = Map<Str, Set<(StepId, Touch)>>()
   for event in events {
-    :touch(step, kind, name) = event else continue
-    if Sought.all.any(sought => makes_rival(kind, sought)) and survey.allows(kind, name) {
-      rivals.changes.get_or_insert(name, Set()).add((step, kind))
-    }
+    :touch(_, kind, name) = event else continue
+    if sought_by(kind) is not none and survey.is_changed(name) { changes[name] = Set() }
   }
 
-  rivals
+  for event in events {
+    :touch(step, kind, name) = event else continue
+    if not Sought.all.any(sought => makes_rival(kind, sought)) { continue }
+    edit of_path = changes.get(name) else continue
+    if survey.allows(kind, name) { of_path.add((step, kind)) }
+  }
+
+  Rivals { order: Order.of(plan.steps), changes }
 }
 
 fn Rivals.has_any(edit self, step: StepId, sought: Sought, name: Str) -> Bool {
