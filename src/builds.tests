@@ -1,4 +1,5 @@
 // Runs generated builds in every allowed order, and sees whether a file is left.
+import ./dependencies { declare, ready }
 import ./helpers { build_of }
 
 type Job = a | b | c | d
@@ -6,15 +7,9 @@ type Action = write | remove
 
 data World { dependencies: List<(Job, Job)>, events: [(Job, Action); 6] }
 
-fn World.needs(self, later: Job, earlier: Job) -> Bool {
-  Int(earlier) < Int(later)
-    and (@dependencies.has((later, earlier)) or @dependencies.has((earlier, later)))
-}
-
 fn World.can_leave_file(self, left: [Job], is_there: Bool) -> Bool {
   if left.is_empty() { return is_there }
-  ready = left.filter(job => not left.any(other => @needs(job, other)))
-  ready.any(job => {
+  ready(@dependencies, left).any(job => {
     last = @events.last_where(event => event.0 == job)
     is_there_after = if last is some((_, action)) { action is :write } else { is_there }
     @can_leave_file(left.filter(other => other != job), is_there_after)
@@ -23,12 +18,7 @@ fn World.can_leave_file(self, left: [Job], is_there: Bool) -> Bool {
 
 test "a file is gone exactly when no allowed order leaves it in place" (world: World) {
   var declarations = "ship x"
-  for job in reverse Job.all {
-    declarations.add("; step {job}")
-    for other in Job.all {
-      if world.needs(job, other) { declarations.add("; needs {other}") }
-    }
-  }
+  for job in reverse Job.all { declarations.add(declare(world.dependencies, job, Job.all)) }
 
   events = world.events.map(((job, action)) => "{action} {job} x").join("; ")
   build = build_of(declarations, events)

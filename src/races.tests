@@ -1,3 +1,4 @@
+import ./dependencies { declare, ready }
 import ./helpers { checked }
 
 const apart = "ship app; step a; inputs f; step b; inputs f"
@@ -137,16 +138,10 @@ data Deed { job: Job, folder: Folder, is_mkdir: Bool }
 
 data World { dependencies: [(Job, Job); 3], deeds: [Deed; 8] }
 
-fn World.needs(self, later: Job, earlier: Job) -> Bool {
-  Int(earlier) < Int(later)
-    and (@dependencies.has((later, earlier)) or @dependencies.has((earlier, later)))
-}
-
 fn World.orders_after(self, done: List<Job>) -> List<List<Job>> {
   left = Job.all.filter(job => not done.has(job))
   if left.is_empty() { return [done] }
-  ready = left.filter(job => not left.any(other => @needs(job, other)))
-  ready.flat_map(job => @orders_after(done + [job]))
+  ready(@dependencies, left).flat_map(job => @orders_after(done + [job]))
 }
 
 fn World.deeds_in(self, order: [Job]) -> List<Deed> {
@@ -167,10 +162,7 @@ fn World.works_in(self, order: [Job]) -> Bool {
 
 fn World.passes_as_run_in(self, order: [Job]) -> Bool {
   var declarations = "ship app; step start", events = "write start app"
-  for job in Job.all {
-    declarations.add("; step {job}")
-    for other in Job.all.filter(other => @needs(job, other)) { declarations.add("; needs {other}") }
-  }
+  for job in Job.all { declarations.add(declare(@dependencies, job, Job.all)) }
 
   for deed in @deeds_in(order) {
     events.add(

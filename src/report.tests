@@ -1,5 +1,6 @@
 // Compares the printed report with a slow model, on small generated builds. The model works on the
 // generated values, and shares no code with the checker.
+import ./dependencies { declare, needs }
 import ./helpers { Outcome, checked }
 
 table Job | label: Str {
@@ -80,22 +81,13 @@ fn Waiver.covers(self, job: Job, place: Place) -> Bool {
 
 data World { dependencies: List<(Job, Job)>, events: [Event; 24] }
 
-fn World.needs(self, later: Job, earlier: Job) -> Bool {
-  Int(earlier) < Int(later)
-    and (@dependencies.has((later, earlier)) or @dependencies.has((earlier, later)))
-}
-
 fn World.declarations(self, waivers: [Waiver] = []) -> Text {
   var declarations = "ship out; pin /usr"
   for job in reverse Job.all {
-    declarations.add("; step {job.name}")
+    declarations.add(declare(@dependencies, job, Job.all))
     if job is :a | :b { declarations.add("; inputs src") }
     if job is :a { declarations.add("; outputs src/x") }
     if job is :b | :c { declarations.add("; outputs src out") }
-    for other in Job.all {
-      if @needs(job, other) { declarations.add("; needs {other.name}") }
-    }
-
     for waiver in waivers {
       if waiver.job == job { declarations.add("; {waiver.line()}") }
     }
@@ -119,7 +111,9 @@ fn World.report(self, waivers: [Waiver] = []) -> Text {
 }
 
 fn World.waits_for(self, later: Job, earlier: Job) -> Bool {
-  Job.all.any(job => @needs(later, job) and (job == earlier or @waits_for(job, earlier)))
+  Job.all.any(
+    job => needs(@dependencies, later, job) and (job == earlier or @waits_for(job, earlier))
+  )
 }
 
 fn World.are_apart(self, a: Job, b: Job) -> Bool {
