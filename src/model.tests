@@ -41,6 +41,8 @@ pub type Action = read | write | mkdir | remove
 // Whatever the action, a folder is only ever listed, and none is the clock.
 pub data Event { job: Job, place: Place?, action: Action }
 
+pub fn clock_request(job: Job) -> Event { Event { job, place: none, action: :read } }
+
 // Whether it takes in something that's kept there.
 fn Event.reads(self, place: Place) -> Bool {
   match place.nature {
@@ -78,7 +80,14 @@ pub fn Waiver.covers(self, job: Job, place: Place) -> Bool {
   @job == job and "{place.path}/".starts_with("{named.path.trim_suffix("/")}/")
 }
 
-pub data World { dependencies: List<(Job, Job)>, events: [Event; 24] }
+pub data World { dependencies: List<(Job, Job)>, events: List<Event> }
+
+// A generated List is often too short for its events to meet, so tests draw a fixed number.
+pub data DrawnWorld { dependencies: List<(Job, Job)>, events: [Event; 24] }
+
+pub fn DrawnWorld.world(self) -> World {
+  World { dependencies: @dependencies, events: @events[..] }
+}
 
 pub fn World.declarations(self, waivers: [Waiver] = []) -> Text {
   var declarations = "ship out; pin /usr"

@@ -1,6 +1,9 @@
 // Compares the printed report with the slow model in model.tests, on small generated builds.
 import ./helpers { Outcome, checked }
-import ./model { Action, Event, Job, Place, Waiver, World, job_named, place_named, trace_text }
+import ./model {
+  Action, DrawnWorld, Event, Job, Place, Waiver, World, clock_request, job_named, place_named,
+  trace_text,
+}
 import ./read_back { Entry, entries_of }
 
 fn report_of(world: World, waivers: [Waiver] = []) -> Text {
@@ -27,9 +30,9 @@ fn expect_causes(world: World, waivers: [Waiver] = []) {
 }
 
 test "the report ranks the model's causes, and has their shortest chains, nearest first" (
-  world: World,
+  drawn: DrawnWorld,
 ) {
-  expect_causes(world)
+  expect_causes(drawn.world())
 }
 
 // Waivers that are drawn freely seldom match, so most of these are made from the events.
@@ -58,10 +61,11 @@ fn expect_readers(world: World, waivers: [Waiver]) {
 }
 
 test "a cause keeps just the steps that don't accept it, and is counted if it has none" (
-  world: World,
+  drawn: DrawnWorld,
   is_accepted: [Bool; 24],
   others: [Waiver; 3],
 ) {
+  world = drawn.world()
   waivers = waivers_for(world, is_accepted, others)
   expect_causes(world, waivers)
   expect_readers(world, waivers)
@@ -74,11 +78,14 @@ test "steps that read and add to one old file are named as the model says" (
   accepting: [Job?; 2],
 ) {
   place = each(Place.source, Place.manual)
-  var world = World { dependencies, events: [Event { job: :a, place: :app, action: :write }; 24] }
+  var world = World { dependencies, events: [] }
   for at, job in Job.all {
-    world.events[2 * at] = Event { job, place, action: :read }
-    world.events[2 * at + 1] = Event { job, place, action: after_reading[at] }
+    world.events.push(Event { job, place, action: :read })
+    world.events.push(Event { job, place, action: after_reading[at] })
   }
+
+  // This gives the old file a shipped one to reach.
+  world.events.push(Event { job: :a, place: :app, action: :write })
 
   waivers = accepting.filter_map(job => Waiver { job: try job, place })
   expect_causes(world, waivers)
@@ -86,10 +93,11 @@ test "steps that read and add to one old file are named as the model says" (
 }
 
 test "accepting changes no race and no disagreement" (
-  world: World,
+  drawn: DrawnWorld,
   is_accepted: [Bool; 24],
   others: [Waiver; 3],
 ) {
+  world = drawn.world()
   accepting = report_of(world, waivers_for(world, is_accepted, others))
   expect races_and_disagreements(accepting) == races_and_disagreements(report_of(world))
 }
@@ -104,13 +112,13 @@ const products: [Place; 5] = [:object, :app, :nested, :log, :manual]
 
 // Events that are drawn freely seldom make a long chain, so here each step reads two others' work.
 fn relay(sources: [(Job, Job); 5], take dependencies: List<(Job, Job)>) -> World {
-  var events = [Event { job: :a, place: none, action: :read }; 24]
+  var events = List<Event>()
   for at, job in Job.all {
     (first, second) = sources[at]
-    events[4 * at] = Event { job, place: none, action: :read }
-    events[4 * at + 1] = Event { job, place: products[Int(first)], action: :read }
-    events[4 * at + 2] = Event { job, place: products[Int(second)], action: :read }
-    events[4 * at + 3] = Event { job, place: products[at], action: :write }
+    events.push(clock_request(job))
+    events.push(Event { job, place: products[Int(first)], action: :read })
+    events.push(Event { job, place: products[Int(second)], action: :read })
+    events.push(Event { job, place: products[at], action: :write })
   }
 
   World { dependencies, events }
@@ -155,11 +163,12 @@ test "a cause reaches all that it can in some run, and nothing through a step th
 test "a cause that several steps see has the shortest chains that don't go back in time" (
   sources: [(Job, Job); 5],
 ) {
-  // Step b ships a file, and each of the later steps waits for it in turn.
+  // Step b ships a file, and each of the later steps waits for it in turn. That step and one other
+  // both read a host file.
   (late, other) = (each(Job.c, Job.d, Job.e), each(Job.all))
   var world = relay(sources, [(late, :b)])
-  world.events[20] = Event { job: late, place: :host, action: :read }
-  world.events[21] = Event { job: other, place: :host, action: :read }
+  world.events.push(Event { job: late, place: :host, action: :read })
+  world.events.push(Event { job: other, place: :host, action: :read })
   expect_causes(world)
   expect_traced_links(world)
 }
@@ -177,8 +186,8 @@ fn expect_luck(world: World) {
   }
 }
 
-test "an order is called lucky exactly when unordered writes came first" (world: World) {
-  expect_luck(world)
+test "an order is called lucky exactly when unordered writes came first" (drawn: DrawnWorld) {
+  expect_luck(drawn.world())
 }
 
 fn expect_racing_pairs(world: World) {
@@ -198,8 +207,8 @@ fn expect_racing_pairs(world: World) {
   }
 }
 
-test "the report names exactly the pairs of steps that race" (world: World) {
-  expect_racing_pairs(world)
+test "the report names exactly the pairs of steps that race" (drawn: DrawnWorld) {
+  expect_racing_pairs(drawn.world())
 }
 
 fn expect_traced_links(world: World) {
@@ -222,9 +231,9 @@ fn expect_traced_links(world: World) {
 }
 
 test "every link of a chain is in the trace, and none runs against the declared order" (
-  world: World,
+  drawn: DrawnWorld,
 ) {
-  expect_traced_links(world)
+  expect_traced_links(drawn.world())
 }
 
 // Events that are drawn freely seldom meet at one folder, so these keep to a few places.
@@ -241,11 +250,10 @@ test "steps that crowd into two nested folders race as the model says" (
   dependencies: List<(Job, Job)>,
   deeds: [(Job, Nook, Action); 18],
 ) {
-  var world = World { dependencies, events: [Event { job: :a, place: none, action: :read }; 24] }
-  for at, (job, nook, action) in deeds {
-    world.events[at] = Event { job, place: nook.place, action }
-  }
+  events = deeds.map(((job, nook, action)) => Event { job, place: nook.place, action })
 
+  // The clock request is a cause that's followed through the folders.
+  world = World { dependencies, events: events + [clock_request(:a)] }
   expect_racing_pairs(world)
   expect_causes(world)
   expect_luck(world)
@@ -253,9 +261,10 @@ test "steps that crowd into two nested folders race as the model says" (
 }
 
 test "the order of the steps in a trace changes only what's called lucky" (
-  world: World,
+  drawn: DrawnWorld,
   turns: [u8; 5],
 ) {
+  world = drawn.world()
   var reordered = copy world
   reordered.events.sort_by(event => turns[Int(event.job)])
   expect without_luck(report_of(reordered)) == without_luck(report_of(world))
@@ -266,15 +275,17 @@ fn without_luck(text: Str) -> Text {
 }
 
 test "reading and writing devices changes no cause, rank, chain or undeclared output" (
-  world: World,
+  drawn: DrawnWorld,
 ) {
+  world = drawn.world()
   root = each("/b", "/", "/dev")
   declarations = world.declarations() + each("", "; pin /dev/null", "; ship /dev")
   others = world.events.filter(event => event.place?.nature != :device)
   expect findings(root, declarations, world.events) == findings(root, declarations, others)
 }
 
-test "a terminal follows every rule of /dev/null" (world: World) {
+test "a terminal follows every rule of /dev/null" (drawn: DrawnWorld) {
+  world = drawn.world()
   device = each("/dev/tty", "/dev/stdout", "/dev/stderr", "/dev/pts/3")
   declarations = world.declarations() + "; outputs ../dev/null; ship ../dev/null"
   events = trace_text(world.events) + "; list a /dev/pts"
@@ -294,7 +305,9 @@ fn findings(root: Str, declarations: Str, events: [Event]) -> List<Text> {
   })
 }
 
-test "every cause is shown without --all too" (world: World) {
+test "every cause is shown without --all too" (drawn: DrawnWorld) {
+  world = drawn.world()
+
   // With five steps and two shipped files, no cause has a list that's long enough to shorten.
   shortened = checked(world.declarations(), trace_text(world.events)).text
   expect entries_of(shortened) == entries_of(report_of(world))
