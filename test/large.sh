@@ -1,6 +1,7 @@
 #!/bin/sh
 # Checks large builds, in shapes that are slow for a careless search.
 set -eu
+. "$(dirname "$0")/helpers.sh"
 
 # Each of $1 compilers asks for the time and reads 20 headers, and with $2 set, also updates a shared
 # cache. One link feeds as many tests, and an install that ships 1,000 files.
@@ -22,36 +23,25 @@ generate() {
   }'
 }
 
-check() {
-  code=0
-  timeout 60 "$PROGRAM" build trace > report || code=$?
-  [ "$code" = 1 ] || { echo "expected exit code 1, but got $code"; exit 1; }
-}
-
-expect_lines() {
-  found=$(grep -cF -- "$2" report || true)
-  [ "$found" = "$1" ] || { echo "expected $1 lines with '$2', but got $found"; exit 1; }
-}
-
 generate 20000 ""
-check
-expect_lines 20000 'reaches 1,000 of 1,000 shipped files'
-expect_lines 1 'chain: clock -> [cc19999] -> obj/19999 -> [link] -> app -> [install] -> out/0'
+check 1 build trace
+expect_count out 20000 'reaches 1,000 of 1,000 shipped files'
+expect_count out 1 'chain: clock -> [cc19999] -> obj/19999 -> [link] -> app -> [install] -> out/0'
 
 generate 5000 /home/me/cache
-check
-expect_lines 5002 'reaches 1,000 of 1,000 shipped files'
-expect_lines 5000 'writes it, unordered with'
+check 1 build trace
+expect_count out 5002 'reaches 1,000 of 1,000 shipped files'
+expect_count out 5000 'writes it, unordered with'
 
 generate 20000 /dev/null
-check
-expect_lines 20000 'reaches 1,000 of 1,000 shipped files'
-expect_lines 0 /dev/null
+check 1 build trace
+expect_count out 20000 'reaches 1,000 of 1,000 shipped files'
+expect_count out 0 /dev/null
 
 # Each write is to another terminal.
 seq 0 499999 | sed 's|.*|write link /dev/pts/&|' >> trace
-check
-expect_lines 0 /dev/pts
+check 1 build trace
+expect_count out 0 /dev/pts
 
 # The tests share a log with a step that's unordered with the link, which also reads it.
 generate 5000 ""
@@ -60,9 +50,9 @@ awk 'BEGIN {
   for (i = 0; i < 5000; i++) print "clock test" i "\nread test" i " journal\nwrite test" i " journal"
   print "write lint journal\nread lint journal\nread link journal"
 }' >> trace
-check
-expect_lines 5001 'reaches 1,000 of 1,000 shipped files'
-expect_lines 5000 'reaches no shipped file'
+check 1 build trace
+expect_count out 5001 'reaches 1,000 of 1,000 shipped files'
+expect_count out 5000 'reaches no shipped file'
 
 # A few coarse steps and 100,000 causes, as in a first run, when nothing has been declared yet. The
 # events in $1 are repeated for each number N, and $2 is a line that each cause should get.
@@ -71,8 +61,8 @@ check_many_causes() {
   printf 'root /b\nship out\nstep make\nstep other\nstep link\nneeds make\n' > build
   seq 0 99999 | sed "s|.*|$(echo "$1" | tr N '&')|" | tr ';' '\n' > trace
   echo 'write link out/app' >> trace
-  check
-  expect_lines 100000 "$2"
+  check 1 build trace
+  expect_count out 100000 "$2"
 }
 
 check_many_causes 'read make src/N; write make obj/N; read link obj/N' 'obj/0 -> [link] -> out/app'
@@ -86,28 +76,28 @@ check_many_causes 'mkdir other d/N; write make d/N/o; read link d/N/o' 'by [othe
 check_many_causes 'list make src/N; list link src/N' 'listed by [make], [link]:'
 echo 'accept src' >> build
 echo 'clock link' >> trace
-check
-expect_lines 100000 'listed by [make]:'
-expect_lines 0 'Left out'
+check 1 build trace
+expect_count out 100000 'listed by [make]:'
+expect_count out 0 'Left out'
 
 printf 'root /b\nship out\nstep link\nneeds make\naccept src\nstep make\n' > build
 seq 0 99999 | sed 's|.*|accept src/&|' >> build
-check
-expect_lines 1 'Found 1 possible cause of variation.'
-expect_lines 1 'Left out 100,000 accepted causes.'
+check 1 build trace
+expect_count out 1 'Found 1 possible cause of variation.'
+expect_count out 1 'Left out 100,000 accepted causes.'
 
 # Every compiler makes sure of the folder, and then only one other step does.
 generate 20000 ""
 mv trace compiled
 seq 0 19999 | sed 's/.*/mkdir cc& obj/' | cat - compiled > trace
-check
-expect_lines 0 'race on'
+check 1 build trace
+expect_count out 0 'race on'
 
 echo 'step dirs' >> build
 echo 'mkdir dirs obj' | cat - compiled > trace
-check
-expect_lines 1 'race on obj/: reaches 1,000 of 1,000 shipped files'
-expect_lines 20000 'writes into it, unordered with its making or removal by [dirs]'
+check 1 build trace
+expect_count out 1 'race on obj/: reaches 1,000 of 1,000 shipped files'
+expect_count out 20000 'writes into it, unordered with its making or removal by [dirs]'
 
 # A chain of steps take turns to write and to remove one undeclared file under a `ship` path.
 awk 'BEGIN {
@@ -118,8 +108,8 @@ awk 'BEGIN {
     print (i % 2 ? "write" : "remove") " s" i " out/tmp" > "trace"
   }
 }'
-check
-expect_lines 1 'out is shipped, but the build removes it'
+check 1 build trace
+expect_count out 1 'out is shipped, but the build removes it'
 
 # 10,000 steps read one file. Every other one is nearer to the link, but waits for it.
 awk 'BEGIN {
@@ -133,5 +123,5 @@ awk 'BEGIN {
     print "read cc" i " z\nwrite cc" i " obj/" i > "trace"
   }
 }'
-check
-expect_lines 1 'chain: /h -> [stamp0] -> stamps/ -> [merge] -> m -> [lint] -> z -> [cc0] -> obj/'
+check 1 build trace
+expect_count out 1 'chain: /h -> [stamp0] -> stamps/ -> [merge] -> m -> [lint] -> z -> [cc0] -> obj/'

@@ -1,6 +1,7 @@
 #!/bin/sh
 # Checks a million lines of strace logs, in several shapes.
 set -eu
+. "$(dirname "$0")/helpers.sh"
 
 # Each of $1 unordered steps repeats the lines in $2, in which @ is a number that's new each time.
 # Then it makes the call in $3.
@@ -31,29 +32,25 @@ generate() {
   }'
 }
 
-expect_lines() {
-  code=0
-  timeout 60 "$PROGRAM" --strace build logs > report 2> err || code=$?
-  [ "$code" = 1 ] || { echo "expected exit code 1, but got $code: $(cat err)"; exit 1; }
-  found=$(grep -cF -- "$2" report || true)
-  [ "$found" = "$1" ] || { echo "expected $1 lines with '$2', but got $found"; exit 1; }
-}
-
 search='1 openat(AT_FDCWD</b>, "@.h", O_RDONLY) = -1 ENOENT (No such file or directory)'
 header='1 openat(AT_FDCWD</b>, "/usr/a.h", O_RDONLY|O_NOCTTY) = 3</usr/a.h>'
 create='1 openat(AT_FDCWD</b>, "tmp/@", O_RDWR|O_CREAT|O_EXCL, 0600) = 3</b/tmp/@>'
 
 generate 2000 "$search;$header;$create;"'1 unlink("tmp/@") = 0' 'symlink("x", "out/app") = 0'
-expect_lines 2001 'reaches 1 of 1 shipped file'
+check 1 --strace build logs
+expect_count out 2001 'reaches 1 of 1 shipped file'
 
 glob='1 openat(AT_FDCWD</b>, "gen/", O_RDONLY|O_DIRECTORY) = -1 ENOENT (No such file or directory)'
 generate 2000 "$glob;$header" 'mkdir("gen", 0777) = 0'
-expect_lines 2000 'lists it, unordered with'
+check 1 --strace build logs
+expect_count out 2000 'lists it, unordered with'
 
 fill='1 write(3</b/tmp/@>, "x", 1) = 1;1 fsync(3</b/tmp/@>) = 0;1 close(3</b/tmp/@>) = 0'
 generate 1 "$create;$fill" 'rename("tmp", "out") = 0'
-expect_lines 1 'reaches 250,000 of 250,000 shipped files'
+check 1 --strace build logs
+expect_count out 1 'reaches 250,000 of 250,000 shipped files'
 
 generate 1 '1 vfork( <unfinished ...>;@ chdir("out") = 0;@ symlink("x", "@") = 0;'\
 '@ +++ exited with 0 +++;1 <... vfork resumed>) = @'
-expect_lines 1 'reaches 200,000 of 200,000 shipped files'
+check 1 --strace build logs
+expect_count out 1 'reaches 200,000 of 200,000 shipped files'

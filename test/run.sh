@@ -1,32 +1,17 @@
 #!/bin/sh
 # Tests the output and exit codes of the built program, $PROGRAM. It runs in an empty folder.
 set -eu
-
-# Runs a command, saves what it prints in the files out and err, and checks its exit code.
-expect_exit() {
-  expected_code=$1
-  shift
-  code=0
-  "$@" > out 2> err || code=$?
-  if [ "$code" != "$expected_code" ]; then
-    echo "$*: expected exit code $expected_code, but got $code: $(cat err)"
-    exit 1
-  fi
-}
-
-expect_text() {
-  grep -qF -- "$2" "$1" || { echo "expected '$2' in $1, but got: $(cat "$1")"; exit 1; }
-}
+. "$(dirname "$0")/helpers.sh"
 
 printf 'root /b\nship app\nstep a\nstep b\n' > build
 printf 'write a app\nwrite b app\n' > trace
-expect_exit 1 "$PROGRAM" build trace
+check 1 build trace
 expect_text out 'race on app'
 
-cat trace | expect_exit 1 "$PROGRAM" build -
+cat trace | check 1 build -
 expect_text out 'race on app'
 
-expect_exit 2 "$PROGRAM" build missing
+check 2 build missing
 expect_text err 'no such file or folder'
 
 if [ -w /dev/full ]; then
@@ -34,5 +19,5 @@ if [ -w /dev/full ]; then
   expect_text err 'the report is incomplete'
 fi
 
-expect_exit 0 "$PROGRAM" --help
+check 0 --help
 expect_text out usage
