@@ -19,7 +19,7 @@ The inert devices, which README.md lists, don't count as files in these rules.
 ## Other rules
 
 ### Paths
-- Paths are compared as text, after resolving `.`, `..` and the root. Links and case aren't resolved.
+- Paths are compared as text, after resolving `.`, `..` and the root, so case matters.
 - A write in the root doesn't change a listing of a folder above the root.
 - The inert devices are known by their absolute paths, so in a build whose root is /, dev/null is the device.
 
@@ -46,7 +46,7 @@ The inert devices, which README.md lists, don't count as files in these rules.
 - A dependency cycle, an unknown or repeated step, a build that ships nothing, an empty trace and a NUL byte in either input are refused.
 
 ### strace logs
-- In the folder of logs, names that don't end in .strace are ignored. A step named a/b has its log in the subfolder a, and other subfolders are ignored.
+- In the folder of logs, names that don't end in .strace are ignored. A step named a/b has its log in the subfolder a.
 - Logs that give no events are refused, as an empty trace is, but `--events` prints nothing and exits 0. The warning about clocks only comes with a report. `--events` needs `--strace`.
 - If a log's time goes back, its lines are merged at the latest time that it has shown.
 - A call that never returns gives nothing. A fault in a split call is reported at the line where it resumes.

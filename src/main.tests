@@ -40,7 +40,7 @@ const example_build: [u8] = embed "../example/hello.build"
 const example_trace: [u8] = embed "../example/hello.trace"
 const example_report: [u8] = embed "../example/hello.report"
 
-test "the example in the README" with scenarios {
+test "the build in example/ gets the report that's beside it" with scenarios {
   with_tool(() => {
     write_file("build", example_build)
     write_file("trace", example_trace)

@@ -1,8 +1,17 @@
-# Helpers that each script reads in. Only expect_exit and check run anything.
+# Helpers that each script reads in. Only `check` runs the built program.
 
 fail() {
   printf '%s\n' "$1"
   exit 1
+}
+
+skip() {
+  printf '%s\n' "$1" > "$SKIP_FILE"
+  exit 0
+}
+
+skip_without_strace() {
+  strace -o /dev/null true 2> /dev/null || skip "strace is missing, or may not trace here"
 }
 
 # expect_exit CODE COMMAND...: Runs a command, and saves what it prints in the files out and err.

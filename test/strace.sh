@@ -3,10 +3,7 @@
 set -eu
 . "$(dirname "$0")/helpers.sh"
 
-if ! strace -o /dev/null true 2> /dev/null; then
-  echo "strace is missing, or may not trace here" > "$SKIP_FILE"
-  exit 0
-fi
+skip_without_strace
 
 mkdir package logs
 cat > build << END
