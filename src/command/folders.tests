@@ -140,3 +140,29 @@ test "a tree of empty folders doesn't satisfy a `ship` line" with scenarios {
     """
   expect_result(build, events, CommandResult { exit_code: 1, stdout })
 }
+
+test "a removal below a folder writes into it" with scenarios {
+  build = """
+    root /b
+    ship app
+    step dirs
+    outputs obj
+    step cc
+    outputs app
+    """
+  events = """
+    mkdir dirs obj
+    remove cc obj/old.o
+    write cc app
+    """
+  stdout = """
+    Found 1 possible cause of variation. 1 can reach a shipped file.
+
+    1. race on obj/: reaches 1 of 1 shipped file
+       [cc] writes into it, unordered with its making or removal by [dirs]
+       lucky order: [cc] came after [dirs], but nothing makes it wait
+       chain: obj/ -> [cc] -> app
+
+    """
+  expect_result(build, events, CommandResult { exit_code: 1, stdout })
+}

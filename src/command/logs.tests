@@ -55,6 +55,10 @@ test "steps that are recorded from a terminal don't race on it" with scenarios {
   expect_failing_report("terminal")
 }
 
+test "steps race on an output stream that's redirected to a file" with scenarios {
+  expect_failing_report("redirected_stream")
+}
+
 test "a glob races with the making of its folder, even if it runs first" with scenarios {
   expect_failing_report("glob_first")
 }
@@ -68,6 +72,8 @@ test "--events prints the logs as a trace" with scenarios {
     "missing_folders",
     "long_paths",
     "more_options",
+    "missing_paths",
+    "rename_in_place",
   )
   with_case(case, () => {
     expect run_command("--strace --events build logs") == CommandResult { stdout: case_output() }

@@ -131,3 +131,35 @@ test "an old output is one cause, which each reader accepts only for itself" wit
     """
   expect_result(build, events, CommandResult { exit_code: 1, stdout })
 }
+
+// README.md lists this among the limits.
+test "a file that an earlier step has patched is no old output" with scenarios {
+  build = """
+    root /b
+    ship app.tar
+    step pack
+    inputs .
+    outputs app.tar
+    step patch
+    needs pack
+    inputs .
+    outputs .
+    step ar
+    needs patch
+    inputs .
+    outputs lib.a
+    """
+  events = """
+    read pack lib.a
+    write pack app.tar
+    read patch lib.a
+    write patch lib.a
+    read ar lib.a
+    write ar lib.a
+    """
+  stdout = """
+    Found 0 possible causes of variation.
+
+    """
+  expect_result(build, events, CommandResult { exit_code: 0, stdout })
+}

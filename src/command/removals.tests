@@ -69,3 +69,39 @@ test "a `ship` line that only covers a gone file fails the check" with scenarios
     """
   expect_result(build, events, CommandResult { exit_code: 1, stdout })
 }
+
+test "a file that a later step replaces with a folder is gone" with scenarios {
+  build = """
+    root /b
+    ship out
+    step a
+    outputs out/app
+    step b
+    needs a
+    outputs out/doc
+    """
+  events = """
+    clock a
+    write a out/app
+    write a out/doc
+    write a out/map
+    write a tmp
+    read b tmp
+    remove b out/doc
+    mkdir b out/doc
+    write b out/doc/index
+    """
+  stdout = """
+    Found 1 possible cause of variation. 1 can reach a shipped file.
+
+    1. clock request in [a]: reaches 3 of 3 shipped files
+       chain: clock -> [a] -> out/app
+       chain: clock -> [a] -> out/map
+       chain: clock -> [a] -> tmp -> [b] -> out/doc/index
+
+    The declarations and the trace disagree:
+    - [a] wrote undeclared outputs: out/map, tmp
+
+    """
+  expect_result(build, events, CommandResult { exit_code: 1, stdout })
+}

@@ -1,0 +1,6 @@
+root /b
+ship out
+step a
+  outputs out
+step b
+step c

@@ -1,0 +1,3 @@
+10 1800000000.000001 openat(AT_FDCWD</b>, "/dev/stderr", O_WRONLY|O_CREAT|O_TRUNC, 0666) = 3</var/log/errors>
+10 1800000000.000002 openat(AT_FDCWD</b>, "out", O_WRONLY|O_CREAT|O_TRUNC, 0666) = 3</b/out>
+10 1800000000.000099 +++ exited with 0 +++

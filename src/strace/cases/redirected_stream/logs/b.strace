@@ -1,0 +1,2 @@
+10 1800000000.000003 openat(AT_FDCWD</b>, "/dev/stderr", O_WRONLY|O_CREAT|O_TRUNC, 0666) = 3</var/log/errors>
+10 1800000000.000099 +++ exited with 0 +++

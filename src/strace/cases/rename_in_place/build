@@ -1,0 +1,4 @@
+root /b
+ship out
+step a
+  outputs out
