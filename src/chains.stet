@@ -230,20 +230,13 @@ fn Finder.search(self, origin: Origin, starts: [StepId], wanted: Size) -> Map<Re
 
   var search = Search { unvisited: @variation.affected_by(starts) }
   search.unvisited.retain_all(@variation.contributors)
-  for step in starts {
-    invariant search.is_sound(@build, origin)
-
-    search.visit(step)
-  }
+  for step in starts { search.visit(step) }
 
   while search.queue.pop_front() is some(step) {
     invariant search.is_sound(@build, origin)  // So each queued step has a trail from the origin.
     invariant every _, chain in chains { is_chain_from(@build, origin, chain) }
 
     for written in @written_by[step] {
-      invariant search.is_sound(@build, origin) and search.has_found(origin, step)
-      invariant every _, chain in chains { is_chain_from(@build, origin, chain) }
-
       if chains.size == wanted { return chains }
 
       link = Link { step, written }

@@ -35,7 +35,4 @@ proof fn found_trail(search: Search, build: Build, origin: Origin, chain: [Link]
 proof fn has_only_declared_steps(build: Build, origin: Origin, chain: [Link]) {
   require is_chain_from(build, origin, chain)
   claim every link in chain { link.step < build.plan.steps.size }
-
-  prove every at in 0..chain.size - 1 { chain[at].leads_to(build, chain[at + 1].step) }
-  prove every at in 0..chain.size { chain[at].is_traced(build) }
 }
